@@ -1,6 +1,6 @@
 // A triangle of colors, in which each cell is the sum of the two above it.
 import ./cells { Cell, Width, max_width }
-import ./wheel { Color, Wheel }
+import ./wheel { Color, Wheel, blends_add }
 
 pub type Triangle { pub readonly wheel: Wheel, pub readonly width: Width, rows: List<List<Color>> }
   claim @rows.size == @width
@@ -62,4 +62,98 @@ pub proof fn each_cell_is_the_sum_of_the_two_above(triangle: Triangle, cell: Cel
       triangle.at(Cell(cell.row - 1, cell.column))
         + triangle.at(Cell(cell.row - 1, cell.column + 1))
     ) % triangle.wheel.size
+}
+
+pub spec fn Triangle.has_shape(self, wheel: Wheel, width: Width) -> Bool {
+  @wheel == wheel and @width == width
+}
+
+// The triangle whose top row is all 0 but for a 1. Its colors say how many times that top cell
+// counts toward each cell below, so it's a piece of Pascal's triangle.
+pub fn Triangle.from_one(wheel: Wheel, width: Width, column: Int) -> Triangle {
+  claim result.has_shape(wheel, width)
+  claim every other in 0..width {
+    result.at(Cell(0, other)) == if other == column { 1 } else { 0 }
+  }
+
+  Triangle(wheel, List.filled_by(width, other => if other == column { 1 } else { 0 }))
+}
+
+pub fn Triangle.zeros(wheel: Wheel, width: Width) -> Triangle {
+  claim result.has_shape(wheel, width)
+  claim every cell: Cell {
+    if cell.fits(width) { result.at(cell) == 0 }
+  }
+
+  zeros = Triangle(wheel, List.filled(width, 0))
+  prove every cell: Cell {
+    if cell.fits(width) { zeros.at(cell) == 0 }
+  } by {
+    stays_zero(zeros, cell)
+  }
+
+  zeros
+}
+
+proof fn stays_zero(triangle: Triangle, cell: Cell) {
+  require cell.fits(triangle.width)
+  require every color in triangle.top() { color == 0 }
+  claim triangle.at(cell) == 0
+  decreases cell.row
+
+  if cell.row > 0 {
+    stays_zero(triangle, Cell(cell.row - 1, cell.column))
+    stays_zero(triangle, Cell(cell.row - 1, cell.column + 1))
+  }
+}
+
+// Adds `other` to this triangle so many times, cell by cell. That keeps every sum right.
+pub fn Triangle.plus(self, times: Color, other: Triangle) -> Triangle {
+  require other.wheel == @wheel and other.width == @width
+  claim result.has_shape(@wheel, @width)
+  claim every cell: Cell {
+    if cell.fits(@width) { is_blend_at(result, self, times, other, cell) }
+  }
+
+  top = List.filled_by(@width, column => {
+    @wheel.add(@rows[0][column], @wheel.multiply(times, other.rows[0][column]))
+  })
+
+  blend = Triangle(@wheel, top)
+  prove every cell: Cell {
+    if cell.fits(@width) { is_blend_at(blend, self, times, other, cell) }
+  } by {
+    blend_carries_down(blend, self, times, other, cell)
+  }
+
+  blend
+}
+
+pub spec fn is_blend_at(
+  blend: Triangle,
+  a: Triangle,
+  times: Color,
+  b: Triangle,
+  cell: Cell,
+) -> Bool {
+  require cell.fits(blend.width) and cell.fits(a.width) and cell.fits(b.width)
+
+  blend.at(cell) == a.wheel.add(a.at(cell), a.wheel.multiply(times, b.at(cell)))
+}
+
+proof fn blend_carries_down(blend: Triangle, a: Triangle, times: Color, b: Triangle, cell: Cell) {
+  require blend.has_shape(a.wheel, a.width) and b.has_shape(a.wheel, a.width) and cell.fits(a.width)
+  require every column in 0..a.width { is_blend_at(blend, a, times, b, Cell(0, column)) }
+  claim is_blend_at(blend, a, times, b, cell)
+  decreases cell.row
+
+  if cell.row > 0 {
+    (left, right) = (Cell(cell.row - 1, cell.column), Cell(cell.row - 1, cell.column + 1))
+    blend_carries_down(blend, a, times, b, left)
+    blend_carries_down(blend, a, times, b, right)
+    each_cell_is_the_sum_of_the_two_above(blend, cell)
+    each_cell_is_the_sum_of_the_two_above(a, cell)
+    each_cell_is_the_sum_of_the_two_above(b, cell)
+    blends_add(a.wheel, a.at(left), a.at(right), times, b.at(left), b.at(right))
+  }
 }

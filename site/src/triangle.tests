@@ -9,3 +9,12 @@ test "sums wrap after two, three or five colors" {
 }
 
 test "a triangle can be a single cell" { expect rows_of(Triangle(:five, [3])) == "3" }
+
+test "a single 1 grows into Pascal's triangle" {
+  expect rows_of(Triangle.from_one(:five, 7, 3)) == "0001000 001100 01210 1331 414 00 0"
+}
+
+test "triangles add cell by cell" {
+  sum = Triangle(:three, [2, 2, 1, 0]).plus(2, Triangle(:three, [0, 1, 0, 2]))
+  expect rows_of(sum) == "2111 022 21 0"
+}

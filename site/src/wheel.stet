@@ -34,3 +34,11 @@ pub fn Wheel.invert(self, color: Color) -> Color {
 }
 
 expect Wheel.two.add(1, 1) == 0 and Wheel.three.add(2, 2) == 1 and Wheel.five.add(4, 3) == 2
+
+pub proof fn blends_add(wheel: Wheel, a: Color, b: Color, times: Color, c: Color, d: Color) {
+  claim wheel.add(wheel.add(a, wheel.multiply(times, c)), wheel.add(b, wheel.multiply(times, d)))
+      == wheel.add(wheel.add(a, b), wheel.multiply(times, wheel.add(c, d))) by {
+    cases wheel
+    cases times
+  }
+}
