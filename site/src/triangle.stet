@@ -157,3 +157,12 @@ proof fn blend_carries_down(blend: Triangle, a: Triangle, times: Color, b: Trian
     blends_add(a.wheel, a.at(left), a.at(right), times, b.at(left), b.at(right))
   }
 }
+
+pub fn Triangle.scaled(self, times: Color) -> Triangle {
+  claim result.has_shape(@wheel, @width)
+  claim every cell: Cell {
+    if cell.fits(@width) { result.at(cell) == @wheel.multiply(times, @at(cell)) }
+  }
+
+  Triangle.zeros(@wheel, @width).plus(times, self)
+}

@@ -42,3 +42,40 @@ pub proof fn blends_add(wheel: Wheel, a: Color, b: Color, times: Color, c: Color
     cases times
   }
 }
+
+// This is `a` less `times` of `b`.
+pub fn Wheel.less(self, a: Color, times: Color, b: Color) -> Color {
+  require times < @size
+
+  @add(a, @multiply(@negate(times), b))
+}
+
+pub proof fn less_adds_back(wheel: Wheel, a: Color, times: Color, b: Color) {
+  require a < wheel.size and times < wheel.size
+  claim wheel.add(wheel.less(a, times, b), wheel.multiply(times, b)) == a by {
+    cases wheel
+    cases times
+  }
+}
+
+pub proof fn less_distributes(
+  wheel: Wheel,
+  a: Color,
+  b: Color,
+  times: Color,
+  c: Color,
+  d: Color,
+  unit: Color,
+) {
+  require b < wheel.size and d < wheel.size
+  claim wheel.add(wheel.less(a, b, unit), wheel.multiply(times, wheel.less(c, d, unit)))
+      == wheel.less(
+        wheel.add(a, wheel.multiply(times, c)),
+        wheel.add(b, wheel.multiply(times, d)),
+        unit,
+      ) by {
+    cases wheel
+    cases times
+    cases unit
+  }
+}

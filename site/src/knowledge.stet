@@ -1,0 +1,107 @@
+// What follows from the cells that have been uncovered. That depends only on where they are, and
+// not on their colors, so nothing here can give a hidden color away.
+import ./cells { Cell, Width }
+import ./mixes { explain_all, same_sources_same_mix }
+import ./sources { Source }
+import ./triangle { Triangle }
+import ./wheel { Color, Wheel }
+
+// Someone who sees only these cells couldn't tell the two triangles apart.
+pub spec fn look_alike(hidden: Triangle, other: Triangle, seen: [Cell]) -> Bool {
+  other.has_shape(hidden.wheel, hidden.width) and every cell in seen {
+    cell.fits(hidden.width) and other.at(cell) == hidden.at(cell)
+  }
+}
+
+// This is what it means for a cell's color to follow from those that are seen.
+pub spec fn is_settled(hidden: Triangle, seen: [Cell], cell: Cell) -> Bool {
+  require cell.fits(hidden.width)
+
+  every other: Triangle {
+    if look_alike(hidden, other, seen) { other.at(cell) == hidden.at(cell) }
+  }
+}
+
+pub type Knowledge {
+  pub readonly wheel: Wheel,
+  pub readonly width: Width,
+  pub readonly seen: List<Cell>,
+  sources: List<Source>,
+}
+  claim every cell in @seen { cell.fits(@width) }
+  claim explain_all(@sources, @wheel, @width)
+  claim every source in @sources {
+    if source.is_known { @seen.has(source.cell) }
+  }
+  // A source that's still unknown has no share in any cell that's been seen.
+  claim every source in @sources {
+    every cell in @seen { source.is_known or source.shares.at(cell) == 0 }
+  }
+
+pub fn Knowledge.new(wheel: Wheel, width: Width) -> Knowledge {
+  claim result.wheel == wheel and result.width == width and result.seen.is_empty()
+
+  Knowledge { wheel, width, seen: [], sources: sources.top_row(wheel, width) }
+}
+
+fn Knowledge.unknown_source_of(self, cell: Cell) -> Size? {
+  require cell.fits(@width)
+
+  @sources.find_where(source => not source.is_known and source.shares.at(cell) != 0)
+}
+
+pub fn Knowledge.settles(self, cell: Cell) -> Bool {
+  require cell.fits(@width)
+  claim every hidden: Triangle {
+    if hidden.has_shape(@wheel, @width) { result == is_settled(hidden, @seen, cell) }
+  } by {
+    settled_unless_unknown(self, hidden, cell)
+  }
+
+  @unknown_source_of(cell) is none
+}
+
+proof fn settled_unless_unknown(knowledge: Knowledge, hidden: Triangle, cell: Cell) {
+  require hidden.has_shape(knowledge.wheel, knowledge.width) and cell.fits(knowledge.width)
+  claim (knowledge.unknown_source_of(cell) is none) == is_settled(hidden, knowledge.seen, cell)
+
+  if knowledge.unknown_source_of(cell) is some(at) {
+    // Adding an unknown source's shares changes this cell, and no cell that's been seen.
+    other = hidden.plus(1, knowledge.sources[at].shares)
+    prove look_alike(hidden, other, knowledge.seen)
+    prove other.at(cell) != hidden.at(cell)
+  } else {
+    prove every other: Triangle {
+      if look_alike(hidden, other, knowledge.seen) { other.at(cell) == hidden.at(cell) }
+    } by {
+      same_sources_same_mix(knowledge.sources, knowledge.sources.size, hidden, other, cell)
+    }
+  }
+}
+
+pub fn Knowledge.see(edit self, cell: Cell) {
+  require cell.fits(@width)
+  claim @wheel == old @wheel and @width == old @width and @seen == old @seen + [cell]
+
+  if @unknown_source_of(cell) is some(at) {
+    shares = @sources[at].shares
+    unit = shares.scaled(@wheel.invert(shares.at(cell)))
+    @sources = sources.with_known(@sources, cell, unit)
+  }
+
+  @seen.push(cell)
+}
+
+// How many more cells it will take to settle the top row, if none of them is wasted.
+pub fn Knowledge.cells_needed(self) -> Int { @width - @sources.count(source => source.is_known) }
+
+pub data Ingredient { cell: Cell, times: Color }
+
+// For a settled cell, the seen cells that add up to it.
+pub fn Knowledge.recipe(self, cell: Cell) -> List<Ingredient> {
+  require cell.fits(@width)
+
+  @sources
+    .filter(source => source.is_known and source.shares.at(cell) != 0)
+    .map(source => Ingredient { cell: source.cell, times: source.shares.at(cell) })
+}
