@@ -1,0 +1,65 @@
+// A hidden triangle, its prices, and the target that a player tries to meet.
+import ./cells { Cell }
+import ./knowledge { Knowledge, is_settled, look_alike, stays_settled }
+import ./prices { Prices }
+import ./triangle { Triangle }
+
+pub type Puzzle {
+  pub readonly hidden: Triangle,
+  pub readonly prices: Prices,
+  pub readonly target_cells: List<Cell>,
+  pub readonly target_price: Int,
+}
+  claim @prices.width == @hidden.width
+  // The target is what a player would really pay for cells that leave no doubt about the top row.
+  claim @target_price == @prices.total(@target_cells)
+  claim every cell in @target_cells { @prices.sells(cell) }
+  claim are_different(@target_cells)
+  claim determines_top_row(@hidden, @target_cells)
+
+pub spec fn are_different(list: [Cell]) -> Bool {
+  every later in 0..list.size {
+    every earlier in 0..later { list[earlier] != list[later] }
+  }
+}
+
+pub spec fn determines_top_row(hidden: Triangle, seen: [Cell]) -> Bool {
+  every other: Triangle {
+    if look_alike(hidden, other, seen) { other.top() == hidden.top() }
+  }
+}
+
+// The target takes the cheapest cell that says something new, until no cell does.
+pub fn Puzzle.new(take hidden: Triangle, take prices: Prices) -> Puzzle {
+  require prices.width == hidden.width
+  claim result.hidden == hidden and result.prices == prices
+
+  offered = prices.cheapest_first()
+  var known = Knowledge(hidden.wheel, hidden.width)
+  for at, cell in offered {
+    invariant known.wheel == hidden.wheel and known.width == hidden.width
+    invariant are_different(known.seen) and every seen in known.seen { prices.sells(seen) }
+    invariant every passed in offered[..at] { is_settled(hidden, known.seen, passed) }
+
+    if not known.settles(cell) {
+      proof stays_settled(hidden, known.seen, cell)
+      known.see(cell)
+    }
+  }
+
+  proof top_cells_settle_the_row(hidden, known.seen)
+  Puzzle { target_price: prices.total(known.seen), target_cells: known.seen, hidden, prices }
+}
+
+pub proof fn top_cells_settle_the_row(hidden: Triangle, seen: [Cell]) {
+  require every column in 0..hidden.width { is_settled(hidden, seen, Cell(0, column)) }
+  claim determines_top_row(hidden, seen)
+
+  prove every other: Triangle {
+    if look_alike(hidden, other, seen) { other.top() == hidden.top() }
+  } by {
+    prove every column in 0..hidden.width {
+      other.at(Cell(0, column)) == hidden.at(Cell(0, column))
+    }
+  }
+}
