@@ -1,0 +1,55 @@
+// The sums of two cells that a player can use. Besides its two neighbors above, a cell is the sum
+// of two cells that are 2, 4 or 8 rows up with two colors, 3 or 9 with three, and 5 with five. All
+// the ancestors between those two count a multiple of the wheel's size, so they drop out. The page
+// calls such a sum a leap.
+import ./cells { Cell, Width, max_width }
+import ./leaps { holds_everywhere, reach_grows }
+import ./wheel { Wheel }
+
+pub type Reach = Int where 1 <= it < max_width
+
+pub data Sum { total: Cell, reach: Reach }
+  where reach <= total.row and total.row + total.column < max_width
+
+pub fn Sum.left(self) -> Cell { Cell(@total.row - @reach, @total.column) }
+pub fn Sum.right(self) -> Cell { Cell(@total.row - @reach, @total.column + @reach) }
+pub fn Sum.cells(self) -> List<Cell> { [@left(), @right(), @total] }
+pub fn Sum.is_leap(self) -> Bool { @reach > 1 }
+
+// The sums that make `total`, shortest first.
+pub fn making(total: Cell, wheel: Wheel) -> List<Sum> {
+  require total.fits(max_width)
+  claim every sum in result { sum.total == total and holds_everywhere(wheel, sum.reach) }
+
+  var found = List<Sum>(), reach = 1
+  while reach <= total.row {
+    invariant reach >= 1 and holds_everywhere(wheel, reach)
+    invariant every sum in found { sum.total == total and holds_everywhere(wheel, sum.reach) }
+
+    found.push(Sum { total, reach })
+    proof reach_grows(wheel, reach)
+    reach *= wheel.size
+  }
+
+  found
+}
+
+// All of a triangle's sums, shortest first and then in reading order.
+pub fn all(wheel: Wheel, width: Width) -> List<Sum> {
+  cells.all(width).flat_map(cell => making(cell, wheel)).sorted_by(sum => sum.reach)
+}
+
+// Fills in the third cell of any sum that has two, for as long as that's possible.
+pub fn reachable_from(start: [Cell], sums: [Sum]) -> Set<Cell> {
+  var reached = Set.of(start)
+  loop {
+    size_before = reached.size
+    for sum in sums {
+      if sum.cells().count(cell => reached.has(cell)) == 2 {
+        for cell in sum.cells() { reached.add(cell) }
+      }
+    }
+
+    if reached.size == size_before { return reached }
+  }
+}
