@@ -1,0 +1,168 @@
+// One attempt at a puzzle: buying cells, penciling others in, and naming the top row.
+import ./cells { Cell, Width }
+import ./knowledge { Knowledge, is_settled, look_alike }
+import ./puzzle { Puzzle, are_different, determines_top_row, top_cells_settle_the_row }
+import ./triangle { Triangle }
+import ./wheel { Color, Wheel }
+
+pub type Marks = Map<Cell, Color>
+
+pub type Game {
+  pub readonly puzzle: Puzzle,
+  pub readonly knowledge: Knowledge,
+  pub readonly marks: Marks = Map(),
+  pub readonly wrong_answers: List<List<Color>> = [],
+  pub readonly has_used_hints: Bool = false,
+  pub readonly is_won: Bool = false,
+}
+  claim @puzzle.hidden.has_shape(@knowledge.wheel, @knowledge.width)
+  // No stone is ever uncovered, and no cell is paid for twice.
+  claim every cell in @knowledge.seen { @puzzle.prices.sells(cell) }
+  claim are_different(@knowledge.seen)
+  claim every _, color in @marks { color < @knowledge.wheel.size }
+
+pub fn Game.new(take puzzle: Puzzle) -> Game {
+  Game { knowledge: Knowledge(puzzle.hidden.wheel, puzzle.hidden.width), puzzle }
+}
+
+pub fn Game.wheel(self) -> Wheel { @knowledge.wheel }
+pub fn Game.width(self) -> Width { @knowledge.width }
+pub fn Game.bought(self) -> [Cell] { @knowledge.seen }
+pub fn Game.top_cells(self) -> List<Cell> { cells.in_row(0, @width()) }
+
+pub fn Game.fees(self) -> Int { @wrong_answers.size * @puzzle.prices.wrong_answer_fee() }
+pub fn Game.spent(self) -> Int { @puzzle.prices.total(@bought()) + @fees() }
+
+// The color that the player sees in a cell, whether it's the true one or their own pencil mark.
+pub fn Game.shown(self, cell: Cell) -> Color? {
+  require cell.fits(@width())
+  claim if result is some(color) { color < @wheel().size }
+
+  // Until the game is won, nothing that's hidden shows unless it was bought.
+  claim result
+    == if @is_won or @bought().has(cell) { some(@puzzle.hidden.at(cell)) } else { @marks.get(cell) }
+
+  if @is_uncovered(cell) { @puzzle.hidden.at(cell) } else { @marks.get(cell) }
+}
+
+pub fn Game.is_uncovered(self, cell: Cell) -> Bool { @is_won or @bought().has(cell) }
+
+pub fn Game.can_buy(self, cell: Cell) -> Bool {
+  @puzzle.prices.sells(cell) and not @is_uncovered(cell)
+}
+
+pub type Sale = sold | already_follows | not_for_sale
+
+// A cell whose color already follows is sold only to a player who has been warned.
+pub fn Game.buy(edit self, cell: Cell, is_warned: Bool = false) -> Sale {
+  claim (result == :not_for_sale) == not old @can_buy(cell)
+  claim if old @can_buy(cell) {
+    (result == :already_follows)
+      == (not is_warned and is_settled(@puzzle.hidden, old @bought(), cell))
+  }
+
+  claim if result == :sold {
+    @bought() == old @bought() + [cell] and @spent() == old @spent() + @puzzle.prices.of(cell)
+  } else {
+    identical(self, old self)
+  }
+
+  claim identical(self, Game { ..old self, knowledge: @knowledge })
+
+  if not @can_buy(cell) { return :not_for_sale }
+  if not is_warned and @knowledge.settles(cell) { return :already_follows }
+  @knowledge.see(cell)
+  :sold
+}
+
+// Writes a pencil mark, or with none rubs it out. That's free, and nothing says if it's right.
+pub fn Game.pencil(edit self, cell: Cell, color: Color?) {
+  claim identical(self, Game { ..old self, marks: @marks })
+
+  if not cell.fits(@width()) or @is_uncovered(cell) { return }
+  match color {
+    some(chosen) => if chosen < @wheel().size { @marks[cell] = chosen }
+    none => _ = @marks.swap_remove(cell)
+  }
+}
+
+pub fn Game.replace_marks(edit self, marks: Marks) {
+  if @is_won { return }
+  @marks = Map()
+  for cell, color in marks { @pencil(cell, color) }
+}
+
+pub fn Game.note_hint(edit self) {
+  if not @is_won { @has_used_hints = true }
+}
+
+// The top row as the player has it, once it has no gaps.
+pub fn Game.answer(self) -> List<Color>? {
+  claim if result is some(row) {
+    row.size == @width() and every color in row { color < @wheel().size }
+  }
+
+  claim if result is some(row) {
+    every column, color in row { @shown(Cell(0, column)) == color }
+  }
+
+  claim (result is none) == any column in 0..@width() { @shown(Cell(0, column)) is none }
+
+  var row = List<Color>()
+  for column in 0..@width() {
+    invariant row.size == column
+      and every done, color in row { @shown(Cell(0, done)) == color and color < @wheel().size }
+
+    row.push(try @shown(Cell(0, column)))
+  }
+
+  row
+}
+
+pub type Verdict =
+  | unfinished
+  | contradicts(cell: Cell, would_be: Color)
+  | wrong
+  | wrong_again
+  | right
+
+// Only an answer that fits every uncovered cell risks the fee. Any other tells the player nothing
+// that they couldn't have worked out, so it's turned down for free.
+pub fn Game.name_top_row(edit self) -> Verdict {
+  claim (result == :right) == (old @answer() is some(row) and row == @puzzle.hidden.top())
+  claim @is_won == (old @is_won or result == :right)
+  claim @spent()
+    == old @spent() + if result == :wrong { @puzzle.prices.wrong_answer_fee() } else { 0 }
+
+  // A player who has bought enough to be sure can't be fined, however they slip.
+  claim if determines_top_row(@puzzle.hidden, @bought()) { result != :wrong }
+
+  row = @answer() else return :unfinished
+  if row == @puzzle.hidden.top() {
+    @is_won = true
+    return :right
+  }
+
+  named = Triangle(@wheel(), row)
+  if @bought().first_where(cell => named.at(cell) != @puzzle.hidden.at(cell)) is some(cell) {
+    return :contradicts(cell, named.at(cell))
+  }
+
+  prove look_alike(@puzzle.hidden, named, @bought())
+  if @wrong_answers.has(row) { return :wrong_again }
+  @wrong_answers.push(row)
+  :wrong
+}
+
+// Whether the cells that were bought leave only one possible top row.
+pub fn Game.is_certain(self) -> Bool {
+  claim result == determines_top_row(@puzzle.hidden, @bought())
+
+  is_certain = @top_cells().all(cell => @knowledge.settles(cell))
+  prove if is_certain { determines_top_row(@puzzle.hidden, @bought()) } by {
+    prove every column in 0..@width() { @knowledge.settles(@top_cells()[column]) }
+    top_cells_settle_the_row(@puzzle.hidden, @bought())
+  }
+
+  is_certain
+}
