@@ -1,0 +1,29 @@
+.board {
+  display: block;
+  width: 100%;
+  max-height: 100%;
+  margin-inline: auto;
+  overflow: visible;
+  user-select: none;
+  -webkit-tap-highlight-color: transparent;
+  touch-action: manipulation;
+}
+
+text { text-anchor: middle; dominant-baseline: central }
+polygon { stroke-linejoin: round }
+
+.letter { fill: var(--ink); font: 600 16px var(--font-heading) }
+.row-number { fill: var(--faint-ink); font-size: 12px }
+
+.tile { cursor: pointer; outline: none }
+.cover { fill: var(--cover); stroke: var(--cover-edge); stroke-width: 1.5; transition: fill 0.15s, stroke 0.15s }
+.tile:hover .cover { stroke: var(--ink) }
+
+.stone .cover { fill: var(--night); stroke: var(--stone) }
+.grain { fill: url(#hatching) }
+.hatch { stroke: var(--stone); stroke-width: 1.5 }
+
+.price circle { fill: none; stroke: var(--coin); stroke-opacity: 0.4 }
+.price text { fill: var(--coin); font-size: 14px; font-weight: 600 }
+
+.cursor { fill: none; stroke: white; stroke-width: 2.5; pointer-events: none }

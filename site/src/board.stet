@@ -1,0 +1,74 @@
+// The triangle, drawn in SVG.
+import ./geometry { hexagon, translation_to, x_of, y_of }
+import ./rules/cells { Cell }
+import ./session { session }
+import ./words
+
+pub view Board(play: session) {
+  live width = play.game.width()
+
+  <svg
+    class="board"
+    viewBox={geometry.view_box(@width)}
+    role="group"
+    aria-label="The triangle"
+    style.max-width="{@width * 104 + 76}px"
+  >
+    <defs>
+      <pattern
+        id="hatching"
+        width="7"
+        height="7"
+        patternUnits="userSpaceOnUse"
+        patternTransform="rotate(45)"
+      >
+        <line class="hatch" x1="1" x2="1" y2="7"/>
+      </pattern>
+    </defs>
+    <Margins play={play}/>
+    for cell in cells.all(@width) key (cell.row, cell.column) { <Tile play={play} cell={cell}/> }
+    <polygon
+      class="cursor"
+      points={hexagon}
+      transform="{translation_to(play.selected)} scale(1.15)"
+    />
+  </svg>
+}
+
+// The top row's letters, and the numbers of the rows below it.
+view Margins(play: session) {
+  <g aria-hidden="true">
+    for cell in play.game.top_cells() key cell.column {
+      <text class="letter" x={x_of(cell)} y={y_of(cell) - 47}>{words.letter(cell.column)}</text>
+    }
+    for row in 1..play.game.width() {
+      <text class="row-number" x={x_of(Cell(row, 0)) - 46} y={y_of(Cell(row, 0)) + 4}>
+        "{row + 1}"
+      </text>
+    }
+  </g>
+}
+
+view Tile(play: session, cell: Cell) {
+  live prices = play.game.puzzle.prices
+  live is_selected = play.selected == cell
+
+  <g
+    id="cell-{cell.row}-{cell.column}"
+    class="tile"
+    class.stone={not @prices.sells(cell)}
+    transform={translation_to(cell)}
+    role="button"
+    tabindex={if @is_selected { 0 } else { -1 }}
+    aria-label={words.cell_label(play.game, cell)}
+    aria-current={if @is_selected { "true" }}
+    on.click={play.select(cell)}
+  >
+    <polygon class="cover" points={hexagon}/>
+    if @prices.sells(cell) {
+      <g class="price"><circle r="14"/><text>"{@prices.of(cell)}"</text></g>
+    } else {
+      <polygon class="grain" points={hexagon}/>
+    }
+  </g>
+}

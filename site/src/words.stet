@@ -1,0 +1,29 @@
+// How the page names things.
+import ./rules/cells { Cell }
+import ./rules/game { Game }
+
+pub fn letter(column: Int) -> Text { "{Char(u8(65 + column))}" }
+
+// Top cells go by letters, and the rest by counting from 1.
+pub fn cell_name(cell: Cell) -> Text {
+  if cell.row == 0 {
+    "Top cell {letter(cell.column)}"
+  } else {
+    "Row {cell.row + 1}, cell {cell.column + 1}"
+  }
+}
+
+pub fn coins(count: Int) -> Text { count.with_noun("coin", "coins") }
+
+// All that the drawing of a cell shows, for a screen reader.
+pub fn cell_label(game: Game, cell: Cell) -> Text {
+  prices = game.puzzle.prices
+  cover = if prices.sells(cell) { coins(prices.of(cell)) } else { "stone" }
+  state = match game.shown(cell) {
+    some(color) if game.is_uncovered(cell) => "color {color}"
+    some(color) => "{cover}, penciled {color}"
+    none => cover
+  }
+
+  "{cell_name(cell)}: {state}"
+}
