@@ -5,6 +5,7 @@
 /* The page is always dark, so that the colors glow like stained glass. */
 :root {
   --font-heading: "Iowan Old Style", "Palatino Linotype", Palatino, Georgia, serif;
+  --font-size: 15px;
   --radius: 10px;
 
   --night: #0e1022;
@@ -16,10 +17,31 @@
   --soft-ink: #b4b7d6;
   --faint-ink: #8589b3;
   --coin: #dcc99a;
+  --alarm: #ffa07a;
+  --spotlight: #7fe7ff;
 }
 
-body {
+.page {
   min-height: 100dvh;
   background: radial-gradient(ellipse 70% 60% at 38% 30%, #1d2150, transparent) no-repeat var(--night);
   color: var(--ink);
+}
+
+body { background: var(--night) }
+dialog { background: var(--panel); color: var(--ink) }
+button:where(:not(.ghost, .primary, .link, .plain)) { background: var(--cover) }
+button:where(:not(.ghost, .primary, .link, .plain):enabled:hover) { background: var(--cover-edge) }
+
+/* Each color also carries its digit, so nobody has to tell them apart by hue. */
+.color-0 { --color: #6f8bff }
+.color-1 { --color: #ffc24b }
+.color-2 { --color: #ff7a85 }
+.color-3 { --color: #4fd8ac }
+.color-4 { --color: #e9dcff }
+
+.panel { padding: 1rem; border: 1px solid var(--cover); border-radius: 14px; background: var(--panel) }
+.equation { color: var(--ink); white-space: nowrap }
+
+@media (width < 56rem) {
+  .panel { padding: 0.6rem 0.8rem }
 }

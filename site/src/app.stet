@@ -1,12 +1,9 @@
-import ./board { Board }
+import ./play { Play }
 import ./rules/levels { PuzzleId }
-import ./session { session }
 
 view Page() {
-  live play = session(PuzzleId { level: :clover, number: 1 })
-
-  <main class="dark">
-    <h1>"The Triangle’s Top Row"</h1>
-    <Board play={@play}/>
-  </main>
+  <div class="page dark">
+    <header><h1>"The Triangle’s Top Row"</h1></header>
+    <Play id={PuzzleId { level: :clover, number: 1 }}/>
+  </div>
 }

@@ -27,3 +27,23 @@ polygon { stroke-linejoin: round }
 .price text { fill: var(--coin); font-size: 14px; font-weight: 600 }
 
 .cursor { fill: none; stroke: white; stroke-width: 2.5; pointer-events: none }
+
+.face { animation: turn-over 0.35s ease-out backwards }
+.face polygon { fill: var(--color); stroke: var(--color); stroke-width: 1.5 }
+.face text { fill: var(--night); font-size: 25px; font-weight: 700 }
+
+.spotlight {
+  fill: none;
+  stroke: var(--spotlight);
+  stroke-width: 3;
+  filter: drop-shadow(0 0 4px var(--spotlight));
+  pointer-events: none;
+}
+
+@keyframes turn-over {
+  from { transform: scaleX(0); filter: brightness(1.8) }
+}
+
+@media (prefers-reduced-motion: reduce) {
+  .face { animation: none }
+}

@@ -27,6 +27,14 @@ pub view Board(play: session) {
     </defs>
     <Margins play={play}/>
     for cell in cells.all(@width) key (cell.row, cell.column) { <Tile play={play} cell={cell}/> }
+    for cell in play.spotlit key (cell.row, cell.column) {
+      <polygon
+        class="spotlight"
+        data-cell="{cell.row}-{cell.column}"
+        points={hexagon}
+        transform="{translation_to(cell)} scale(1.1)"
+      />
+    }
     <polygon
       class="cursor"
       points={hexagon}
@@ -69,6 +77,9 @@ view Tile(play: session, cell: Cell) {
       <g class="price"><circle r="14"/><text>"{@prices.of(cell)}"</text></g>
     } else {
       <polygon class="grain" points={hexagon}/>
+    }
+    if play.game.shown(cell) is some(color) {
+      <g class="face color-{color}"><polygon points={hexagon}/><text>"{color}"</text></g>
     }
   </g>
 }

@@ -1,0 +1,16 @@
+header {
+  display: flex;
+  align-items: center;
+  gap: 0.4rem;
+  max-width: 80rem;
+  height: 4.5rem;
+  margin-inline: auto;
+  padding-inline: 1.5rem;
+}
+
+h1 { margin: 0 auto 0 0; font-size: 1.6rem; font-weight: 600; letter-spacing: 0 }
+
+@media (width < 56rem) {
+  header { gap: 0.15rem; height: 3.75rem; padding-inline: 0.75rem }
+  h1 { font-size: 1.05rem; line-height: 1.1 }
+}

@@ -1,0 +1,20 @@
+.notice {
+  --tone: var(--spotlight);
+  display: grid;
+  gap: 0.6rem;
+  margin-block: 0.75rem 0;
+  padding: 0.8rem 1rem;
+  border: 1px solid color-mix(in srgb, var(--tone) 55%, transparent);
+  border-radius: 12px;
+  background: color-mix(in srgb, var(--tone) 10%, var(--night));
+  font-size: 0.925rem;
+}
+
+.caution { --tone: var(--alarm) }
+p { margin: 0 }
+strong { color: var(--tone) }
+.choices { display: flex; flex-wrap: wrap; gap: 0.5rem }
+
+@media (width < 56rem) {
+  .notice { margin-block: 0 0.6rem; padding: 0.6rem 0.8rem; font-size: 0.875rem }
+}

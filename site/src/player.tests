@@ -1,0 +1,54 @@
+// Steps and questions that the page tests share. Most of them play Clover 1, which is this
+// triangle, with these prices. A dot is a stone.
+//
+//     1 1 2 0 1 0 1      20  20  20  19  19  20  21
+//      2 0 2 1 1 1          .  17  18  17  16  18
+//       2 2 0 2 2            13   .  13  15   .
+//        1 2 2 1                .   .   .   .
+//         0 1 0                   .   .   .
+//          1 1                      5   5
+//           2                         2
+import test_tabs { BrowserTab, css, open_tab }
+
+pub const clover_target = [(6, 0), (5, 0), (2, 0), (2, 2), (1, 4), (1, 1), (0, 3)]
+
+pub fn open_clover() -> BrowserTab { open_tab("/?puzzle=clover-1") }
+
+pub fn cell(row: Int, column: Int) -> Text { css("#cell-{row}-{column}") }
+
+pub fn buy(tab: BrowserTab, places: [(Int, Int)]) {
+  for (row, column) in places {
+    tab.click(cell(row, column))
+    tab.click(css("#buy"))
+  }
+}
+
+pub fn text_of(tab: BrowserTab, selector: Str) -> Text { tab.texts(css(selector)).join("|") }
+
+// The cells that match a selector, as "row-column" in reading order.
+pub fn places_of(tab: BrowserTab, selector: Str) -> List<Text> {
+  var found = List<Text>()
+  for row in 0..7 {
+    for column in 0..7 - row {
+      place = "{row}-{column}"
+      if tab.count(css("{selector}[data-cell='{place}']")) > 0 { found.push(place) }
+    }
+  }
+
+  found
+}
+
+// The digits that the board draws in one of its layers, row by row, with a dot where it has none.
+pub fn digits_in(tab: BrowserTab, layer: Str) -> Text {
+  width = tab.count(css(".letter"))
+  List
+    .filled_by(width, row => {
+      List
+        .filled_by(width - row, column => {
+          digit = text_of(tab, "#cell-{row}-{column} {layer}")
+          if digit.is_empty() { "." } else { digit }
+        })
+        .join("")
+    })
+    .join(" ")
+}
