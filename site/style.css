@@ -18,6 +18,7 @@
   --faint-ink: #8589b3;
   --coin: #dcc99a;
   --alarm: #ffa07a;
+  --error: #e5283c;
   --spotlight: #7fe7ff;
 }
 

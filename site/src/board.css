@@ -32,6 +32,20 @@ polygon { stroke-linejoin: round }
 .face polygon { fill: var(--color); stroke: var(--color); stroke-width: 1.5 }
 .face text { fill: var(--night); font-size: 25px; font-weight: 700 }
 
+.mark polygon {
+  fill: color-mix(in srgb, var(--color) 22%, var(--night));
+  stroke: var(--color);
+  stroke-width: 1.5;
+  stroke-dasharray: 5 3;
+}
+
+.mark text { fill: var(--color); font-size: 25px; font-style: italic; font-weight: 600 }
+
+.clash { pointer-events: none }
+.clash polygon { fill: none; stroke: var(--error); stroke-width: 2; stroke-dasharray: 2 5; stroke-linecap: round }
+.clash circle { fill: var(--error); stroke: var(--night); stroke-width: 2 }
+.clash text { fill: white; font-size: 14px; font-weight: 700 }
+
 .spotlight {
   fill: none;
   stroke: var(--spotlight);

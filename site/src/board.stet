@@ -1,11 +1,14 @@
 // The triangle, drawn in SVG.
 import ./geometry { hexagon, translation_to, x_of, y_of }
 import ./rules/cells { Cell }
+import ./rules/clashes
+import ./rules/sums { Sum }
 import ./session { session }
 import ./words
 
 pub view Board(play: session) {
   live width = play.game.width()
+  live broken = clashes.find(play.game)
 
   <svg
     class="board"
@@ -40,6 +43,7 @@ pub view Board(play: session) {
       points={hexagon}
       transform="{translation_to(play.selected)} scale(1.15)"
     />
+    for i, sum in @broken key i { <Clash sum={sum}/> }
   </svg>
 }
 
@@ -60,6 +64,7 @@ view Margins(play: session) {
 view Tile(play: session, cell: Cell) {
   live prices = play.game.puzzle.prices
   live is_selected = play.selected == cell
+  live is_uncovered = play.game.is_uncovered(cell)
 
   <g
     id="cell-{cell.row}-{cell.column}"
@@ -79,7 +84,29 @@ view Tile(play: session, cell: Cell) {
       <polygon class="grain" points={hexagon}/>
     }
     if play.game.shown(cell) is some(color) {
-      <g class="face color-{color}"><polygon points={hexagon}/><text>"{color}"</text></g>
+      <g
+        key={@is_uncovered}
+        class="color-{color}"
+        class.face={@is_uncovered}
+        class.mark={not @is_uncovered}
+      >
+        <polygon points={hexagon}/><text>"{color}"</text>
+      </g>
     }
+  </g>
+}
+
+// A sum that doesn't add up has a sign where its cells meet, or for a leap, lines to join them.
+view Clash(sum: Sum) {
+  <g
+    class="clash"
+    data-cell="{sum.total.row}-{sum.total.column}"
+    role="img"
+    aria-label={words.clash_label(sum)}
+  >
+    if sum.is_leap() { <polygon points={geometry.corners_of(sum)}/> }
+    <g transform="translate({x_of(sum.total)} {y_of(sum.total) - 34})">
+      <circle r="9"/><text>"≠"</text>
+    </g>
   </g>
 }

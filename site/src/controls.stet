@@ -5,8 +5,56 @@ import ./words
 
 pub view Controls(play: session) {
   <section class="controls" aria-label="Controls">
+    <Pencils play={play}/>
     <div class="moves"><BuyButton play={play}/></div>
   </section>
+}
+
+view Pencils(play: session) {
+  live is_locked = play.game.is_uncovered(play.selected)
+  live mark = play.game.marks.get(play.selected)
+
+  <div class="pencils" role="group" aria-label="Pencil">
+    for color in 0..play.game.wheel().size {
+      <button
+        class="pencil color-{color}"
+        aria-label="Pencil in {color}"
+        aria-pressed={@mark == color}
+        data-tip="Pencil in {color}"
+        disabled={@is_locked}
+        on.click={play.pencil(color)}
+      >
+        <Icon name={icons.pencil}/>"{color}"
+      </button>
+    }
+    <button
+      class="icon"
+      aria-label="Erase"
+      data-tip="Erase"
+      disabled={@mark is none}
+      on.click={play.pencil(none)}
+    >
+      <Icon name={icons.eraser}/>
+    </button>
+    <button
+      class="icon"
+      aria-label="Undo"
+      data-tip="Undo a pencil mark"
+      disabled={not play.history.can_undo()}
+      on.click={play.undo_mark()}
+    >
+      <Icon name={icons.undo_2}/>
+    </button>
+    <button
+      class="icon"
+      aria-label="Erase all"
+      data-tip="Erase all pencil marks"
+      disabled={play.game.marks.is_empty()}
+      on.click={play.clear_marks()}
+    >
+      <Icon name={icons.brush_cleaning}/>
+    </button>
+  </div>
 }
 
 view BuyButton(play: session) {

@@ -1,5 +1,6 @@
 // Where things go in the board's drawing. Cells are hexagons, so each touches the two that make it.
 import ./rules/cells { Cell, Width }
+import ./rules/sums { Sum }
 
 const across = 60
 const down = 52
@@ -17,6 +18,10 @@ pub fn x_of(cell: Cell) -> Int {
 pub fn y_of(cell: Cell) -> Int { top_margin + down * cell.row }
 
 pub fn translation_to(cell: Cell) -> Text { "translate({x_of(cell)} {y_of(cell)})" }
+
+pub fn corners_of(sum: Sum) -> Text {
+  sum.cells().map(cell => "{x_of(cell)},{y_of(cell)}").join(" ")
+}
 
 pub fn view_box(width: Width) -> Text {
   "0 0 {across * width + 2 * side_margin} {top_margin + down * (width - 1) + bottom_margin}"

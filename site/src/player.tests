@@ -52,3 +52,8 @@ pub fn digits_in(tab: BrowserTab, layer: Str) -> Text {
     })
     .join(" ")
 }
+
+pub fn pencil(tab: BrowserTab, row: Int, column: Int, color: Int) {
+  tab.click(cell(row, column))
+  tab.click("Pencil in {color}")
+}

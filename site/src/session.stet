@@ -1,8 +1,10 @@
 // The state of the puzzle that's on the screen, and all that a player can do to it.
+import extra/undo
 import ./rules/cells { Cell }
 import ./rules/dealer { deal }
-import ./rules/game { Game }
+import ./rules/game { Game, Marks }
 import ./rules/levels { PuzzleId }
+import ./rules/wheel { Color }
 
 // What the page has to say about the player's last move.
 pub type Notice = already_follows(Cell)
@@ -11,6 +13,7 @@ pub helper session(id: PuzzleId) {
   pub var game = Game(deal(id))
   pub var selected = Cell(id.level.width - 1, 0)
   pub var notice: Notice? = none
+  pub var history = undo.History<Marks>.new()
 
   // The cells that the notice talks about.
   pub live spotlit: List<Cell> = match @notice {
@@ -25,19 +28,50 @@ pub helper session(id: PuzzleId) {
 
   pub fn dismiss_notice() { @notice = none }
 
-  pub fn buy() {
-    @notice = if @game.buy(@selected) == :already_follows {
-      :already_follows(@selected)
-    } else {
-      none
-    }
-  }
+  pub fn buy() { sell(@selected, false) }
 
   // Only the warning's own button gets past it, so pressing Uncover twice buys nothing.
   pub fn buy_anyway() {
-    if @notice is some(:already_follows(cell)) {
-      _ = @game.buy(cell, is_warned: true)
-      @notice = none
+    if @notice is some(:already_follows(cell)) { sell(cell, true) }
+  }
+
+  fn sell(cell: Cell, is_warned: Bool) {
+    match @game.buy(cell, is_warned: is_warned) {
+      :sold => {
+        // A purchase is final, so Undo goes back no further than this.
+        @history.clear()
+        finish_move()
+      }
+      :already_follows => @notice = :already_follows(cell)
+      :not_for_sale => {}
     }
   }
+
+  pub fn pencil(color: Color?) {
+    before = @game.marks
+    @game.pencil(@selected, color)
+    finish_penciling(before)
+  }
+
+  pub fn clear_marks() {
+    before = @game.marks
+    @game.replace_marks(Map())
+    finish_penciling(before)
+  }
+
+  fn finish_penciling(before: Marks) {
+    if before == @game.marks { return }
+    @history.record(before)
+    finish_move()
+  }
+
+  pub fn undo_mark() {
+    var marks = copy @game.marks
+    if @history.undo(edit marks) {
+      @game.replace_marks(marks)
+      finish_move()
+    }
+  }
+
+  fn finish_move() { @notice = none }
 }

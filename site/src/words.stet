@@ -1,6 +1,7 @@
 // How the page names things.
 import ./rules/cells { Cell }
 import ./rules/game { Game }
+import ./rules/sums { Sum }
 
 pub fn letter(column: Int) -> Text { "{Char(u8(65 + column))}" }
 
@@ -26,4 +27,8 @@ pub fn cell_label(game: Game, cell: Cell) -> Text {
   }
 
   "{cell_name(cell)}: {state}"
+}
+
+pub fn clash_label(sum: Sum) -> Text {
+  "{cell_name(sum.total)} isn’t the sum of the two cells {sum.reach.with_noun("row", "rows")} up"
 }

@@ -67,11 +67,12 @@ pub fn Game.buy(edit self, cell: Cell, is_warned: Bool = false) -> Sale {
     identical(self, old self)
   }
 
-  claim identical(self, Game { ..old self, knowledge: @knowledge })
+  claim identical(self, Game { ..old self, knowledge: @knowledge, marks: @marks })
 
   if not @can_buy(cell) { return :not_for_sale }
   if not is_warned and @knowledge.settles(cell) { return :already_follows }
   @knowledge.see(cell)
+  _ = @marks.swap_remove(cell)
   :sold
 }
 

@@ -36,6 +36,8 @@ pub fn making(total: Cell, wheel: Wheel) -> List<Sum> {
 
 // All of a triangle's sums, shortest first and then in reading order.
 pub fn all(wheel: Wheel, width: Width) -> List<Sum> {
+  claim every sum in result { sum.total.fits(width) and holds_everywhere(wheel, sum.reach) }
+
   cells.all(width).flat_map(cell => making(cell, wheel)).sorted_by(sum => sum.reach)
 }
 
