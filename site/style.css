@@ -17,6 +17,7 @@
   --soft-ink: #b4b7d6;
   --faint-ink: #8589b3;
   --coin: #dcc99a;
+  --gold: #ffc24b;
   --alarm: #ffa07a;
   --error: #e5283c;
   --spotlight: #7fe7ff;

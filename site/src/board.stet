@@ -2,6 +2,7 @@
 import ./geometry { hexagon, translation_to, x_of, y_of }
 import ./rules/cells { Cell }
 import ./rules/clashes
+import ./rules/game { Game }
 import ./rules/sums { Sum }
 import ./session { session }
 import ./words
@@ -64,7 +65,6 @@ view Margins(play: session) {
 view Tile(play: session, cell: Cell) {
   live prices = play.game.puzzle.prices
   live is_selected = play.selected == cell
-  live is_uncovered = play.game.is_uncovered(cell)
 
   <g
     id="cell-{cell.row}-{cell.column}"
@@ -83,17 +83,20 @@ view Tile(play: session, cell: Cell) {
     } else {
       <polygon class="grain" points={hexagon}/>
     }
-    if play.game.shown(cell) is some(color) {
-      <g
-        key={@is_uncovered}
-        class="color-{color}"
-        class.face={@is_uncovered}
-        class.mark={not @is_uncovered}
-      >
+    if play.game.marks.get(cell) is some(color) {
+      <g class="mark color-{color}"><polygon points={hexagon}/><text>"{color}"</text></g>
+    }
+    if play.game.is_uncovered(cell) and play.game.shown(cell) is some(color) {
+      <g class="face color-{color}" style.animation-delay="{turn_delay(play.game, cell)}ms">
         <polygon points={hexagon}/><text>"{color}"</text>
       </g>
     }
   </g>
+}
+
+// A bought cell turns over at once. After a win the rest follow, each after the two above it.
+fn turn_delay(game: Game, cell: Cell) -> Int {
+  if game.bought().has(cell) { 0 } else { 260 * cell.row + 45 * cell.column }
 }
 
 // A sum that doesn't add up has a sign where its cells meet, or for a leap, lines to join them.

@@ -29,3 +29,5 @@ button { min-height: 2.75rem }
 @container (width < 3rem) {
   .pencil :global(svg) { display: none }
 }
+
+#risk { margin: 0; color: var(--soft-ink); font-size: 0.875rem; text-align: center }

@@ -4,9 +4,19 @@ import ./session { session }
 import ./words
 
 pub view Controls(play: session) {
+  live is_guess = play.game.answer() is not none and not play.game.is_certain()
+
   <section class="controls" aria-label="Controls">
     <Pencils play={play}/>
     <div class="moves"><BuyButton play={play}/></div>
+    <button class.primary={play.game.answer() is not none} on.click={play.name_top_row()}>
+      {if @is_guess { "Guess the top row" } else { "Name the top row" }}
+    </button>
+    if @is_guess {
+      <p id="risk">
+        "A wrong guess costs {words.coins(play.game.puzzle.prices.wrong_answer_fee())}."
+      </p>
+    }
   </section>
 }
 

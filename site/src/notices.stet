@@ -1,12 +1,15 @@
 // What the page says about the player's last move.
 import ./rules/cells { Cell }
+import ./rules/game { Game, Verdict }
 import ./session { session }
+import ./swatch { Swatch }
 import ./words
 
 pub view Notices(play: session) {
   <div class="notices" role="status">
     match play.notice {
       some(:already_follows(cell)) => <Warning play={play} cell={cell}/>
+      some(:answered(verdict)) => <Refusal game={play.game} verdict={verdict}/>
       none => {}
     }
   </div>
@@ -27,4 +30,35 @@ view Warning(play: session, cell: Cell) {
       </button>
     </div>
   </div>
+}
+
+view Refusal(game: Game, verdict: Verdict) {
+  <div class="notice" class.caution={verdict != :unfinished}>
+    <p>
+      match verdict {
+        :unfinished => {
+          <strong>"Fill in the top row first."</strong>
+          " Pencil a color into {words.listed(gaps_in_top_row(game))}."
+        }
+        :contradicts(cell, would_be) => {
+          <strong>"That can’t be it."</strong>
+          " Your row would make the glowing cell "<Swatch color={would_be}/>
+          ", but it’s "<Swatch color={game.shown(cell)}/>". There’s no fee for that."
+        }
+        :wrong => {
+          <strong>"That isn’t it, though it fits all that you’ve uncovered."</strong>
+          " The guess cost {words.coins(game.puzzle.prices.wrong_answer_fee())}."
+        }
+        :wrong_again => {
+          <strong>"You’ve already tried that row."</strong>
+          " There’s no second fee."
+        }
+        :right => {}
+      }
+    </p>
+  </div>
+}
+
+fn gaps_in_top_row(game: Game) -> List<Text> {
+  game.top_cells().filter(cell => game.shown(cell) is none).map(cell => words.letter(cell.column))
 }

@@ -3,7 +3,9 @@ import ./board { Board }
 import ./controls { Controls }
 import ./notices { Notices }
 import ./purse { Purse }
+import ./result { Result }
 import ./rules/levels { PuzzleId }
+import ./rules/score
 import ./rules/wheel { Wheel }
 import ./session { session }
 import ./swatch { Swatch }
@@ -18,7 +20,11 @@ pub view Play(id: PuzzleId) {
     </div>
     <div class="side">
       <Purse game={@play.game}/>
-      <div class="dock"><Controls play={@play}/><Notices play={@play}/></div>
+      if score.grade(@play.game) is some(grade) {
+        <Result play={@play} grade={grade}/>
+      } else {
+        <div class="dock"><Controls play={@play}/><Notices play={@play}/></div>
+      }
     </div>
   </main>
 }

@@ -57,3 +57,18 @@ pub fn pencil(tab: BrowserTab, row: Int, column: Int, color: Int) {
   tab.click(cell(row, column))
   tab.click("Pencil in {color}")
 }
+
+// Pencils a color into each top cell that's still covered.
+pub fn pencil_top(tab: BrowserTab, row: [Int]) {
+  for column, color in row {
+    if tab.count(css("#cell-0-{column} .face")) == 0 { pencil(tab, 0, column, color) }
+  }
+}
+
+pub const clover_top = [1, 1, 2, 0, 1, 0, 1]
+
+pub fn win_clover(tab: BrowserTab) {
+  buy(tab, clover_target)
+  pencil_top(tab, clover_top)
+  tab.click("Name the top row")
+}

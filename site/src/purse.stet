@@ -1,10 +1,10 @@
 // What the player has spent, and how close that has brought them to being sure.
 import ./rules/game { Game }
+import ./words { coins }
 
 pub view Purse(game: Game) {
   live target = game.puzzle.target_price
-  live needed = game.knowledge.cells_needed()
-  live possible = game.wheel().size.pow(@needed)
+  live possible = game.wheel().size.pow(game.knowledge.cells_needed())
 
   <section class="purse panel" class.over={game.spent() > @target} aria-label="Your spending">
     <dl>
@@ -17,12 +17,15 @@ pub view Purse(game: Game) {
     <div class="gauge" aria-hidden="true">
       <div style.width="{min(100, game.spent() * 100 / @target)}%"></div>
     </div>
-    <p id="needed">
-      if @needed == 0 {
-        "You have enough to work out the whole top row."
-      } else {
-        "To be sure of the top row, you need {@needed.with_noun("more cell", "more cells")}."
-      }
-    </p>
+    if not game.is_won { <p id="needed">{outlook(game)}</p> }
+    if game.fees() > 0 {
+      <p id="fees">"Wrong guesses have cost {coins(game.fees())} of that."</p>
+    }
   </section>
+}
+
+fn outlook(game: Game) -> Text {
+  needed = game.knowledge.cells_needed()
+  if needed == 0 { return "You have enough to work out the whole top row." }
+  "To be sure of the top row, you need {needed.with_noun("more cell", "more cells")}."
 }

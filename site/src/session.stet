@@ -2,23 +2,25 @@
 import extra/undo
 import ./rules/cells { Cell }
 import ./rules/dealer { deal }
-import ./rules/game { Game, Marks }
+import ./rules/game { Game, Marks, Verdict }
 import ./rules/levels { PuzzleId }
 import ./rules/wheel { Color }
 
 // What the page has to say about the player's last move.
-pub type Notice = already_follows(Cell)
+pub type Notice = already_follows(Cell) | answered(Verdict)
 
 pub helper session(id: PuzzleId) {
   pub var game = Game(deal(id))
   pub var selected = Cell(id.level.width - 1, 0)
   pub var notice: Notice? = none
+  pub var shows_target = false
   pub var history = undo.History<Marks>.new()
 
-  // The cells that the notice talks about.
+  // The cells that the page is talking about.
   pub live spotlit: List<Cell> = match @notice {
     some(:already_follows(cell)) => @game.knowledge.recipe(cell).map(part => part.cell)
-    none => []
+    some(:answered(:contradicts(cell, _))) => [cell]
+    else => if @shows_target { @game.puzzle.target_cells } else { [] }
   }
 
   pub fn select(cell: Cell) {
@@ -72,6 +74,19 @@ pub helper session(id: PuzzleId) {
       finish_move()
     }
   }
+
+  pub fn name_top_row() {
+    verdict = @game.name_top_row()
+    finish_move()
+    if verdict == :right {
+      @history.clear()
+      Window.focus("headline")
+    } else {
+      @notice = :answered(verdict)
+    }
+  }
+
+  pub fn show_target(is_shown: Bool) { @shows_target = is_shown }
 
   fn finish_move() { @notice = none }
 }

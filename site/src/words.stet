@@ -16,6 +16,13 @@ pub fn cell_name(cell: Cell) -> Text {
 
 pub fn coins(count: Int) -> Text { count.with_noun("coin", "coins") }
 
+pub fn listed(items: [Text]) -> Text {
+  if items.size < 2 { return items.join("") }
+  "{items[..items.size - 1].join(", ")} and {items[items.size - 1]}"
+}
+
+expect listed(["A"]) == "A" and listed(["A", "B", "C"]) == "A, B and C"
+
 // All that the drawing of a cell shows, for a screen reader.
 pub fn cell_label(game: Game, cell: Cell) -> Text {
   prices = game.puzzle.prices

@@ -1,0 +1,4 @@
+.result { display: grid; gap: 0.75rem }
+.heading { display: flex; align-items: center; justify-content: space-between; font-size: 1.6rem }
+h2 { margin: 0; outline: none; font-size: inherit }
+p { margin: 0; color: var(--soft-ink) }

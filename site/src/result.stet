@@ -1,0 +1,51 @@
+// What takes the place of the controls once the top row is named.
+import ./rules/game { Game }
+import ./rules/score { Grade }
+import ./session { session }
+import ./stars { StarRow }
+import ./words { coins }
+
+pub view Result(play: session, grade: Grade) {
+  <section class="result panel" aria-label="Result">
+    <div class="heading">
+      <h2 id="headline" tabindex="-1">{headline(grade)}</h2>
+      <StarRow stars={grade.stars}/>
+    </div>
+    <p id="verdict">{verdict(play.game, grade)}</p>
+    <label>
+      <input
+        type="checkbox"
+        role="switch"
+        checked={play.shows_target}
+        on.change={play.show_target(checked)}
+      />
+      "Show the target’s cells"
+    </label>
+    if play.shows_target { <p id="receipt">{receipt(play.game)}</p> }
+  </section>
+}
+
+table headline(grade: Grade) -> Str {
+  :perfect => "Perfect"
+  :helped  => "On target"
+  :close   => "Very close"
+  :costly  => "Solved"
+  :lucky   => "A lucky guess"
+}
+
+fn verdict(game: Game, grade: Grade) -> Text {
+  over = coins(game.spent() - game.puzzle.target_price)
+  match grade {
+    :perfect => "You worked out the top row without wasting a coin."
+    :helped => "You didn’t waste a coin. Do that without hints for the third star."
+    :close => "You worked out the top row for {over} over the target."
+    :costly => "You worked out the top row for {over} over the target. Two stars allow {coins(score.close_price(game))} in all."
+    :lucky => "That’s the top row, but others fit your cells too. More stars go to an answer that’s certain."
+  }
+}
+
+fn receipt(game: Game) -> Text {
+  puzzle = game.puzzle
+  prices = puzzle.target_cells.map(cell => "{puzzle.prices.of(cell)}").join(" + ")
+  "The glowing cells determine the top row, for {prices} = {puzzle.target_price}."
+}

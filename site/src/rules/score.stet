@@ -1,0 +1,36 @@
+// How well a game was won.
+import ./game { Game }
+import ./puzzle { determines_top_row }
+
+pub type Stars = Int where 0 <= it <= 3
+
+pub table Grade | stars: Stars {
+  perfect       | 3
+  helped        | 2
+  close         | 2
+  costly        | 1
+  lucky         | 1
+}
+
+// The most that can be spent for two stars, which is a quarter over the target.
+pub fn close_price(game: Game) -> Int { game.puzzle.target_price * 5 / 4 }
+
+pub fn grade(game: Game) -> Grade? {
+  claim (result is none) == not game.is_won
+  claim (result == :perfect)
+    == (game.is_won
+      and not game.has_used_hints
+      and determines_top_row(game.puzzle.hidden, game.bought())
+      and game.spent() <= game.puzzle.target_price)
+
+  // However little it cost, a guess never beats an answer that was worked out.
+  claim if result is some(grade) and not determines_top_row(game.puzzle.hidden, game.bought()) {
+    grade.stars == 1
+  }
+
+  if not game.is_won { return none }
+  if not game.is_certain() { return :lucky }
+  if game.spent() > close_price(game) { return :costly }
+  if game.spent() > game.puzzle.target_price { return :close }
+  if game.has_used_hints { :helped } else { :perfect }
+}

@@ -1,0 +1,5 @@
+.stars { display: inline-flex; gap: 0.1em; color: var(--faint-ink) }
+.stars span { display: flex }
+.stars :global(svg) { width: 1em; height: 1em; stroke-width: 1.5 }
+.earned { color: var(--gold) }
+.earned :global(svg) { fill: currentColor }
