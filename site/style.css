@@ -20,6 +20,8 @@
   --gold: #ffc24b;
   --alarm: #ffa07a;
   --error: #e5283c;
+  --ancestor: #3b3678;
+  --lineage: #c3b4ff;
   --spotlight: #7fe7ff;
 }
 
@@ -29,6 +31,7 @@
   color: var(--ink);
 }
 
+h2, h3 { font-family: var(--font-heading) }
 body { background: var(--night) }
 dialog { background: var(--panel); color: var(--ink) }
 button:where(:not(.ghost, .primary, .link, .plain)) { background: var(--cover) }

@@ -17,11 +17,13 @@ polygon { stroke-linejoin: round }
 
 .tile { cursor: pointer; outline: none }
 .cover { fill: var(--cover); stroke: var(--cover-edge); stroke-width: 1.5; transition: fill 0.15s, stroke 0.15s }
-.tile:hover .cover { stroke: var(--ink) }
+.board .tile:hover .cover { stroke: var(--ink) }
 
 .stone .cover { fill: var(--night); stroke: var(--stone) }
+.ancestor .cover { fill: var(--ancestor); stroke: color-mix(in srgb, var(--lineage) 65%, var(--night)) }
+.ancestor.stone .cover { fill: color-mix(in srgb, var(--ancestor) 55%, var(--night)) }
 .grain { fill: url(#hatching) }
-.hatch { stroke: var(--stone); stroke-width: 1.5 }
+.hatch { stroke: var(--faint-ink); stroke-opacity: 0.3; stroke-width: 1.5 }
 
 .price circle { fill: none; stroke: var(--coin); stroke-opacity: 0.4 }
 .price text { fill: var(--coin); font-size: 14px; font-weight: 600 }

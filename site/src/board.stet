@@ -1,5 +1,7 @@
 // The triangle, drawn in SVG.
 import ./geometry { hexagon, translation_to, x_of, y_of }
+import ./lineage { Lineage }
+import ./rules/ancestors
 import ./rules/cells { Cell }
 import ./rules/clashes
 import ./rules/game { Game }
@@ -9,6 +11,7 @@ import ./words
 
 pub view Board(play: session) {
   live width = play.game.width()
+  live lineage = Set.of(ancestors.of(play.selected, play.game.wheel()).map(it => it.cell))
   live broken = clashes.find(play.game)
 
   <svg
@@ -30,7 +33,10 @@ pub view Board(play: session) {
       </pattern>
     </defs>
     <Margins play={play}/>
-    for cell in cells.all(@width) key (cell.row, cell.column) { <Tile play={play} cell={cell}/> }
+    for cell in cells.all(@width) key (cell.row, cell.column) {
+      <Tile play={play} cell={cell} is_ancestor={@lineage.has(cell)}/>
+    }
+    <Lineage cell={play.selected} wheel={play.game.wheel()}/>
     for cell in play.spotlit key (cell.row, cell.column) {
       <polygon
         class="spotlight"
@@ -62,13 +68,15 @@ view Margins(play: session) {
   </g>
 }
 
-view Tile(play: session, cell: Cell) {
+view Tile(play: session, cell: Cell, is_ancestor: Bool) {
   live prices = play.game.puzzle.prices
   live is_selected = play.selected == cell
 
   <g
     id="cell-{cell.row}-{cell.column}"
     class="tile"
+    class.ancestor={is_ancestor}
+    data-cell="{cell.row}-{cell.column}"
     class.stone={not @prices.sells(cell)}
     transform={translation_to(cell)}
     role="button"

@@ -1,6 +1,7 @@
 // The screen for one puzzle.
 import ./board { Board }
 import ./controls { Controls }
+import ./inspector { Inspector }
 import ./notices { Notices }
 import ./purse { Purse }
 import ./result { Result }
@@ -8,7 +9,7 @@ import ./rules/levels { PuzzleId }
 import ./rules/score
 import ./rules/wheel { Wheel }
 import ./session { session }
-import ./swatch { Swatch }
+import ./swatch { Equation }
 
 pub view Play(id: PuzzleId) {
   live play = session(id)
@@ -25,6 +26,7 @@ pub view Play(id: PuzzleId) {
       } else {
         <div class="dock"><Controls play={@play}/><Notices play={@play}/></div>
       }
+      <Inspector game={@play.game} cell={@play.selected}/>
     </div>
   </main>
 }
@@ -34,8 +36,6 @@ view Rule(wheel: Wheel) {
 
   <p class="rule">
     "Each cell is the sum of the two above it, wrapping after {wheel.word} colors: "
-    <span class="equation">
-      <Swatch color={@last}/>" + "<Swatch color={1}/>" = "<Swatch color={wheel.add(@last, 1)}/>
-    </span>
+    <Equation left={@last} right={1} total={wheel.add(@last, 1)}/>
   </p>
 }

@@ -8,3 +8,9 @@ pub view Swatch(color: Color?) {
     <span class="swatch blank">"?"</span>
   }
 }
+
+pub view Equation(left: Color?, right: Color?, total: Color?) {
+  <span class="equation">
+    <Swatch color={left}/>" + "<Swatch color={right}/>" = "<Swatch color={total}/>
+  </span>
+}
