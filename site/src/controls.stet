@@ -8,7 +8,17 @@ pub view Controls(play: session) {
 
   <section class="controls" aria-label="Controls">
     <Pencils play={play}/>
-    <div class="moves"><BuyButton play={play}/></div>
+    <div class="moves">
+      <BuyButton play={play}/>
+      <button
+        data-tip={
+          if not play.game.has_used_hints { "Hints cost no coins, but give up the third star" }
+        }
+        on.click={play.ask_for_hint()}
+      >
+        <Icon name={icons.lightbulb}/>"Hint"
+      </button>
+    </div>
     <button class.primary={play.game.answer() is not none} on.click={play.name_top_row()}>
       {if @is_guess { "Guess the top row" } else { "Name the top row" }}
     </button>

@@ -11,8 +11,8 @@
 }
 
 .caution { --tone: var(--alarm) }
-p { margin: 0 }
-strong { color: var(--tone) }
+.notice :global(p) { margin: 0 }
+.notice :global(strong) { color: var(--tone) }
 .choices { display: flex; flex-wrap: wrap; gap: 0.5rem }
 
 @media (width < 56rem) {

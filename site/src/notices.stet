@@ -1,4 +1,5 @@
 // What the page says about the player's last move.
+import ./advice { Advice }
 import ./rules/cells { Cell }
 import ./rules/game { Game, Verdict }
 import ./session { session }
@@ -10,6 +11,7 @@ pub view Notices(play: session) {
     match play.notice {
       some(:already_follows(cell)) => <Warning play={play} cell={cell}/>
       some(:answered(verdict)) => <Refusal game={play.game} verdict={verdict}/>
+      some(:hint(hint)) => <div class="notice"><Advice play={play} hint={hint}/></div>
       none => {}
     }
   </div>

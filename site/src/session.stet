@@ -3,11 +3,12 @@ import extra/undo
 import ./rules/cells { Cell }
 import ./rules/dealer { deal }
 import ./rules/game { Game, Marks, Verdict }
+import ./rules/hints { Hint }
 import ./rules/levels { PuzzleId }
 import ./rules/wheel { Color }
 
 // What the page has to say about the player's last move.
-pub type Notice = already_follows(Cell) | answered(Verdict)
+pub type Notice = already_follows(Cell) | answered(Verdict) | hint(Hint)
 
 pub helper session(id: PuzzleId) {
   pub var game = Game(deal(id))
@@ -20,6 +21,7 @@ pub helper session(id: PuzzleId) {
   pub live spotlit: List<Cell> = match @notice {
     some(:already_follows(cell)) => @game.knowledge.recipe(cell).map(part => part.cell)
     some(:answered(:contradicts(cell, _))) => [cell]
+    some(:hint(:deduce(step))) => step.grounds()
     else => if @shows_target { @game.puzzle.target_cells } else { [] }
   }
 
@@ -84,6 +86,15 @@ pub helper session(id: PuzzleId) {
     } else {
       @notice = :answered(verdict)
     }
+  }
+
+  pub fn ask_for_hint() {
+    if @game.is_won { return }
+    hint = hints.next(@game)
+    @game.note_hint()
+    finish_move()
+    @selected = hint.subject() else @selected
+    @notice = :hint(hint)
   }
 
   pub fn show_target(is_shown: Bool) { @shows_target = is_shown }
