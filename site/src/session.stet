@@ -1,17 +1,20 @@
 // The state of the puzzle that's on the screen, and all that a player can do to it.
+import storage
 import extra/undo
 import ./rules/cells { Cell }
 import ./rules/dealer { deal }
 import ./rules/game { Game, Marks, Verdict }
 import ./rules/hints { Hint }
 import ./rules/levels { PuzzleId }
+import ./rules/saved { SavedGame }
 import ./rules/wheel { Color }
 
 // What the page has to say about the player's last move.
 pub type Notice = already_follows(Cell) | answered(Verdict) | hint(Hint)
 
 pub helper session(id: PuzzleId) {
-  pub var game = Game(deal(id))
+  live saved = storage.slot("game:{id.text()}", SavedGame {}, on.outside_change: catch_up())
+  pub var game = @saved.value.resume(deal(id))
   pub var selected = Cell(id.level.width - 1, 0)
   pub var notice: Notice? = none
   pub var shows_target = false
@@ -99,5 +102,15 @@ pub helper session(id: PuzzleId) {
 
   pub fn show_target(is_shown: Bool) { @shows_target = is_shown }
 
-  fn finish_move() { @notice = none }
+  fn finish_move() {
+    @notice = none
+    @saved.set(SavedGame.of(@game))
+  }
+
+  // Another tab has made a move in this puzzle.
+  fn catch_up() {
+    @game = @saved.value.resume(@game.puzzle)
+    @notice = none
+    @history.clear()
+  }
 }

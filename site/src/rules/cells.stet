@@ -1,4 +1,5 @@
 // Places in a triangle that stands on its point. Row 0 is the top one, and the widest.
+import json { Json }
 
 // No puzzle comes near this limit. It leaves room for the wide pattern that a winner is shown.
 pub const max_width = 100
@@ -8,6 +9,7 @@ pub type Position = Int where 0 <= it < max_width
 
 // A cell is made from the cells at `column` and `column + 1` in the row above it.
 pub data Cell { row: Position, column: Position }
+pub Cell is Json
 
 pub fn Cell.new(row: Position, column: Position) -> Cell { Cell { row, column } }
 
