@@ -34,8 +34,8 @@
 h2, h3 { font-family: var(--font-heading) }
 body { background: var(--night) }
 dialog { background: var(--panel); color: var(--ink) }
-button:where(:not(.ghost, .primary, .link, .plain)) { background: var(--cover) }
-button:where(:not(.ghost, .primary, .link, .plain):enabled:hover) { background: var(--cover-edge) }
+:where(button, .button):where(:not(.ghost, .primary, .link, .plain)) { background: var(--cover) }
+:where(button, .button):where(:not(.ghost, .primary, .link, .plain):not(:disabled):hover) { background: var(--cover-edge) }
 
 /* Each color also carries its digit, so nobody has to tell them apart by hue. */
 .color-0 { --color: #6f8bff }

@@ -9,6 +9,8 @@ header {
 }
 
 h1 { margin: 0 auto 0 0; font-size: 1.6rem; font-weight: 600; letter-spacing: 0 }
+nav { display: flex; align-items: center; gap: 0.15rem }
+#level { white-space: nowrap }
 
 @media (width < 56rem) {
   header { gap: 0.15rem; height: 3.75rem; padding-inline: 0.75rem }

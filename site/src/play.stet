@@ -22,7 +22,7 @@ pub view Play(id: PuzzleId) {
     <div class="side">
       <Purse game={@play.game}/>
       if score.grade(@play.game) is some(grade) {
-        <Result play={@play} grade={grade}/>
+        <Result play={@play} id={id} grade={grade}/>
       } else {
         <div class="dock"><Controls play={@play}/><Notices play={@play}/></div>
       }

@@ -1,11 +1,13 @@
 // What takes the place of the controls once the top row is named.
+import ./journey { address_of }
 import ./rules/game { Game }
+import ./rules/levels { PuzzleId }
 import ./rules/score { Grade }
 import ./session { session }
 import ./stars { StarRow }
 import ./words { coins }
 
-pub view Result(play: session, grade: Grade) {
+pub view Result(play: session, id: PuzzleId, grade: Grade) {
   <section class="result panel" aria-label="Result">
     <div class="heading">
       <h2 id="headline" tabindex="-1">{headline(grade)}</h2>
@@ -22,7 +24,19 @@ pub view Result(play: session, grade: Grade) {
       "Show the target’s cells"
     </label>
     if play.shows_target { <p id="receipt">{receipt(play.game)}</p> }
+    <Onward id={id}/>
   </section>
+}
+
+view Onward(id: PuzzleId) {
+  <div class="onward">
+    <a class="button" href={address_of(id.next())}>"Another {id.level.title}"</a>
+    if id.level.next() is some(level) {
+      <a class="button primary" href={address_of(journey.progress.latest_in(level))}>
+        "On to {level.title}"
+      </a>
+    }
+  </div>
 }
 
 table headline(grade: Grade) -> Str {

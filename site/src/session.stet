@@ -1,12 +1,15 @@
 // The state of the puzzle that's on the screen, and all that a player can do to it.
 import storage
 import extra/undo
+import ./journey
 import ./rules/cells { Cell }
 import ./rules/dealer { deal }
 import ./rules/game { Game, Marks, Verdict }
 import ./rules/hints { Hint }
 import ./rules/levels { PuzzleId }
+import ./rules/progress { Win }
 import ./rules/saved { SavedGame }
+import ./rules/score
 import ./rules/wheel { Color }
 
 // What the page has to say about the player's last move.
@@ -83,7 +86,8 @@ pub helper session(id: PuzzleId) {
   pub fn name_top_row() {
     verdict = @game.name_top_row()
     finish_move()
-    if verdict == :right {
+    if score.grade(@game) is some(grade) {
+      journey.record(Win { id, stars: grade.stars })
       @history.clear()
       Window.focus("headline")
     } else {

@@ -1,4 +1,5 @@
 // The kinds of puzzle, and the names that pick out one triangle of a kind.
+import json { Json }
 import ./cells { Width }
 import ./wheel { Wheel }
 
@@ -23,6 +24,12 @@ pub type Number = Int where 1 <= it <= last_number
 
 // The same id gives everyone the same puzzle.
 pub data PuzzleId { level: Level, number: Number }
+pub PuzzleId is Json
+pub Level is Json
+
+pub fn PuzzleId.previous(self) -> PuzzleId? {
+  PuzzleId { level: @level, number: try Number.of(@number - 1) }
+}
 
 pub fn PuzzleId.next(self) -> PuzzleId {
   PuzzleId { level: @level, number: @number % last_number + 1 }

@@ -1,0 +1,53 @@
+import test_tabs { css, open_tab }
+import ./player { buy, open_clover, text_of, win_clover }
+
+with test_tabs
+
+test "a newcomer starts on the smallest puzzle, and comes back to the one that they left" {
+  tab = open_tab("/")
+  expect tab.address() == "/?puzzle=spark-1" and tab.count(css(".tile")) == 10
+  tab.click("Spark 1")
+  tab.click(css("#level-rose"))
+  tab.click("Next puzzle")
+  expect text_of(tab, ".pencil") == "0|1|2|3|4" and text_of(tab, "#target") == "180"
+  expect open_tab("/").address() == "/?puzzle=rose-2"
+}
+
+test "each puzzle keeps its own game, and its own warning" {
+  tab = open_clover()
+  expect not tab.is_visible("Previous puzzle")
+  buy(tab, [(6, 0), (5, 0), (5, 1)])
+  tab.click("Next puzzle")
+  expect text_of(tab, "#spent") == "0" and tab.count(css(".notice")) == 0
+  tab.click("Previous puzzle")
+  expect text_of(tab, "#spent") == "7"
+  tab.back()
+  expect text_of(tab, "#level") == "Clover 2" and text_of(tab, "#spent") == "0"
+}
+
+test "a tab stays on its puzzle when another moves on" {
+  first = open_tab("/")
+  _ = open_clover()
+  expect text_of(first, "#level") == "Spark 1"
+}
+
+test "a broken link says so" {
+  tab = open_tab("/?puzzle=clover-0")
+  expect tab.has_text(css(".toast"), "That link doesn’t name a puzzle")
+  expect tab.address() == "/?puzzle=spark-1"
+}
+
+test "the picker shows each level's best stars and its wins" {
+  tab = open_clover()
+  win_clover(tab)
+  tab.click("Another Clover")
+  buy(tab, List.filled_by(7, column => (0, column)))
+  tab.click("Name the top row")
+  tab.reload()
+  tab.click("On to Mosaic")
+  tab.click("Mosaic 1")
+  expect text_of(tab, "#level-clover small") == "3 colors, 7 wide|2 won"
+  expect tab.count(css("#level-clover .earned")) == 3 and tab.count(css(".picker .earned")) == 3
+  tab.click(css("#level-clover"))
+  expect text_of(tab, "#level") == "Clover 2" and tab.count(css(".picker")) == 0
+}

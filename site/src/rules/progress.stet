@@ -1,0 +1,34 @@
+// Where a player has got to, and the stars that they've earned.
+import json { Json }
+import ./levels { Level, PuzzleId }
+import ./score { Stars }
+
+pub data Win { id: PuzzleId, stars: Stars }
+pub Win is Json
+
+// `opened` has the latest puzzle of each level that's been tried, with the most recent one last.
+pub data Progress { opened: List<PuzzleId> = [], wins: List<Win> = [] }
+pub Progress is Json
+
+pub fn Progress.latest(self) -> PuzzleId {
+  @opened.last() else PuzzleId { level: :spark, number: 1 }
+}
+
+pub fn Progress.latest_in(self, level: Level) -> PuzzleId {
+  @opened.first_where(id => id.level == level) else PuzzleId { level, number: 1 }
+}
+
+pub fn Progress.open(edit self, id: PuzzleId) {
+  @opened.retain(other => other.level != id.level)
+  @opened.push(id)
+}
+
+pub fn Progress.record(edit self, win: Win) {
+  if not @wins.any(other => other.id == win.id) { @wins.push(win) }
+}
+
+pub fn Progress.wins_in(self, level: Level) -> Int { @wins.count(win => win.id.level == level) }
+
+pub fn Progress.best_in(self, level: Level) -> Stars {
+  @wins.filter(win => win.id.level == level).map(win => win.stars).max() else 0
+}
