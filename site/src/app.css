@@ -14,5 +14,6 @@ nav { display: flex; align-items: center; gap: 0.15rem }
 
 @media (width < 56rem) {
   header { gap: 0.15rem; height: 3.75rem; padding-inline: 0.75rem }
+  .words { display: none }
   h1 { font-size: 1.05rem; line-height: 1.1 }
 }

@@ -1,24 +1,33 @@
 import icons { Icon }
 import widgets/toasts { ToastList }
 import widgets/tooltips { Tooltips }
+import ./help { Help }
 import ./journey
 import ./level_picker { LevelPicker }
 import ./play { Play }
 import ./rules/levels { PuzzleId }
 
 view Page() {
-  var is_picking = false
+  <Play key={journey.current.text()} id={journey.current}><Header id={journey.current}/></Play>
+  <Tooltips/>
+  <ToastList/>
+}
 
-  <div class="page dark">
-    <header>
-      <h1>"The Triangle’s Top Row"</h1>
-      <Stepper id={journey.current} on.pick={@is_picking = true}/>
-    </header>
-    <Play key={journey.current.text()} id={journey.current}/>
-    if @is_picking { <LevelPicker on.close={@is_picking = false}/> }
-    <Tooltips/>
-    <ToastList/>
-  </div>
+view Header(id: PuzzleId) {
+  var is_picking = false
+  var is_helping = false
+
+  <header>
+    <h1>"The Triangle’s Top Row"</h1>
+    <Stepper id={id} on.pick={@is_picking = true}/>
+    <button class="ghost" aria-label="How to play" on.click={@is_helping = true}>
+      <Icon name={icons.circle_question_mark}/><span class="words">"How to play"</span>
+    </button>
+  </header>
+  if @is_picking { <LevelPicker on.close={@is_picking = false}/> }
+  if @is_helping {
+    <Help wheel={id.level.wheel} on.close={@is_helping = false}/>
+  }
 }
 
 view Stepper(id: PuzzleId, on.pick) {

@@ -84,6 +84,7 @@ view Tile(play: session, cell: Cell, is_ancestor: Bool) {
     aria-label={words.cell_label(play.game, cell)}
     aria-current={if @is_selected { "true" }}
     on.click={play.select(cell)}
+    on.keydown.enter={play.select(cell)}
   >
     <polygon class="cover" points={hexagon}/>
     if @prices.sells(cell) {

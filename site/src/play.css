@@ -16,7 +16,6 @@
 }
 
 .frame { display: flex; align-items: center; min-height: 0 }
-.rule { margin: 0; color: var(--soft-ink); text-align: center }
 .side { display: flex; flex-direction: column; gap: 1rem }
 
 /* On a phone everything is in one column, and the controls stay within a thumb's reach. */
@@ -24,7 +23,6 @@
   .play { display: flex; flex-direction: column; gap: 0.75rem; min-height: calc(100dvh - 3.75rem); padding: 0 0.75rem }
   .stage { position: static; height: auto }
   .frame { margin-inline: -0.5rem }
-  .rule { font-size: 0.875rem }
   .side { display: contents }
   .side > :global(.purse) { order: -1 }
 

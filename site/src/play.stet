@@ -1,41 +1,46 @@
 // The screen for one puzzle.
+import widgets/shortcuts
 import ./board { Board }
+import ./briefing { Briefing }
 import ./controls { Controls }
 import ./inspector { Inspector }
+import ./keys
 import ./notices { Notices }
 import ./purse { Purse }
 import ./result { Result }
 import ./rules/levels { PuzzleId }
 import ./rules/score
-import ./rules/wheel { Wheel }
 import ./session { session }
-import ./swatch { Equation }
 
-pub view Play(id: PuzzleId) {
+// The header comes in as `children`, since only the outermost element hears every key.
+pub view Play(id: PuzzleId, children: view()) {
   live play = session(id)
+  live commands = keys.commands(id.level.wheel)
+  var listener = shortcuts.Listener()
 
-  <main class="play">
-    <div class="stage">
-      <Rule wheel={id.level.wheel}/>
-      <div class="frame"><Board play={@play}/></div>
-    </div>
-    <div class="side">
-      <Purse game={@play.game}/>
-      if score.grade(@play.game) is some(grade) {
-        <Result play={@play} id={id} grade={grade}/>
-      } else {
-        <div class="dock"><Controls play={@play}/><Notices play={@play}/></div>
-      }
-      <Inspector game={@play.game} cell={@play.selected}/>
-    </div>
-  </main>
+  <div
+    class="page"
+    on.keydown={if @listener.press(event, @commands) is some(action) { keys.run(action, @play) }}
+  >
+    children()
+    <Table play={@play} id={id}/>
+  </div>
 }
 
-view Rule(wheel: Wheel) {
-  live last = wheel.size - 1
-
-  <p class="rule">
-    "Each cell is the sum of the two above it, wrapping after {wheel.word} colors: "
-    <Equation left={@last} right={1} total={wheel.add(@last, 1)}/>
-  </p>
+view Table(play: session, id: PuzzleId) {
+  <main class="play">
+    <div class="stage">
+      <Briefing level={id.level}/>
+      <div class="frame"><Board play={play}/></div>
+    </div>
+    <div class="side">
+      <Purse game={play.game}/>
+      if score.grade(play.game) is some(grade) {
+        <Result play={play} id={id} grade={grade}/>
+      } else {
+        <div class="dock"><Controls play={play}/><Notices play={play}/></div>
+      }
+      <Inspector game={play.game} cell={play.selected}/>
+    </div>
+  </main>
 }

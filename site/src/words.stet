@@ -16,9 +16,9 @@ pub fn cell_name(cell: Cell) -> Text {
 
 pub fn coins(count: Int) -> Text { count.with_noun("coin", "coins") }
 
-pub fn listed(items: [Text]) -> Text {
+pub fn listed(items: [Text], last_joint: Str = "and") -> Text {
   if items.size < 2 { return items.join("") }
-  "{items[..items.size - 1].join(", ")} and {items[items.size - 1]}"
+  "{items[..items.size - 1].join(", ")} {last_joint} {items[items.size - 1]}"
 }
 
 expect listed(["A"]) == "A" and listed(["A", "B", "C"]) == "A, B and C"

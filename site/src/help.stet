@@ -1,0 +1,52 @@
+// The dialog that explains the game.
+import icons { Icon }
+import widgets/dialog { Dialog }
+import widgets/shortcuts
+import ./keys
+import ./rules/wheel { Wheel }
+import ./stars { StarRow }
+import ./swatch { Equation }
+
+pub view Help(wheel: Wheel, on.close) {
+  <Dialog class="help" aria-label="How to play" on.close={on.close()}>
+    <header>
+      <h2>"How to play"</h2>
+      <button class="ghost icon" aria-label="Close" on.click={on.close()}>
+        <Icon name={icons.x}/>
+      </button>
+    </header>
+    <p>
+      "Each cell is the sum of the two above it, and sums wrap round like a clock. With three colors, "
+      <Equation left={2} right={2} total={1}/>
+      ". So any two cells of a sum give you the third."
+    </p>
+    <ol>
+      <li>
+        <strong>"Uncover"</strong>
+        " a few cells. Deep ones are cheap, and you’re warned before you pay for one that you could work out."
+      </li>
+      <li>
+        <strong>"Pencil in"</strong>
+        " what follows. That’s free, and a red sign marks any sum that doesn’t add up."
+      </li>
+      <li><strong>"Name the top row,"</strong>" and watch the pattern fill in."</li>
+    </ol>
+    <h3>"Stones and leaps"</h3>
+    <p>
+      "A hatched cell is stone, which you can pencil but not buy. To get past a row of them, leap. "
+      "A cell is also the sum of the two that are 2, 4 or 8 rows up its diagonals with two colors, 3 or 9 rows with three, and 5 with five. "
+      "Select a deep cell to see its leaps."
+    </p>
+    <h3>"Stars"</h3>
+    <p>"The target is the price of the cheapest cells that determine the whole top row."</p>
+    <ul>
+      <li><StarRow stars={3}/>"Be certain for the target price, with no hints."</li>
+      <li><StarRow stars={2}/>"Be certain for at most a quarter more."</li>
+      <li><StarRow stars={1}/>"Name the row at any price, or by a guess."</li>
+    </ul>
+    <div class="keyboard">
+      <h3>"Keys"</h3>
+      <shortcuts.Sheet commands={keys.commands(wheel)}/>
+    </div>
+  </Dialog>
+}

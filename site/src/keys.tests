@@ -1,0 +1,44 @@
+import test_tabs { BrowserTab, css, open_tab }
+import ./player { cell, digits_in, open_clover, places_of, text_of }
+
+with test_tabs
+
+fn press_all(tab: BrowserTab, keys: Str) {
+  for key in keys.split(' ') { tab.press(key) }
+}
+
+// Spark 1 is 1110 001 01 1.
+test "a whole game can be played from the keyboard" {
+  tab = open_tab("/")
+  press_all(tab, "u up u up u up u")
+  expect digits_in(tab, ".face") == ".1.. .0. 0. 1"
+  press_all(tab, "left 1 right right 1 right 1 backspace 0 n")
+  expect digits_in(tab, ".face") == "1110 001 01 1"
+}
+
+test "the arrows stop at the edges, and take the focus with them" {
+  tab = open_clover()
+  press_all(tab, "down left right")
+  expect places_of(tab, "[aria-current]") == ["6-0"]
+  press_all(tab, "up up up up up up up")
+  expect places_of(tab, "[aria-current]") == ["0-3"] and tab.is_focused(cell(0, 3))
+  press_all(tab, "right right right right down")
+  expect places_of(tab, "[aria-current]") == ["1-5"]
+}
+
+test "keys can't get past the warning, or pencil a color that the puzzle lacks" {
+  tab = open_clover()
+  press_all(tab, "u up u left u u u")
+  expect tab.is_visible("Pay 5 coins anyway") and text_of(tab, "#spent") == "7"
+  press_all(tab, "2 4 1 ctrl+z")
+  expect text_of(tab, ".mark") == "2"
+}
+
+test "keys do nothing to the game while the help is open" {
+  tab = open_clover()
+  tab.click("How to play")
+  press_all(tab, "u escape")
+  expect text_of(tab, "#spent") == "0" and tab.count(css(".help")) == 0
+  tab.press("u")
+  expect text_of(tab, "#spent") == "2"
+}
