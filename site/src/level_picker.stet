@@ -2,6 +2,7 @@
 import icons { Icon }
 import widgets/dialog { Dialog }
 import ./journey
+import ./rules/cells
 import ./rules/levels { Level }
 import ./rules/triangle { Triangle }
 import ./stars { StarRow }
@@ -34,7 +35,7 @@ view LevelCard(level: Level, on.choose) {
   >
     <Weave
       triangle={Triangle.from_one(level.wheel, level.width, level.width / 2)}
-      depth={level.width}
+      shown={cells.all(level.width)}
     />
     <strong>{level.title}</strong>
     <small>"{level.wheel.size} colors, {level.width} wide"</small>

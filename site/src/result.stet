@@ -1,5 +1,10 @@
 // What takes the place of the controls once the top row is named.
+import browser { window }
+import icons { Icon }
+import router
+import widgets/toasts
 import ./journey { address_of }
+import ./keepsake { Keepsake }
 import ./rules/game { Game }
 import ./rules/levels { PuzzleId }
 import ./rules/score { Grade }
@@ -14,6 +19,7 @@ pub view Result(play: session, id: PuzzleId, grade: Grade) {
       <StarRow stars={grade.stars}/>
     </div>
     <p id="verdict">{verdict(play.game, grade)}</p>
+    <Keepsake hidden={play.game.puzzle.hidden}/>
     <label>
       <input
         type="checkbox"
@@ -25,7 +31,20 @@ pub view Result(play: session, id: PuzzleId, grade: Grade) {
     </label>
     if play.shows_target { <p id="receipt">{receipt(play.game)}</p> }
     <Onward id={id}/>
+    <button class="ghost" on.click={await copy_challenge(play.game, id)}>
+      <Icon name={icons.link}/>"Copy a challenge for a friend"
+    </button>
   </section>
+}
+
+fn copy_challenge(game: Game, id: PuzzleId) {
+  challenge = "I found the top row of {id.level.title} {id.number} for {coins(game.spent())}. "
+    + "The target is {game.puzzle.target_price}. {window.origin}{router.url}"
+  if await Clipboard.write(challenge) {
+    toasts.show("Copied.", kind: :success)
+  } else {
+    toasts.show("This browser wouldn’t copy it.", kind: :error)
+  }
 }
 
 view Onward(id: PuzzleId) {

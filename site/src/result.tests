@@ -65,3 +65,27 @@ test "a guess says what it risks, is fined once, and wins one star" {
   tab.click("Guess the top row")
   expect text_of(tab, "#headline") == "A lucky guess" and tab.count(css(".result .earned")) == 1
 }
+
+test "the keepsake draws the top row, and ends in two copies of it" {
+  tab = open_clover()
+  win_clover(tab)
+
+  // The row's only 2 is its third cell. Rows are 52 apart, and cells 60.
+  twos = (tab.attribute(css(".keepsake .color-2"), "d") else "").split('M').list()
+  expect twos.filter(dot => dot.ends_with(" 84h0")) == ["1792 84h0"]
+  expect twos.filter(dot => dot.ends_with(" 1488h0")) == ["982 1488h0", "2602 1488h0"]
+  expect tab.has_text(css(".keepsake"), "After 27 rows")
+}
+
+test "a challenge has the price and a link, but not the answer" {
+  tab = open_clover()
+  buy(tab, clover_target + [(0, 0)])
+  tab.click("Pay 20 coins anyway")
+  pencil_top(tab, clover_top)
+  tab.click("Name the top row")
+  tab.click("Copy a challenge for a friend")
+  copied = tab.copied() else ""
+  (words, link) = copied.cut_text(" http")
+  expect words == "I found the top row of Clover 1 for 105 coins. The target is 85."
+  expect link is some(rest) and rest.ends_with("/?puzzle=clover-1")
+}

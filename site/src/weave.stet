@@ -1,27 +1,29 @@
-// A small picture of a triangle's first rows, with a dot for each cell.
+// A small picture of part of a triangle, with a dot for each cell.
 import ./geometry { x_of, y_of }
 import ./rules/cells { Cell }
 import ./rules/triangle { Triangle }
 import ./rules/wheel { Color }
 
-pub view Weave(triangle: Triangle, depth: Int) {
-  corner = Cell(0, 0)
+const dot_radius = 30
 
-  <svg
-    class="weave"
-    viewBox="{x_of(corner) - 30} {y_of(corner) - 30} {60 * triangle.width} {52 * depth + 8}"
-    aria-hidden="true"
-  >
+pub view Weave(triangle: Triangle, shown: List<Cell>) {
+  <svg class="weave" viewBox={frame(shown)} aria-hidden="true">
     for color in 0..triangle.wheel.size {
-      <path class="color-{color}" d={dots(triangle, depth, color)}/>
+      <path class="color-{color}" d={dots(triangle, shown, color)}/>
     }
   </svg>
 }
 
+fn frame(shown: [Cell]) -> Text {
+  (xs, ys) = (shown.map(x_of), shown.map(y_of))
+  (left, top) = ((xs.min() else 0) - dot_radius, (ys.min() else 0) - dot_radius)
+  "{left} {top} {(xs.max() else 0) + dot_radius - left} {(ys.max() else 0) + dot_radius - top}"
+}
+
 // A line of no length is drawn as a dot, so one path does for all the cells of a color.
-fn dots(triangle: Triangle, depth: Int, color: Color) -> Text {
-  cells.all(triangle.width)
-    .filter(cell => cell.row < depth and triangle.at(cell) == color)
+fn dots(triangle: Triangle, shown: [Cell], color: Color) -> Text {
+  shown
+    .filter(cell => triangle.at(cell) == color)
     .map(cell => "M{x_of(cell)} {y_of(cell)}h0")
     .join("")
 }
