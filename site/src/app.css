@@ -13,7 +13,7 @@ nav { display: flex; align-items: center; gap: 0.15rem }
 #level { white-space: nowrap }
 
 @media (width < 56rem) {
-  header { gap: 0.15rem; height: 3.75rem; padding-inline: 0.75rem }
+  header { gap: 0.15rem; height: 3.25rem; padding-inline: 0.75rem }
   .words { display: none }
   h1 { font-size: 1.05rem; line-height: 1.1 }
 }

@@ -15,7 +15,7 @@ polygon { stroke-linejoin: round }
 .letter { fill: var(--ink); font: 600 16px var(--font-heading) }
 .row-number { fill: var(--faint-ink); font-size: 12px }
 
-.tile { cursor: pointer; outline: none }
+.tile { cursor: pointer; outline: none; transition: opacity 0.3s }
 .cover { fill: var(--cover); stroke: var(--cover-edge); stroke-width: 1.5; transition: fill 0.15s, stroke 0.15s }
 .board .tile:hover .cover { stroke: var(--ink) }
 
@@ -25,8 +25,8 @@ polygon { stroke-linejoin: round }
 .grain { fill: url(#hatching) }
 .hatch { stroke: var(--faint-ink); stroke-opacity: 0.3; stroke-width: 1.5 }
 
-.price circle { fill: none; stroke: var(--coin); stroke-opacity: 0.4 }
-.price text { fill: var(--coin); font-size: 14px; font-weight: 600 }
+.price circle { fill: #4d4330; stroke: #a38d58; stroke-width: 1.5 }
+.price text { fill: #f6e6bb; font-size: 14px; font-weight: 600 }
 
 .cursor { fill: none; stroke: white; stroke-width: 2.5; pointer-events: none }
 
@@ -54,6 +54,15 @@ polygon { stroke-linejoin: round }
   stroke-width: 3;
   filter: drop-shadow(0 0 4px var(--spotlight));
   pointer-events: none;
+}
+
+.dimmed { opacity: 0.3 }
+
+/* A phone draws the board small, so its small print is made larger. */
+@media (width < 36rem) {
+  .price { scale: 1.3 }
+  .letter { font-size: 20px }
+  .row-number { font-size: 16px }
 }
 
 @keyframes turn-over {

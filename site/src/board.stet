@@ -5,11 +5,12 @@ import ./rules/ancestors
 import ./rules/cells { Cell }
 import ./rules/clashes
 import ./rules/game { Game }
+import ./rules/levels { Level }
 import ./rules/sums { Sum }
 import ./session { session }
 import ./words
 
-pub view Board(play: session) {
+pub view Board(play: session, level: Level) {
   live width = play.game.width()
   live lineage = Set.of(ancestors.of(play.selected, play.game.wheel()).map(it => it.cell))
   live broken = clashes.find(play.game)
@@ -36,7 +37,7 @@ pub view Board(play: session) {
     for cell in cells.all(@width) key (cell.row, cell.column) {
       <Tile play={play} cell={cell} is_ancestor={@lineage.has(cell)}/>
     }
-    <Lineage cell={play.selected} wheel={play.game.wheel()}/>
+    if play.spotlit.is_empty() { <Lineage cell={play.selected} level={level}/> }
     for cell in play.spotlit key (cell.row, cell.column) {
       <polygon
         class="spotlight"
@@ -77,6 +78,7 @@ view Tile(play: session, cell: Cell, is_ancestor: Bool) {
     class="tile"
     class.ancestor={is_ancestor}
     data-cell="{cell.row}-{cell.column}"
+    class.dimmed={play.shows_target and not play.spotlit.has(cell)}
     class.stone={not @prices.sells(cell)}
     transform={translation_to(cell)}
     role="button"

@@ -1,4 +1,4 @@
-import test_tabs { css }
+import test_tabs { css, open_tab }
 import ./player { cell, digits_in, open_clover, text_of }
 
 with test_tabs
@@ -18,4 +18,9 @@ test "a click selects a cell, and buys nothing" {
   tab.double_click(cell(1, 2))
   expect tab.attribute(css(".tile[aria-current]"), "id") == "cell-1-2"
   expect text_of(tab, "#spent") == "0"
+}
+
+test "play starts on the cheapest cell, even where the point is stone" {
+  tab = open_tab("/?puzzle=beacon-1")
+  expect tab.name_of(css(".tile[aria-current]")) == "Row 9, cell 3: 7 coins"
 }

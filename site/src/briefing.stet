@@ -1,7 +1,6 @@
 // The two lines above the board, which say all that a player needs in order to start.
 import ./rules/cells { Cell }
 import ./rules/levels { Level }
-import ./rules/sums
 import ./swatch { Equation }
 import ./words
 
@@ -18,11 +17,11 @@ pub view Briefing(level: Level) {
 }
 
 fn aim(level: Level) -> Text {
-  if level.stone_rows == 0 {
-    return "Uncover cheap cells, pencil in what follows, and work back to the top row."
+  leaps = level.sums_making(Cell(level.width - 1, 0)).filter(sum => sum.is_leap())
+  if leaps.is_empty() {
+    return "The coins are prices. Uncover cheap cells, pencil in what follows, and work back to the top row."
   }
 
-  leaps = sums.making(Cell(level.width - 1, 0), level.wheel).filter(sum => sum.is_leap())
   reaches = words.listed(leaps.map(sum => "{sum.reach}"), last_joint: "or")
-  "Leap over the stones: a cell is also the sum of the two {reaches} rows up its diagonals."
+  "To leap the stones, go {reaches} rows up a cell’s two diagonals. Those cells add up to it too."
 }

@@ -6,7 +6,8 @@ with test_tabs
 test "the briefing gives the level's own sum and leaps" {
   expect text_of(open_tab("/?puzzle=prism-1"), "#rule")
     == "Each cell is the sum of the two above it, wrapping after five colors: 4 + 1 = 0"
-  expect text_of(open_tab("/?puzzle=ember-1"), "#aim").contains("the two 2 or 4 rows up")
-  expect text_of(open_tab("/?puzzle=beacon-1"), "#aim").contains("the two 2, 4 or 8 rows up")
-  expect text_of(open_tab("/?puzzle=mosaic-1"), "#aim").contains("the two 5 rows up")
+  expect text_of(open_tab("/?puzzle=ember-1"), "#aim").contains("go 2 or 4 rows up")
+  expect text_of(open_tab("/?puzzle=beacon-1"), "#aim").contains("go 2, 4 or 8 rows up")
+  expect text_of(open_tab("/?puzzle=mosaic-1"), "#aim").contains("go 5 rows up")
+  expect text_of(open_tab("/?puzzle=sprig-1"), "#aim").starts_with("The coins are prices.")
 }

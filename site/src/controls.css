@@ -1,5 +1,6 @@
 .controls { display: grid; gap: 0.6rem }
-.moves { display: flex; gap: 0.5rem }
+.moves { display: flex; flex-wrap: wrap; gap: 0.6rem }
+.name { width: 100% }
 button { min-height: 2.75rem }
 
 .buy { flex: 1 }
@@ -30,4 +31,10 @@ button { min-height: 2.75rem }
   .pencil :global(svg) { display: none }
 }
 
-#risk { margin: 0; color: var(--soft-ink); font-size: 0.875rem; text-align: center }
+@media (width < 56rem) {
+  .controls { gap: 0.45rem }
+  .moves { flex-wrap: nowrap; gap: 0.35rem }
+  .moves button { gap: 0.25rem; padding-inline: 0.55rem; font-size: 0.9rem }
+  .name { flex: none; width: auto }
+  .roomy { display: none }
+}

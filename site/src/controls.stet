@@ -4,29 +4,24 @@ import ./session { session }
 import ./words
 
 pub view Controls(play: session) {
-  live is_guess = play.game.answer() is not none and not play.game.is_certain()
+  live verb = if play.game.is_guessing() { "Guess" } else { "Name" }
 
   <section class="controls" aria-label="Controls">
     <Pencils play={play}/>
     <div class="moves">
       <BuyButton play={play}/>
-      <button
-        data-tip={
-          if not play.game.has_used_hints { "Hints cost no coins, but give up the third star" }
-        }
-        on.click={play.ask_for_hint()}
-      >
+      <button data-tip="Hints are free, but cost you the third star" on.click={play.ask_for_hint()}>
         <Icon name={icons.lightbulb}/>"Hint"
       </button>
+      <button
+        class="name"
+        class.primary={play.game.answer() is not none}
+        aria-label="{@verb} the top row"
+        on.click={play.name_top_row()}
+      >
+        <span>{@verb}<span class="roomy">" the top"</span>" row"</span>
+      </button>
     </div>
-    <button class.primary={play.game.answer() is not none} on.click={play.name_top_row()}>
-      {if @is_guess { "Guess the top row" } else { "Name the top row" }}
-    </button>
-    if @is_guess {
-      <p id="risk">
-        "A wrong guess costs {words.coins(play.game.puzzle.prices.wrong_answer_fee())}."
-      </p>
-    }
   </section>
 }
 
@@ -47,34 +42,24 @@ view Pencils(play: session) {
         <Icon name={icons.pencil}/>"{color}"
       </button>
     }
-    <button
-      class="icon"
-      aria-label="Erase"
-      data-tip="Erase"
-      disabled={@mark is none}
-      on.click={play.pencil(none)}
-    >
-      <Icon name={icons.eraser}/>
-    </button>
-    <button
-      class="icon"
-      aria-label="Undo"
-      data-tip="Undo a pencil mark"
+    <Tool label="Erase" icon={icons.eraser} disabled={@mark is none} on.click={play.pencil(none)}/>
+    <Tool
+      label="Undo"
+      icon={icons.undo_2}
       disabled={not play.history.can_undo()}
       on.click={play.undo_mark()}
-    >
-      <Icon name={icons.undo_2}/>
-    </button>
-    <button
-      class="icon"
-      aria-label="Erase all"
-      data-tip="Erase all pencil marks"
+    />
+    <Tool
+      label="Erase all"
+      icon={icons.brush_cleaning}
       disabled={play.game.marks.is_empty()}
       on.click={play.clear_marks()}
-    >
-      <Icon name={icons.brush_cleaning}/>
-    </button>
+    />
   </div>
+}
+
+view Tool(label: Str, icon: icons.Drawing, ...button) {
+  <button class="icon" aria-label={label} data-tip={label} ...><Icon name={icon}/></button>
 }
 
 view BuyButton(play: session) {
@@ -91,7 +76,7 @@ view BuyButton(play: session) {
     } else if play.game.is_uncovered(play.selected) {
       "Uncovered"
     } else {
-      <Icon name={icons.coins}/>
+      <span class="roomy"><Icon name={icons.coins}/></span>
       "Uncover for {words.coins(@prices.of(play.selected))}"
     }
   </button>

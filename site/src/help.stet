@@ -27,7 +27,7 @@ pub view Help(wheel: Wheel, on.close) {
       </li>
       <li>
         <strong>"Pencil in"</strong>
-        " what follows. That’s free, and a red sign marks any sum that doesn’t add up."
+        " what follows. That’s free, and a red sign appears if a sum doesn’t add up."
       </li>
       <li><strong>"Name the top row,"</strong>" and watch the pattern fill in."</li>
     </ol>

@@ -3,22 +3,22 @@ import ./rules/ancestors
 import ./rules/cells { Cell }
 import ./rules/game { Game }
 import ./rules/knowledge { Ingredient }
-import ./rules/sums { Sum }
+import ./rules/levels { Level }
 import ./swatch { Equation }
 import ./words
 
-pub view Inspector(game: Game, cell: Cell) {
+pub view Inspector(level: Level, game: Game, cell: Cell) {
   live in_top_row = ancestors.in_top_row(cell, game.wheel())
 
   <section class="inspector panel" aria-label="The selected cell">
     <h2>{words.cell_name(cell)}</h2>
     if cell.row == 0 {
-      <p>"It’s part of the answer. Work it out from the cells below it, or pay the top price."</p>
+      <p>"It’s part of the answer, so nothing is above it."</p>
     } else {
       <p id="dependence">{dependence(@in_top_row.size, cell)}</p>
       <p id="formula">{formula(@in_top_row)}</p>
       <ul>
-        for sum in sums.making(cell, game.wheel()) key sum.reach {
+        for sum in level.sums_making(cell) key sum.reach {
           <li class.leap={sum.is_leap()}>
             <span>
               if sum.is_leap() { "A leap of {sum.reach} rows" } else { "The two above it" }

@@ -3,3 +3,7 @@
 .arc path { fill: none; stroke: var(--lineage); stroke-width: 2.5; stroke-dasharray: 0 6; stroke-linecap: round }
 .arc circle { fill: none; stroke: var(--lineage); stroke-width: 2.5 }
 .arc { filter: drop-shadow(0 0 1px var(--night)) drop-shadow(0 0 1px var(--night)) }
+
+@media (width < 36rem) {
+  .weight { font-size: 17px }
+}

@@ -2,12 +2,11 @@
 import ./geometry { x_of, y_of }
 import ./rules/ancestors
 import ./rules/cells { Cell }
-import ./rules/sums
-import ./rules/wheel { Wheel }
+import ./rules/levels { Level }
 
-pub view Lineage(cell: Cell, wheel: Wheel) {
+pub view Lineage(cell: Cell, level: Level) {
   <g class="lineage" aria-hidden="true">
-    for part in ancestors.in_top_row(cell, wheel) key part.cell.column {
+    for part in ancestors.in_top_row(cell, level.wheel) key part.cell.column {
       <text
         class="weight"
         data-cell="0-{part.cell.column}"
@@ -17,7 +16,7 @@ pub view Lineage(cell: Cell, wheel: Wheel) {
         "×{part.times}"
       </text>
     }
-    for sum in sums.making(cell, wheel) key sum.reach {
+    for sum in level.sums_making(cell) key sum.reach {
       if sum.is_leap() {
         <Arc from={cell} to={sum.left()} side={-1}/>
         <Arc from={cell} to={sum.right()} side={1}/>

@@ -14,7 +14,9 @@
 .notice :global(p) { margin: 0 }
 .notice :global(strong) { color: var(--tone) }
 .choices { display: flex; flex-wrap: wrap; gap: 0.5rem }
+#risk { margin: 0.6rem 0 0; color: var(--soft-ink); font-size: 0.875rem; text-align: center }
 
 @media (width < 56rem) {
+  #risk { margin: 0 0 0.5rem }
   .notice { margin-block: 0 0.6rem; padding: 0.6rem 0.8rem; font-size: 0.875rem }
 }

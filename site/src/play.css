@@ -18,17 +18,26 @@
 .frame { display: flex; align-items: center; min-height: 0 }
 .side { display: flex; flex-direction: column; gap: 1rem }
 
-/* On a phone everything is in one column, and the controls stay within a thumb's reach. */
+/* On a phone everything is in one column. The controls stay at the bottom, and notices open above
+   them, so that no button moves under the player's thumb. */
 @media (width < 56rem) {
-  .play { display: flex; flex-direction: column; gap: 0.75rem; min-height: calc(100dvh - 3.75rem); padding: 0 0.75rem }
-  .stage { position: static; height: auto }
-  .frame { margin-inline: -0.5rem }
-  .side { display: contents }
-  .side > :global(.purse) { order: -1 }
+  .play {
+    display: flex;
+    flex-direction: column;
+    gap: 0.6rem;
+    max-width: 40rem;
+    min-height: calc(100dvh - 3.25rem);
+    padding: 0 0.75rem;
+  }
+
+  .stage, .side { display: contents }
+  .side > :global(.purse) { order: -2 }
+  .frame { order: -1; margin-inline: -0.75rem }
 
   .dock {
     position: sticky;
     bottom: 0;
+    z-index: 1;
     display: flex;
     flex-direction: column-reverse;
     order: 1;

@@ -31,7 +31,7 @@ view Table(play: session, id: PuzzleId) {
   <main class="play">
     <div class="stage">
       <Briefing level={id.level}/>
-      <div class="frame"><Board play={play}/></div>
+      <div class="frame"><Board play={play} level={id.level}/></div>
     </div>
     <div class="side">
       <Purse game={play.game}/>
@@ -40,7 +40,7 @@ view Table(play: session, id: PuzzleId) {
       } else {
         <div class="dock"><Controls play={play}/><Notices play={play}/></div>
       }
-      <Inspector game={play.game} cell={play.selected}/>
+      <Inspector level={id.level} game={play.game} cell={play.selected}/>
     </div>
   </main>
 }

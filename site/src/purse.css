@@ -1,6 +1,6 @@
 .purse { display: grid; gap: 0.6rem }
 
-dl { display: flex; gap: 1.5rem; margin: 0 }
+dl { display: flex; flex-wrap: wrap; gap: 1.5rem; margin: 0 }
 dl > div { display: grid }
 dt { color: var(--soft-ink); font-size: 0.8rem; font-weight: 400 }
 dd { margin: 0; font-size: 1.6rem; font-weight: 600; line-height: 1.2; font-variant-numeric: tabular-nums }
@@ -15,5 +15,10 @@ dd { margin: 0; font-size: 1.6rem; font-weight: 600; line-height: 1.2; font-vari
 p { margin: 0; color: var(--soft-ink); font-size: 0.875rem }
 
 @media (width < 56rem) {
-  dd { font-size: 1.25rem }
+  .purse { gap: 0.35rem }
+  dl { gap: 0 0.6rem }
+  dl > div { display: flex; align-items: baseline; gap: 0.3rem }
+  dt { font-size: 0.75rem }
+  dd { font-size: 1.05rem }
+  p { font-size: 0.8rem }
 }

@@ -21,6 +21,7 @@ test "the winner can see which cells make up the target" {
   win_clover(tab)
   tab.click("Show the target’s cells")
   expect places_of(tab, ".spotlight") == ["0-3", "1-1", "1-4", "2-0", "2-2", "5-0", "6-0"]
+  expect tab.count(css(".dimmed")) == 28 - 7
   expect text_of(tab, "#receipt")
     == "The glowing cells determine the top row, for 2 + 5 + 13 + 13 + 16 + 17 + 19 = 85."
 }
@@ -54,7 +55,7 @@ test "a slip is pointed out for free" {
 test "a guess says what it risks, is fined once, and wins one star" {
   tab = open_clover()
   pencil_top(tab, [1, 1, 2, 0, 1, 0, 2])
-  expect text_of(tab, "#risk") == "A wrong guess costs 22 coins."
+  expect text_of(tab, "#risk") == "You can’t be sure yet. A wrong guess costs 22 coins."
   tab.click("Guess the top row")
   expect tab.has_text(css(".notice"), "The guess cost 22 coins.")
   tab.click("Guess the top row")

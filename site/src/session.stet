@@ -18,7 +18,7 @@ pub type Notice = already_follows(Cell) | answered(Verdict) | hint(Hint)
 pub helper session(id: PuzzleId) {
   live saved = storage.slot("game:{id.text()}", SavedGame {}, on.outside_change: catch_up())
   pub var game = @saved.value.resume(deal(id))
-  pub var selected = Cell(id.level.width - 1, 0)
+  pub var selected = @game.puzzle.prices.cheapest_first()[0]
   pub var notice: Notice? = none
   pub var shows_target = false
   pub var history = undo.History<Marks>.new()

@@ -167,3 +167,6 @@ pub fn Game.is_certain(self) -> Bool {
 
   is_certain
 }
+
+// Whether the player has a whole answer, though other rows would fit what they've bought.
+pub fn Game.is_guessing(self) -> Bool { @answer() is not none and not @is_certain() }

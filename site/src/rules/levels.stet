@@ -1,6 +1,7 @@
 // The kinds of puzzle, and the names that pick out one triangle of a kind.
 import json { Json }
-import ./cells { Width }
+import ./cells { Cell, Width }
+import ./sums { Sum }
 import ./wheel { Wheel }
 
 // They go from the easiest to the hardest. `stone_rows` says how many whole rows are stone.
@@ -17,6 +18,11 @@ pub table Level | title: Str | wheel: Wheel | width: Width | stone_rows: Int {
 }
 
 pub fn Level.next(self) -> Level? { Level.all.get(Int(self) + 1) }
+
+// The sums that a level teaches. Leaps are left out until there are stones to leap over.
+pub fn Level.sums_making(self, cell: Cell) -> List<Sum> {
+  sums.making(cell, @wheel).filter(sum => @stone_rows > 0 or not sum.is_leap())
+}
 
 const last_number = 999_999
 

@@ -1,0 +1,40 @@
+import test_tabs { css, open_tab }
+import ./player { buy, cell, digits_in, open_clover, text_of }
+
+with test_tabs
+
+test "the widest puzzles fit a phone, above its controls" {
+  tab = open_tab("/?puzzle=" + each("beacon-2", "rose-2"))
+  tab.resize(360, 640)
+  expect not tab.overflows_horizontally(css("html"))
+  expect not tab.bounding_box(css(".board")).overlaps(tab.bounding_box(css(".dock")))
+}
+
+test "the warning leaves Uncover where it was, so a double click can't pay" {
+  tab = open_clover()
+  buy(tab, [(6, 0), (5, 0)])
+  for (width, height) in [(1280, 800), (390, 760)] {
+    tab.resize(width, height)
+    tab.click(cell(5, 1))
+    before = tab.bounding_box(css("#buy"))
+    tab.double_click(css("#buy"))
+    expect tab.bounding_box(css("#buy")) == before and text_of(tab, "#spent") == "7"
+    tab.click("Keep my coins")
+  }
+}
+
+test "keys still work once Uncover has been clicked, and so disabled" {
+  tab = open_clover()
+
+  // Measuring moves the test to Chromium, whose handling of the focus is what's in question.
+  _ = tab.bounding_box(css("#buy"))
+  tab.click(css("#buy"))
+  tab.press("up")
+  tab.press("1")
+  expect digits_in(tab, ".mark") == "....... ...... ..... .... ... .1 ."
+}
+
+test "random clicks and keys break nothing" {
+  set_time_limit(2m)
+  open_clover().run_random_steps(60)
+}
