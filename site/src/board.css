@@ -31,7 +31,7 @@ polygon { stroke-linejoin: round }
 .cursor { fill: none; stroke: white; stroke-width: 2.5; pointer-events: none }
 
 .face { animation: turn-over 0.35s ease-out backwards }
-.face polygon { fill: var(--color); stroke: var(--color); stroke-width: 1.5 }
+.face polygon { fill: var(--color); stroke: var(--color); stroke-width: 2.5 }
 .face text { fill: var(--night); font-size: 25px; font-weight: 700 }
 
 .mark polygon {

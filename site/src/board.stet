@@ -12,6 +12,7 @@ import ./words
 
 pub view Board(play: session, level: Level) {
   live width = play.game.width()
+  live shows_lineage = play.spotlit.is_empty()
   live lineage = Set.of(ancestors.of(play.selected, play.game.wheel()).map(it => it.cell))
   live broken = clashes.find(play.game)
 
@@ -35,9 +36,9 @@ pub view Board(play: session, level: Level) {
     </defs>
     <Margins play={play}/>
     for cell in cells.all(@width) key (cell.row, cell.column) {
-      <Tile play={play} cell={cell} is_ancestor={@lineage.has(cell)}/>
+      <Tile play={play} cell={cell} is_ancestor={@shows_lineage and @lineage.has(cell)}/>
     }
-    if play.spotlit.is_empty() { <Lineage cell={play.selected} level={level}/> }
+    if @shows_lineage { <Lineage cell={play.selected} level={level}/> }
     for cell in play.spotlit key (cell.row, cell.column) {
       <polygon
         class="spotlight"

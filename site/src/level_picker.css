@@ -22,3 +22,8 @@ a :global(.weave) { height: 4.25rem }
 strong { font: 600 1.1rem var(--font-heading) }
 small { color: var(--soft-ink); font-size: 0.78rem }
 .record { display: flex; align-items: center; gap: 0.4rem }
+
+@media (width < 36rem) {
+  .picker { padding-inline: 0.75rem }
+  small { font-size: 0.7rem }
+}

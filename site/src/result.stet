@@ -70,9 +70,9 @@ fn verdict(game: Game, grade: Grade) -> Text {
   over = coins(game.spent() - game.puzzle.target_price)
   match grade {
     :perfect => "You worked out the top row without wasting a coin."
-    :helped => "You didn’t waste a coin. Do that without hints for the third star."
-    :close => "You worked out the top row for {over} over the target."
-    :costly => "You worked out the top row for {over} over the target. Two stars allow {coins(score.close_price(game))} in all."
+    :helped => "You didn’t waste a coin. Win another like that without hints, and it’s three stars."
+    :close => "You found the top row for {over} over the target."
+    :costly => "You found the top row for {over} over the target. Two stars allow {coins(score.close_price(game))} in all."
     :lucky => "That’s the top row, but others fit your cells too. More stars go to an answer that’s certain."
   }
 }

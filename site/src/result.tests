@@ -31,7 +31,7 @@ test "buying the top row outright earns one star" {
   buy(tab, List.filled_by(7, column => (0, column)))
   tab.click("Name the top row")
   expect text_of(tab, "#verdict")
-    == "You worked out the top row for 54 coins over the target. Two stars allow 106 coins in all."
+    == "You found the top row for 54 coins over the target. Two stars allow 106 coins in all."
   expect tab.count(css(".result .earned")) == 1 and tab.count(css(".purse.over")) == 1
 }
 
