@@ -55,8 +55,9 @@ pub type Sale = sold | already_follows | not_for_sale
 
 // A cell whose color already follows is sold only to a player who has been warned.
 pub fn Game.buy(edit self, cell: Cell, is_warned: Bool = false) -> Sale {
-  claim (result == :not_for_sale) == not old @can_buy(cell)
-  claim if old @can_buy(cell) {
+  claim (result == :not_for_sale)
+    == (@is_won or not @puzzle.prices.sells(cell) or old @bought().has(cell))
+  claim if result != :not_for_sale {
     (result == :already_follows)
       == (not is_warned and is_settled(@puzzle.hidden, old @bought(), cell))
   }
