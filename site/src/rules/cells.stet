@@ -24,7 +24,6 @@ pub fn all(width: Width) -> List<Cell> {
 
   var found = List<Cell>()
   for row in 0..width {
-    invariant every cell in found { cell.fits(width) }
     invariant every cell: Cell {
       if cell.fits(width) and cell.row < row { found.has(cell) }
     }

@@ -111,12 +111,7 @@ pub fn Game.answer(self) -> List<Color>? {
   claim (result is none) == any column in 0..@width() { @shown(Cell(0, column)) is none }
 
   var row = List<Color>()
-  for column in 0..@width() {
-    invariant row.size == column
-      and every done, color in row { @shown(Cell(0, done)) == color and color < @wheel().size }
-
-    row.push(try @shown(Cell(0, column)))
-  }
+  for column in 0..@width() { row.push(try @shown(Cell(0, column))) }
 
   row
 }
@@ -150,6 +145,7 @@ pub fn Game.name_top_row(edit self) -> Verdict {
     return :contradicts(cell, named.at(cell))
   }
 
+  // Two top rows fit what was bought, so the player can't have been certain.
   prove look_alike(@puzzle.hidden, named, @bought())
   if @wrong_answers.has(row) { return :wrong_again }
   @wrong_answers.push(row)

@@ -22,17 +22,6 @@ pub spec fn is_settled(hidden: Triangle, seen: [Cell], cell: Cell) -> Bool {
   }
 }
 
-// Seeing another cell settles that one, and unsettles none.
-pub proof fn stays_settled(hidden: Triangle, seen: [Cell], next: Cell) {
-  require next.fits(hidden.width)
-  claim is_settled(hidden, seen + [next], next)
-  claim every cell: Cell {
-    if cell.fits(hidden.width) and is_settled(hidden, seen, cell) {
-      is_settled(hidden, seen + [next], cell)
-    }
-  }
-}
-
 pub type Knowledge {
   pub readonly wheel: Wheel,
   pub readonly width: Width,

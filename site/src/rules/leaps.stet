@@ -84,7 +84,5 @@ proof fn is_pascal_sum(triangle: Triangle, row: Int, column: Int, reach: Int, st
   if steps > 0 {
     is_pascal_sum(triangle, row - reach, column, reach, steps - 1)
     is_pascal_sum(triangle, row - reach, column + reach, reach, steps - 1)
-    cell = Cell(row, column)
-    prove holds_at(triangle, cell.row, cell.column, reach)
   }
 }

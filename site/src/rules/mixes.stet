@@ -54,7 +54,6 @@ pub proof fn top_row_explains(sources: [Source], hidden: Triangle, cell: Cell) {
     top_row_explains(sources, hidden, Cell(cell.row - 1, cell.column))
     top_row_explains(sources, hidden, Cell(cell.row - 1, cell.column + 1))
     mixes_add(sources, sources.size, hidden, cell)
-    each_cell_is_the_sum_of_the_two_above(hidden, cell)
   }
 }
 

@@ -1,6 +1,6 @@
 // A hidden triangle, its prices, and the target that a player tries to meet.
 import ./cells { Cell }
-import ./knowledge { Knowledge, is_settled, look_alike, stays_settled }
+import ./knowledge { Knowledge, is_settled, look_alike }
 import ./prices { Prices }
 import ./triangle { Triangle }
 
@@ -37,14 +37,9 @@ pub fn Puzzle.new(take hidden: Triangle, take prices: Prices) -> Puzzle {
   offered = prices.cheapest_first()
   var known = Knowledge(hidden.wheel, hidden.width)
   for at, cell in offered {
-    invariant known.wheel == hidden.wheel and known.width == hidden.width
-    invariant are_different(known.seen) and every seen in known.seen { prices.sells(seen) }
     invariant every passed in offered[..at] { is_settled(hidden, known.seen, passed) }
 
-    if not known.settles(cell) {
-      proof stays_settled(hidden, known.seen, cell)
-      known.see(cell)
-    }
+    if not known.settles(cell) { known.see(cell) }
   }
 
   proof top_cells_settle_the_row(hidden, known.seen)
@@ -54,12 +49,4 @@ pub fn Puzzle.new(take hidden: Triangle, take prices: Prices) -> Puzzle {
 pub proof fn top_cells_settle_the_row(hidden: Triangle, seen: [Cell]) {
   require every column in 0..hidden.width { is_settled(hidden, seen, Cell(0, column)) }
   claim determines_top_row(hidden, seen)
-
-  prove every other: Triangle {
-    if look_alike(hidden, other, seen) { other.top() == hidden.top() }
-  } by {
-    prove every column in 0..hidden.width {
-      other.at(Cell(0, column)) == hidden.at(Cell(0, column))
-    }
-  }
 }

@@ -21,7 +21,6 @@ pub fn top_row(wheel: Wheel, width: Width) -> List<Source> {
     }
   })
 
-  prove is_top_row(sources, wheel, width)
   prove every hidden: Triangle {
     every cell: Cell {
       if hidden.has_shape(wheel, width) and cell.fits(width) {
@@ -49,7 +48,6 @@ pub fn with_known(sources: [Source], cell: Cell, unit: Triangle) -> List<Source>
 
   after.push(Source { cell, is_known: true, shares: unit })
 
-  prove is_exchange(after, sources, cell, unit)
   prove every hidden: Triangle {
     every other: Cell {
       if hidden.has_shape(unit.wheel, unit.width) and other.fits(unit.width) {

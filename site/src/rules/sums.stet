@@ -23,9 +23,6 @@ pub fn making(total: Cell, wheel: Wheel) -> List<Sum> {
 
   var found = List<Sum>(), reach = 1
   while reach <= total.row {
-    invariant reach >= 1 and holds_everywhere(wheel, reach)
-    invariant every sum in found { sum.total == total and holds_everywhere(wheel, sum.reach) }
-
     found.push(Sum { total, reach })
     proof reach_grows(wheel, reach)
     reach *= wheel.size

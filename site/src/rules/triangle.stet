@@ -85,26 +85,7 @@ pub fn Triangle.zeros(wheel: Wheel, width: Width) -> Triangle {
     if cell.fits(width) { result.at(cell) == 0 }
   }
 
-  zeros = Triangle(wheel, List.filled(width, 0))
-  prove every cell: Cell {
-    if cell.fits(width) { zeros.at(cell) == 0 }
-  } by {
-    stays_zero(zeros, cell)
-  }
-
-  zeros
-}
-
-proof fn stays_zero(triangle: Triangle, cell: Cell) {
-  require cell.fits(triangle.width)
-  require every color in triangle.top() { color == 0 }
-  claim triangle.at(cell) == 0
-  decreases cell.row
-
-  if cell.row > 0 {
-    stays_zero(triangle, Cell(cell.row - 1, cell.column))
-    stays_zero(triangle, Cell(cell.row - 1, cell.column + 1))
-  }
+  Triangle(wheel, List.filled(width, 0))
 }
 
 // Adds `other` to this triangle so many times, cell by cell. That keeps every sum right.
@@ -152,8 +133,6 @@ proof fn blend_carries_down(blend: Triangle, a: Triangle, times: Color, b: Trian
     blend_carries_down(blend, a, times, b, left)
     blend_carries_down(blend, a, times, b, right)
     each_cell_is_the_sum_of_the_two_above(blend, cell)
-    each_cell_is_the_sum_of_the_two_above(a, cell)
-    each_cell_is_the_sum_of_the_two_above(b, cell)
     blends_add(a.wheel, a.at(left), a.at(right), times, b.at(left), b.at(right))
   }
 }

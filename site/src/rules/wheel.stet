@@ -35,16 +35,15 @@ pub fn Wheel.invert(self, color: Color) -> Color {
 
 expect Wheel.two.add(1, 1) == 0 and Wheel.three.add(2, 2) == 1 and Wheel.five.add(4, 3) == 2
 
+// The rest is for proofs. It gives some laws of ordinary arithmetic, which wrapping doesn't spoil.
+
 pub proof fn blends_add(wheel: Wheel, a: Color, b: Color, times: Color, c: Color, d: Color) {
   claim wheel.add(wheel.add(a, wheel.multiply(times, c)), wheel.add(b, wheel.multiply(times, d)))
-      == wheel.add(wheel.add(a, b), wheel.multiply(times, wheel.add(c, d))) by {
-    cases wheel
-    cases times
-  }
+    == wheel.add(wheel.add(a, b), wheel.multiply(times, wheel.add(c, d)))
 }
 
 // This is `a` less `times` of `b`.
-pub fn Wheel.less(self, a: Color, times: Color, b: Color) -> Color {
+pub spec fn Wheel.less(self, a: Color, times: Color, b: Color) -> Color {
   require times < @size
 
   @add(a, @multiply(@negate(times), b))
@@ -52,10 +51,7 @@ pub fn Wheel.less(self, a: Color, times: Color, b: Color) -> Color {
 
 pub proof fn less_adds_back(wheel: Wheel, a: Color, times: Color, b: Color) {
   require a < wheel.size and times < wheel.size
-  claim wheel.add(wheel.less(a, times, b), wheel.multiply(times, b)) == a by {
-    cases wheel
-    cases times
-  }
+  claim wheel.add(wheel.less(a, times, b), wheel.multiply(times, b)) == a
 }
 
 pub proof fn less_distributes(
@@ -69,13 +65,9 @@ pub proof fn less_distributes(
 ) {
   require b < wheel.size and d < wheel.size
   claim wheel.add(wheel.less(a, b, unit), wheel.multiply(times, wheel.less(c, d, unit)))
-      == wheel.less(
-        wheel.add(a, wheel.multiply(times, c)),
-        wheel.add(b, wheel.multiply(times, d)),
-        unit,
-      ) by {
-    cases wheel
-    cases times
-    cases unit
-  }
+    == wheel.less(
+      wheel.add(a, wheel.multiply(times, c)),
+      wheel.add(b, wheel.multiply(times, d)),
+      unit,
+    )
 }
