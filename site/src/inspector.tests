@@ -28,3 +28,12 @@ test "a cell's sums show only the colors that the player has" {
   expect text_of(tab, ".inspector .equation") == "? + 0 = 1|2 + ? = 1"
   expect tab.has_text(css(".inspector .leap"), "A leap of 3 rows")
 }
+
+test "a weight stands over its top cell, and a leap's ring is on its cell" {
+  tab = open_clover()
+  expect tab.attribute(cell(0, 6), "transform") == "translate(412 84)"
+  expect tab.attribute(css(".weight[data-cell='0-6']"), "x") == "412"
+  expect tab.attribute(cell(3, 0), "transform") == "translate(142 240)"
+  ring = css(".arc[data-cell='3-0'] circle")
+  expect tab.attribute(ring, "cx") == "142" and tab.attribute(ring, "cy") == "240"
+}

@@ -58,3 +58,9 @@ test "the warning goes when another cell is selected" {
   tab.click(cell(0, 0))
   expect tab.count(css(".notice")) == 0 and tab.count(css(".spotlight")) == 0
 }
+
+test "the gauge shows how much of the target has gone" {
+  tab = open_clover()
+  buy(tab, [(1, 1), (1, 3)])
+  expect tab.attribute(css(".gauge div"), "style") is some(style) and style.contains("width: 40%")
+}

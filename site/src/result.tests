@@ -90,3 +90,13 @@ test "a challenge has the price and a link, but not the answer" {
   expect words == "I found the top row of Clover 1 for 105 coins. The target is 85."
   expect link is some(rest) and rest.ends_with("/?puzzle=clover-1")
 }
+
+test "a quarter over the target still earns two stars" {
+  tab = open_clover()
+  buy(tab, clover_target + [(0, 6)])
+  tab.click("Pay 21 coins anyway")
+  pencil_top(tab, clover_top)
+  tab.click("Name the top row")
+  expect text_of(tab, "#verdict") == "You found the top row for 21 coins over the target."
+  expect text_of(tab, "#spent") == "106" and tab.count(css(".result .earned")) == 2
+}
