@@ -20,8 +20,19 @@ pub type Game {
   claim every cell in @knowledge.seen { @puzzle.prices.sells(cell) }
   claim are_different(@knowledge.seen)
   claim every _, color in @marks { color < @knowledge.wheel.size }
+  claim every cell, _ in @marks {
+    cell.fits(@knowledge.width) and not @knowledge.seen.has(cell)
+  }
+  // Only penciling writes a mark, so no other move can slip a hidden color in among them.
+  claim every method except [pencil, replace_marks] {
+    every cell, color in @marks { (old @marks).get(cell) == color }
+  }
 
 pub fn Game.new(take puzzle: Puzzle) -> Game {
+  claim identical(result.puzzle, puzzle)
+  claim result.bought().is_empty() and result.marks.is_empty() and result.wrong_answers.is_empty()
+  claim result.spent() == 0 and not result.has_used_hints and not result.is_won
+
   Game { knowledge: Knowledge(puzzle.hidden.wheel, puzzle.hidden.width), puzzle }
 }
 
@@ -69,6 +80,9 @@ pub fn Game.buy(edit self, cell: Cell, is_warned: Bool = false) -> Sale {
   }
 
   claim identical(self, Game { ..old self, knowledge: @knowledge, marks: @marks })
+  claim every other: Cell {
+    other == cell or @marks.get(other) == (old @marks).get(other)
+  }
 
   if not @can_buy(cell) { return :not_for_sale }
   if not is_warned and @knowledge.settles(cell) { return :already_follows }
@@ -77,9 +91,23 @@ pub fn Game.buy(edit self, cell: Cell, is_warned: Bool = false) -> Sale {
   :sold
 }
 
+// A mark has to be one of the puzzle's colors, on one of its covered cells.
+spec fn Game.takes_mark(self, cell: Cell, color: Color) -> Bool {
+  not @is_won and cell.fits(@width()) and not @bought().has(cell) and color < @wheel().size
+}
+
 // Writes a pencil mark, or with none rubs it out. That's free, and nothing says if it's right.
 pub fn Game.pencil(edit self, cell: Cell, color: Color?) {
   claim identical(self, Game { ..old self, marks: @marks })
+  claim every other: Cell {
+    other == cell or @marks.get(other) == (old @marks).get(other)
+  }
+
+  claim @marks.get(cell) == match color {
+    some(chosen) if @takes_mark(cell, chosen) => color
+    none if not @is_won => none
+    else => (old @marks).get(cell)
+  }
 
   if not cell.fits(@width()) or @is_uncovered(cell) { return }
   match color {
@@ -89,12 +117,24 @@ pub fn Game.pencil(edit self, cell: Cell, color: Color?) {
 }
 
 pub fn Game.replace_marks(edit self, marks: Marks) {
+  claim identical(self, Game { ..old self, marks: @marks })
+  claim if @is_won { identical(self, old self) }
+  claim if not @is_won {
+    every cell, color in @marks { marks.get(cell) == color }
+  }
+
+  claim every cell, color in marks {
+    if @takes_mark(cell, color) { @marks.get(cell) == color }
+  }
+
   if @is_won { return }
   @marks = Map()
   for cell, color in marks { @pencil(cell, color) }
 }
 
 pub fn Game.note_hint(edit self) {
+  claim identical(self, Game { ..old self, has_used_hints: old @has_used_hints or not @is_won })
+
   if not @is_won { @has_used_hints = true }
 }
 
@@ -128,6 +168,7 @@ pub type Verdict =
 pub fn Game.name_top_row(edit self) -> Verdict {
   claim (result == :right) == (old @answer() is some(row) and row == @puzzle.hidden.top())
   claim @is_won == (old @is_won or result == :right)
+  claim identical(self, Game { ..old self, wrong_answers: @wrong_answers, is_won: @is_won })
   claim @spent()
     == old @spent() + if result == :wrong { @puzzle.prices.wrong_answer_fee() } else { 0 }
 
