@@ -2,7 +2,7 @@
 import ./cells { Cell, Width }
 import ./knowledge { Knowledge, is_settled, look_alike }
 import ./puzzle { Puzzle, are_different, determines_top_row, top_cells_settle_the_row }
-import ./triangle { Triangle }
+import ./triangle { Triangle, top_row_fixes_the_rest }
 import ./wheel { Color, Wheel }
 
 pub type Marks = Map<Cell, Color>
@@ -22,6 +22,16 @@ pub type Game {
   claim every _, color in @marks { color < @knowledge.wheel.size }
   claim every cell, _ in @marks {
     cell.fits(@knowledge.width) and not @knowledge.seen.has(cell)
+  }
+  // Nobody is fined twice for one row, or ever for the right one.
+  claim are_different(@wrong_answers) and not @wrong_answers.has(@puzzle.hidden.top())
+  // No move changes the puzzle, or takes back a purchase, a fine, a hint or a win.
+  claim every method {
+    identical(@puzzle, old @puzzle)
+      and @bought().starts_with(old @bought())
+      and @wrong_answers.starts_with(old @wrong_answers)
+      and (@has_used_hints or not old @has_used_hints)
+      and (@is_won or not old @is_won)
   }
   // Only penciling writes a mark, so no other move can slip a hidden color in among them.
   claim every method except [pencil, replace_marks] {
@@ -163,6 +173,13 @@ pub type Verdict =
   | wrong_again
   | right
 
+// Whether the triangle that grows from this row has the true color in every cell that was bought.
+spec fn Game.could_be(self, row: [Color]) -> Bool {
+  any other: Triangle {
+    other.top() == row and look_alike(@puzzle.hidden, other, @bought())
+  }
+}
+
 // Only an answer that fits every uncovered cell risks the fee. Any other tells the player nothing
 // that they couldn't have worked out, so it's turned down for free.
 pub fn Game.name_top_row(edit self) -> Verdict {
@@ -171,6 +188,26 @@ pub fn Game.name_top_row(edit self) -> Verdict {
   claim identical(self, Game { ..old self, wrong_answers: @wrong_answers, is_won: @is_won })
   claim @spent()
     == old @spent() + if result == :wrong { @puzzle.prices.wrong_answer_fee() } else { 0 }
+  claim (result == :unfinished) == (@answer() is none)
+
+  // The fine is for a wrong row that fits every uncovered cell, the first time that it's named.
+  claim if old @answer() is some(row) {
+    spec is_wrong_guess = row != @puzzle.hidden.top() and @could_be(row)
+    spec was_fined = (old @wrong_answers).has(row)
+    (result == :wrong) == (is_wrong_guess and not was_fined)
+      and (result == :wrong_again) == (is_wrong_guess and was_fined)
+      and @wrong_answers
+        == if result == :wrong { old @wrong_answers + [row] } else { old @wrong_answers }
+  }
+
+  // A row that's turned down really does give that color to a bought cell, which has another.
+  claim if result is :contradicts(cell, would_be) {
+    @bought().has(cell) and would_be != @puzzle.hidden.at(cell) and every other: Triangle {
+      if other.has_shape(@wheel(), @width()) and @answer() == other.top() {
+        other.at(cell) == would_be
+      }
+    }
+  }
 
   // A player who has bought enough to be sure can't be fined, however they slip.
   claim if determines_top_row(@puzzle.hidden, @bought()) { result != :wrong }
@@ -182,6 +219,7 @@ pub fn Game.name_top_row(edit self) -> Verdict {
   }
 
   named = Triangle(@wheel(), row)
+  proof top_row_fixes_the_rest(named)
   if @bought().first_where(cell => named.at(cell) != @puzzle.hidden.at(cell)) is some(cell) {
     return :contradicts(cell, named.at(cell))
   }

@@ -43,6 +43,23 @@ test "a wrong guess is fined once" {
   expect game.name_top_row() == :wrong_again and game.spent() == 14
 }
 
+fn guess(edit game: Game, row: [Color]) -> Verdict {
+  pencil_top(edit game, row)
+  game.name_top_row()
+}
+
+test "going back to an earlier wrong guess isn't fined again" {
+  var game = small_game(bought: [Cell(3, 0)])
+  expect guess(edit game, [1, 0, 0, 1]) == :wrong and guess(edit game, [2, 0, 0, 0]) == :wrong
+  expect guess(edit game, [1, 0, 0, 1]) == :wrong_again and game.spent() == 1 + 2 * 13
+}
+
+test "a fine stands when a later purchase rules its row out" {
+  var game = small_game(bought: [Cell(3, 0)])
+  expect guess(edit game, [2, 0, 0, 0]) == :wrong and game.buy(Cell(1, 0)) == :sold
+  expect game.name_top_row() == :contradicts(Cell(1, 0), 2) and game.spent() == 1 + 13 + 7
+}
+
 test "the right answer shows everything, and ends the buying" {
   var game = small_game(bought: left_edge)
   pencil_top(edit game, [2, 2, 1, 0])

@@ -17,7 +17,7 @@ pub type Puzzle {
   claim are_different(@target_cells)
   claim determines_top_row(@hidden, @target_cells)
 
-pub spec fn are_different(list: [Cell]) -> Bool {
+pub spec fn are_different<T: Equal>(list: [T]) -> Bool {
   every later in 0..list.size {
     every earlier in 0..later { list[earlier] != list[later] }
   }

@@ -68,6 +68,31 @@ pub spec fn Triangle.has_shape(self, wheel: Wheel, width: Width) -> Bool {
   @wheel == wheel and @width == width
 }
 
+pub proof fn top_row_fixes_the_rest(triangle: Triangle) {
+  claim every other: Triangle {
+    every cell: Cell {
+      if other.wheel == triangle.wheel
+          and other.top() == triangle.top()
+          and cell.fits(triangle.width) {
+        other.at(cell) == triangle.at(cell)
+      }
+    }
+  } by {
+    same_top_same_color(triangle, other, cell)
+  }
+}
+
+proof fn same_top_same_color(a: Triangle, b: Triangle, cell: Cell) {
+  require a.wheel == b.wheel and a.top() == b.top() and cell.fits(a.width)
+  claim a.at(cell) == b.at(cell)
+  decreases cell.row
+
+  if cell.row > 0 {
+    same_top_same_color(a, b, Cell(cell.row - 1, cell.column))
+    same_top_same_color(a, b, Cell(cell.row - 1, cell.column + 1))
+  }
+}
+
 // The triangle whose top row is all 0 but for a 1. Its colors say how many times that top cell
 // counts toward each cell below, so it's a piece of Pascal's triangle.
 pub fn Triangle.from_one(wheel: Wheel, width: Width, column: Int) -> Triangle {
