@@ -1,4 +1,5 @@
 // A hidden triangle, its prices, and the target that a player tries to meet.
+import ./bargains { are_best_buys, best_buys_cost_least, is_best_buy }
 import ./cells { Cell }
 import ./knowledge { Knowledge, is_settled, look_alike }
 import ./prices { Prices }
@@ -16,6 +17,8 @@ pub type Puzzle {
   claim every cell in @target_cells { @prices.sells(cell) }
   claim are_different(@target_cells)
   claim determines_top_row(@hidden, @target_cells)
+  // No other cells would do that for less.
+  claim costs_at_least(@hidden, @prices, @target_price)
 
 pub spec fn are_different<T: Equal>(list: [T]) -> Bool {
   every later in 0..list.size {
@@ -29,6 +32,15 @@ pub spec fn determines_top_row(hidden: Triangle, seen: [Cell]) -> Bool {
   }
 }
 
+// Any cells that are for sale, and that determine the top row, come to this price or more.
+pub spec fn costs_at_least(hidden: Triangle, prices: Prices, price: Int) -> Bool {
+  every rival: List<Cell> {
+    if rival.all(cell => prices.sells(cell)) and determines_top_row(hidden, rival) {
+      price <= prices.total(rival)
+    }
+  }
+}
+
 // The target takes the cheapest cell that says something new, until no cell does.
 pub fn Puzzle.new(take hidden: Triangle, take prices: Prices) -> Puzzle {
   require prices.width == hidden.width
@@ -38,8 +50,20 @@ pub fn Puzzle.new(take hidden: Triangle, take prices: Prices) -> Puzzle {
   var known = Knowledge(hidden.wheel, hidden.width)
   for at, cell in offered {
     invariant every passed in offered[..at] { is_settled(hidden, known.seen, passed) }
+    invariant are_best_buys(hidden, prices, known.seen)
 
-    if not known.settles(cell) { known.see(cell) }
+    if not known.settles(cell) {
+      prove is_best_buy(hidden, prices, known.seen, cell)
+      known.see(cell)
+    }
+  }
+
+  prove every rival: List<Cell> {
+    if rival.all(cell => prices.sells(cell)) and determines_top_row(hidden, rival) {
+      prices.total(known.seen) <= prices.total(rival)
+    }
+  } by {
+    best_buys_cost_least(hidden, prices, known.seen, 0, rival)
   }
 
   proof top_cells_settle_the_row(hidden, known.seen)
