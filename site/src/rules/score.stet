@@ -1,6 +1,6 @@
 // How well a game was won.
 import ./game { Game }
-import ./puzzle { determines_top_row }
+import ./puzzle { costs_at_least, determines_top_row }
 
 pub type Stars = Int where 0 <= it <= 3
 
@@ -27,6 +27,26 @@ pub fn grade(game: Game) -> Grade? {
   claim if result is some(grade) and not determines_top_row(game.puzzle.hidden, game.bought()) {
     grade.stars == 1
   }
+
+  // These are the stars that "How to play" promises.
+  claim if result is some(grade) {
+    spec is_certain = determines_top_row(game.puzzle.hidden, game.bought())
+    spec over = game.spent() - game.puzzle.target_price
+    grade.stars
+      == if is_certain and over == 0 and not game.has_used_hints {
+        3
+      } else if is_certain and 4 * over <= game.puzzle.target_price {
+        2
+      } else {
+        1
+      }
+  }
+
+  // A winner is told that they wasted nothing just when nobody could have been certain for less.
+  claim (result == :perfect or result == :helped)
+    == (game.is_won
+      and determines_top_row(game.puzzle.hidden, game.bought())
+      and costs_at_least(game.puzzle.hidden, game.puzzle.prices, game.spent()))
 
   if not game.is_won { return none }
   if not game.is_certain() { return :lucky }

@@ -25,3 +25,11 @@ test "a hint costs the third star" {
   game.note_hint()
   expect grade_on_winning(game) == :helped
 }
+
+test "a fine counts against the stars, though the cells were the target's" {
+  var game = small_game()
+  pencil_top(edit game, [0, 0, 0, 0])
+  expect game.name_top_row() == :wrong
+  for cell in left_edge { _ = game.buy(cell) }
+  expect grade_on_winning(game) == :costly
+}
