@@ -1,7 +1,9 @@
 // Suggests a next move. A hint saves the player some thinking, but never any coins.
+import ./bargains { is_best_buy }
 import ./cells { Cell }
 import ./game { Game }
-import ./knowledge { Ingredient, is_settled }
+import ./knowledge { Ingredient, add_up_to, is_settled }
+import ./puzzle { determines_top_row, top_cells_settle_the_row }
 import ./sums { Sum }
 import ./wheel { Color }
 
@@ -9,14 +11,37 @@ pub type Reason = sum(Sum) | recipe(List<Ingredient>)
 pub data Deduction { cell: Cell, color: Color, reason: Reason }
 pub type Hint = mend(Cell) | deduce(Deduction) | buy(Cell) | name_the_row
 
-// A hint says something about a cell's color only if that follows from what was bought, and it
-// sends the player to buy only a cell whose color doesn't.
+// A hint says something about a cell's color only if that follows from what was bought. It sends
+// the player to buy only the cheapest cell whose color doesn't, and says "You have it" only to one
+// who has the right row and could be sure of it.
 spec fn is_fair(game: Game, hint: Hint) -> Bool {
+  hidden = game.puzzle.hidden
   match hint {
-    :mend(cell) => follows(game, cell) and game.shown(cell) != game.puzzle.hidden.at(cell)
-    :deduce(step) => follows(game, step.cell) and step.color == game.puzzle.hidden.at(step.cell)
-    :buy(cell) => game.puzzle.prices.sells(cell) and not follows(game, cell)
-    :name_the_row => true
+    :mend(cell) =>
+      follows(game, cell) and game.marks.get(cell) is some(color) and color != hidden.at(cell)
+    :deduce(step) => follows(game, step.cell)
+      and game.shown(step.cell) is none
+      and step.color == hidden.at(step.cell)
+      and is_good_reason(game, step.reason, step.cell)
+    :buy(cell) => game.puzzle.prices.sells(cell)
+      and is_best_buy(hidden, game.puzzle.prices, game.bought(), cell)
+    :name_the_row => determines_top_row(hidden, game.bought()) and game.answer() == hidden.top()
+  }
+}
+
+// The arithmetic is true, and the player has the right color for every other cell that's in it.
+spec fn is_good_reason(game: Game, reason: Reason, cell: Cell) -> Bool {
+  hidden = game.puzzle.hidden
+  match reason {
+    :sum(sum) => sum.total.fits(game.width())
+      and hidden.at(sum.total)
+        == (hidden.at(sum.left()) + hidden.at(sum.right())) % game.wheel().size
+      and sum.cells().has(cell)
+      and every other in sum.cells() {
+        other == cell or (follows(game, other) and game.shown(other) == hidden.at(other))
+      }
+    :recipe(parts) => add_up_to(parts, hidden, cell)
+      and every part in parts { game.bought().has(part.cell) }
   }
 }
 
@@ -29,25 +54,58 @@ pub fn next(game: Game) -> Hint {
 
   settled = cells.all(game.width()).filter(cell => game.knowledge.settles(cell))
   if settled.first_where(cell => is_marked_wrong(game, cell)) is some(cell) { return :mend(cell) }
-  if game.is_certain() and game.answer() is not none { return :name_the_row }
+  prove every cell: Cell { settled.has(cell) == follows(game, cell) }
+  prove every cell in settled {
+    game.shown(cell) is none or game.shown(cell) == game.puzzle.hidden.at(cell)
+  }
+
+  if game.is_certain() and game.answer() is not none {
+    prove every column in 0..game.width() { follows(game, Cell(0, column)) }
+    prove is_fair(game, :name_the_row)
+    return :name_the_row
+  }
 
   blank = settled.filter(cell => game.shown(cell) is none)
   filled = Set.of(settled.filter(cell => game.shown(cell) is not none))
+  prove every cell in filled {
+    follows(game, cell) and game.shown(cell) == game.puzzle.hidden.at(cell)
+  }
+
   all_sums = sums.all(game.wheel(), game.width())
   for cell in blank {
     if all_sums.first_where(sum => lacks_only(sum, cell, filled)) is some(sum) {
+      prove is_good_reason(game, :sum(sum), cell)
       return deduce(game, cell, :sum(sum))
     }
   }
 
   // A long recipe is the last resort, since another cell may bring a sum of two within reach.
-  offered = game.puzzle.prices.cheapest_first()
-  if offered.first_where(cell => not game.knowledge.settles(cell)) is some(cell) {
-    return :buy(cell)
-  }
+  if best_buy(game) is some(cell) { return :buy(cell) }
 
+  prove not blank.is_empty()
   simplest = blank.min_by(cell => game.knowledge.recipe(cell).size) else return :name_the_row
   deduce(game, simplest, :recipe(game.knowledge.recipe(simplest)))
+}
+
+// The cheapest cell that would say something new, if the player isn't certain yet.
+fn best_buy(game: Game) -> Cell? {
+  spec hidden = game.puzzle.hidden
+  spec prices = game.puzzle.prices
+  claim if result is some(cell) {
+    prices.sells(cell) and is_best_buy(hidden, prices, game.bought(), cell)
+  }
+
+  claim if result is none { determines_top_row(hidden, game.bought()) }
+
+  offered = game.puzzle.prices.cheapest_first()
+  for at, cell in offered {
+    invariant every passed in offered[..at] { is_settled(hidden, game.bought(), passed) }
+
+    if not game.knowledge.settles(cell) { return cell }
+  }
+
+  proof top_cells_settle_the_row(hidden, game.bought())
+  none
 }
 
 fn is_marked_wrong(game: Game, cell: Cell) -> Bool {

@@ -1,7 +1,7 @@
 // What follows from the cells that have been uncovered. That depends only on where they are, and
 // not on their colors, so nothing here can give a hidden color away.
 import ./cells { Cell, Width }
-import ./mixes { explain_all, same_sources_same_mix }
+import ./mixes { explain_all, have_shape, mix, same_sources_same_mix }
 import ./sources { Source }
 import ./triangle { Triangle }
 import ./wheel { Color, Wheel }
@@ -97,11 +97,44 @@ pub fn Knowledge.cells_needed(self) -> Int { @width - @sources.count(source => s
 
 pub data Ingredient { cell: Cell, times: Color }
 
+pub spec fn add_up_to(parts: [Ingredient], hidden: Triangle, cell: Cell) -> Bool {
+  cell.fits(hidden.width)
+    and parts.sum(part => worth(part, hidden)) % hidden.wheel.size == hidden.at(cell)
+}
+
+spec fn worth(part: Ingredient, hidden: Triangle) -> Int {
+  if part.cell.fits(hidden.width) { part.times * hidden.at(part.cell) } else { 0 }
+}
+
 // For a settled cell, the seen cells that add up to it.
 pub fn Knowledge.recipe(self, cell: Cell) -> List<Ingredient> {
   require cell.fits(@width)
+  claim every part in result { @seen.has(part.cell) and 0 < part.times < @wheel.size }
+  claim every hidden: Triangle {
+    if hidden.has_shape(@wheel, @width) and @settles(cell) { add_up_to(result, hidden, cell) }
+  } by {
+    known_sources_make_the_mix(@sources, @sources.size, hidden, cell)
+  }
 
   @sources
     .filter(source => source.is_known and source.shares.at(cell) != 0)
     .map(source => Ingredient { cell: source.cell, times: source.shares.at(cell) })
+}
+
+proof fn known_sources_make_the_mix(sources: [Source], count: Int, hidden: Triangle, cell: Cell) {
+  require have_shape(sources, hidden.wheel, hidden.width)
+  require 0 <= count <= sources.size and cell.fits(hidden.width)
+  require every source in sources { source.is_known or source.shares.at(cell) == 0 }
+  claim mix(sources, count, hidden, cell)
+    == sources[..count]
+        .filter(source => source.is_known and source.shares.at(cell) != 0)
+        .map(source => Ingredient { cell: source.cell, times: source.shares.at(cell) })
+        .sum(part => worth(part, hidden))
+      % hidden.wheel.size
+  decreases count
+
+  if count > 0 {
+    known_sources_make_the_mix(sources, count - 1, hidden, cell)
+    prove sources[..count] == sources[..count - 1] + [sources[count - 1]]
+  }
 }
