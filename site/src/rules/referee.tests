@@ -1,0 +1,100 @@
+// A plain model of a whole game, written from README.md. The tests of the rules and of the page
+// both play against it.
+import ./cells { Cell }
+import ./plain { plain_cells, plain_color, plain_rank }
+import ./puzzle { Puzzle }
+
+pub data Referee {
+  colors: Int,
+  top: List<Int>,
+  prices: Map<Cell, Int>,
+  target: Int,
+  bought: List<Cell> = [],
+  marks: Map<Cell, Int> = Map(),
+  fined: List<List<Int>> = [],
+  spent: Int = 0,
+  has_used_hints: Bool = false,
+  is_won: Bool = false,
+}
+
+// All that it takes from the real code is what was dealt.
+pub fn Referee.new(puzzle: Puzzle) -> Referee {
+  for_sale = plain_cells(puzzle.hidden.width).filter(cell => puzzle.prices.sells(cell))
+  Referee {
+    colors: puzzle.hidden.wheel.size,
+    top: puzzle.hidden.top().map(color => Int(color)),
+    prices: Map.of(for_sale, cell => (cell, puzzle.prices.of(cell))),
+    target: puzzle.target_price,
+  }
+}
+
+pub fn Referee.cells(self) -> List<Cell> { plain_cells(@top.size) }
+pub fn Referee.color(self, cell: Cell) -> Int { plain_color(@top, @colors, cell) }
+pub fn Referee.is_covered(self, cell: Cell) -> Bool { not @is_won and not @bought.has(cell) }
+
+pub fn Referee.shown(self, cell: Cell) -> Int? {
+  if @is_covered(cell) { @marks.get(cell) } else { @color(cell) }
+}
+
+pub fn Referee.cells_needed(self) -> Int { @top.size - plain_rank(@bought, @colors, @top.size) }
+
+pub fn Referee.follows(self, cell: Cell) -> Bool {
+  plain_rank(@bought + [cell], @colors, @top.size) == plain_rank(@bought, @colors, @top.size)
+}
+
+pub type Outcome = sold | warned | refused | unfinished | contradicts | fined | tried | won
+
+pub fn Referee.buy(edit self, cell: Cell, is_warned: Bool) -> Outcome {
+  price = @prices.get(cell) else return :refused
+  if not @is_covered(cell) { return :refused }
+  if @follows(cell) and not is_warned { return :warned }
+  @bought.push(cell)
+  @spent += price
+  _ = @marks.swap_remove(cell)
+  :sold
+}
+
+pub fn Referee.pencil(edit self, cell: Cell, color: Int?) {
+  if not @is_covered(cell) { return }
+  if color is none { _ = @marks.swap_remove(cell) }
+  if color is some(chosen) and chosen < @colors { @marks[cell] = chosen }
+}
+
+pub fn Referee.name_top_row(edit self) -> Outcome {
+  var row = List<Int>()
+  for column in 0..@top.size { row.push(@shown(Cell(0, column)) else return :unfinished) }
+  if row == @top {
+    @is_won = true
+    return :won
+  }
+
+  if @bought.any(cell => plain_color(row, @colors, cell) != @color(cell)) { return :contradicts }
+  if @fined.has(row) { return :tried }
+  @fined.push(row)
+  @spent += 3 * @top.size + 1
+  :fined
+}
+
+pub fn Referee.stars(self) -> Int {
+  if not @is_won { return 0 }
+  if @cells_needed() > 0 or 4 * @spent > 5 * @target { return 1 }
+  if @spent == @target and not @has_used_hints { 3 } else { 2 }
+}
+
+// There are few of these, so that a game often names the same row again.
+pub type Guess = right | first_off | last_off | all_off | alternating
+
+pub fn Referee.row_for(self, guess: Guess) -> List<Int> {
+  List.filled_by(@top.size, column => {
+    // With neighbors off in opposite ways, every cell below the top row still comes out right.
+    off = match guess {
+      :right => 0
+      :first_off => Int(column == 0)
+      :last_off => Int(column == @top.size - 1)
+      :all_off => 1
+      :alternating => if column % 2 == 0 { 1 } else { @colors - 1 }
+    }
+
+    (@top[column] + off) % @colors
+  })
+}
