@@ -25,6 +25,13 @@ pub type Game {
   }
   // Nobody is fined twice for one row, or ever for the right one.
   claim are_different(@wrong_answers) and not @wrong_answers.has(@puzzle.hidden.top())
+  claim every row in @wrong_answers { is_whole_row(row, @puzzle.hidden) }
+  // A winner's answer stays on the board, which is how a saved game shows that it was won.
+  claim if @is_won {
+    every column, color in @puzzle.hidden.top() {
+      @knowledge.seen.has(Cell(0, column)) or @marks.get(Cell(0, column)) == color
+    }
+  }
   // No move changes the puzzle, or takes back a purchase, a fine, a hint or a win.
   claim every method {
     identical(@puzzle, old @puzzle)
@@ -37,6 +44,10 @@ pub type Game {
   claim every method except [pencil, replace_marks] {
     every cell, color in @marks { (old @marks).get(cell) == color }
   }
+
+pub spec fn is_whole_row(row: [Color], hidden: Triangle) -> Bool {
+  row.size == hidden.width and every color in row { color < hidden.wheel.size }
+}
 
 pub fn Game.new(take puzzle: Puzzle) -> Game {
   claim identical(result.puzzle, puzzle)

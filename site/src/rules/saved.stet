@@ -1,8 +1,10 @@
 // A game as the browser keeps it. That's only the player's moves, and never a hidden color.
 import json { Json }
 import ./cells { Cell }
-import ./game { Game }
-import ./puzzle { Puzzle }
+import ./game { Game, is_whole_row }
+import ./knowledge { look_alike }
+import ./triangle { Triangle }
+import ./puzzle { Puzzle, are_different }
 import ./wheel { Color }
 
 pub data Mark { cell: Cell, color: Color }
@@ -18,7 +20,46 @@ pub data SavedGame {
 
 pub SavedGame is Json
 
+// The save has this game's moves, and no others.
+spec fn SavedGame.records(self, game: Game) -> Bool {
+  @bought == game.bought()
+    and @wrong_answers == game.wrong_answers
+    and @has_used_hints == game.has_used_hints
+    and @is_won == game.is_won
+    and (every mark in @marks { game.marks.get(mark.cell) == mark.color })
+    and (every cell, color in game.marks { @marks.has(Mark { cell, color }) })
+}
+
+// These moves could have been made in this puzzle.
+spec fn SavedGame.is_possible(self, puzzle: Puzzle) -> Bool {
+  hidden = puzzle.hidden
+  are_different(@bought)
+    and (every cell in @bought { puzzle.prices.sells(cell) })
+    and are_different(@wrong_answers)
+    and (every row in @wrong_answers { is_whole_row(row, hidden) and row != hidden.top() })
+    and (every mark in @marks {
+      mark.cell.fits(hidden.width)
+        and not @bought.has(mark.cell)
+        and mark.color < hidden.wheel.size
+        and every other in @marks { other.cell != mark.cell or other.color == mark.color }
+    })
+    and (not @is_won or every column, color in hidden.top() {
+      @bought.has(Cell(0, column)) or @marks.has(Mark { cell: Cell(0, column), color })
+    })
+}
+
+// A reload changes nothing. It gives back no coins, forgives no hint, and shows no new color.
+pub proof fn a_game_resumes_as_it_was(game: Game) {
+  spec resumed = SavedGame.of(game).resume(game.puzzle)
+  claim resumed.bought() == game.bought() and resumed.spent() == game.spent()
+  claim resumed.wrong_answers == game.wrong_answers
+  claim resumed.has_used_hints == game.has_used_hints and resumed.is_won == game.is_won
+  claim every cell: Cell { resumed.marks.get(cell) == game.marks.get(cell) }
+}
+
 pub fn SavedGame.of(game: Game) -> SavedGame {
+  claim result.records(game) and result.is_possible(game.puzzle)
+
   SavedGame {
     bought: game.bought(),
     marks: game.marks.map((cell, color) => Mark { cell, color }),
@@ -30,18 +71,77 @@ pub fn SavedGame.of(game: Game) -> SavedGame {
 
 // Plays the moves again, so that a save that's been tampered with can't break the game's rules.
 pub fn SavedGame.resume(self, puzzle: Puzzle) -> Game {
+  claim identical(result.puzzle, puzzle)
+  spec is_possible = @is_possible(puzzle)
+  claim if is_possible { @records(result) }
+
   var game = Game(puzzle)
 
   // These go first, since a cell that was bought later may contradict one and so waive its fee.
-  for row in @wrong_answers {
-    for cell in game.top_cells() { game.pencil(cell, row.get(cell.column)) }
+  for at, row in @wrong_answers {
+    invariant identical(game.puzzle, puzzle)
+      and game.bought().is_empty()
+      and not game.has_used_hints
+    invariant if is_possible {
+      game.wrong_answers == @wrong_answers[..at] and not game.is_won
+    }
+
+    for done, cell in game.top_cells() {
+      invariant identical(game.puzzle, puzzle)
+        and game.bought().is_empty()
+        and not game.has_used_hints
+      invariant if is_possible {
+        game.wrong_answers == @wrong_answers[..at] and not game.is_won
+      }
+
+      invariant if is_possible {
+        every column in 0..done { game.marks.get(Cell(0, column)) == row[column] }
+      }
+
+      game.pencil(cell, row.get(cell.column))
+    }
+
+    prove if is_possible { game.answer() == row }
+    prove if is_possible {
+      look_alike(puzzle.hidden, Triangle(game.wheel(), row), game.bought())
+    }
+
     _ = game.name_top_row()
   }
 
   game.replace_marks(Map())
-  for cell in @bought { _ = game.buy(cell, is_warned: true) }
-  for mark in @marks { game.pencil(mark.cell, mark.color) }
+  for at, cell in @bought {
+    invariant identical(game.puzzle, puzzle) and not game.has_used_hints
+    invariant if is_possible {
+      game.wrong_answers == @wrong_answers and not game.is_won and game.bought() == @bought[..at]
+    }
+
+    invariant if is_possible {
+      every marked: Cell { game.marks.get(marked) is none }
+    }
+
+    _ = game.buy(cell, is_warned: true)
+  }
+
+  for at, mark in @marks {
+    invariant identical(game.puzzle, puzzle) and not game.has_used_hints
+    invariant if is_possible {
+      game.wrong_answers == @wrong_answers and not game.is_won and game.bought() == @bought
+    }
+
+    invariant if is_possible {
+      every done in @marks[..at] { game.marks.get(done.cell) == done.color }
+    }
+
+    invariant if is_possible {
+      every cell, color in game.marks { @marks.has(Mark { cell, color }) }
+    }
+
+    game.pencil(mark.cell, mark.color)
+  }
+
   if @has_used_hints { game.note_hint() }
+  prove if is_possible and @is_won { game.answer() == puzzle.hidden.top() }
   if @is_won { _ = game.name_top_row() }
   game
 }
