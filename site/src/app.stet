@@ -5,7 +5,30 @@ import ./help { Help }
 import ./journey
 import ./level_picker { LevelPicker }
 import ./play { Play }
+import ./rules/ancestors
+import ./rules/echo
+import ./rules/game { Game }
+import ./rules/hints
+import ./rules/knowledge { Knowledge }
 import ./rules/levels { PuzzleId }
+import ./rules/triangle { Triangle }
+import ./weave
+
+// Any view can reach the hidden triangle, so these keep the page from reading its colors, except by
+// way of the rules. Knowledge and ancestors read only triangles of their own, and the weave draws
+// the level picker and the winner's picture.
+claim never uses Triangle.at except [
+  Game.shown,
+  Game.name_top_row,
+  hints.next,
+  Knowledge.see,
+  Knowledge.settles,
+  Knowledge.recipe,
+  ancestors.of,
+  weave.dots,
+]
+
+claim never uses Triangle.top except [Game.name_top_row, echo.grow]
 
 view Page() {
   <Play key={journey.current.text()} id={journey.current}><Header id={journey.current}/></Play>
