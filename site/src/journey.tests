@@ -51,3 +51,25 @@ test "the picker shows each level's best stars and its wins" {
   tab.click(css("#level-clover"))
   expect text_of(tab, "#level") == "Clover 2" and tab.count(css(".picker")) == 0
 }
+
+test "the picker keeps the stars that were earned, and counts a puzzle's win once" {
+  tab = open_tab("/?puzzle=spark-1")
+  buy(tab, List.filled_by(4, column => (0, column)))
+  tab.click("Name the top row")
+  tab.press("n")
+  tab.visit("/?puzzle=clover-1")
+  tab.click("Hint")
+  win_clover(tab)
+  tab.click("Clover 1")
+  expect text_of(tab, "#level-spark small") == "2 colors, 4 wide|1 won"
+  expect tab.count(css("#level-spark .earned")) == 1
+  expect tab.count(css("#level-clover .earned")) == 2
+}
+
+test "the last puzzle of a level leads round to its first" {
+  tab = open_tab("/?puzzle=spark-999998")
+  tab.click("Next puzzle")
+  expect text_of(tab, "#level") == "Spark 999999"
+  tab.click("Next puzzle")
+  expect text_of(tab, "#level") == "Spark 1"
+}

@@ -19,11 +19,18 @@ pub fn Progress.latest_in(self, level: Level) -> PuzzleId {
 }
 
 pub fn Progress.open(edit self, id: PuzzleId) {
+  claim @wins == old @wins and @latest() == id and @latest_in(id.level) == id
+
   @opened.retain(other => other.level != id.level)
   @opened.push(id)
 }
 
 pub fn Progress.record(edit self, win: Win) {
+  // No star is ever lost, and a puzzle's win is counted once.
+  spec is_first = every earlier in old @wins { earlier.id != win.id }
+  claim @wins == if is_first { old @wins + [win] } else { old @wins }
+  claim @opened == old @opened
+
   if not @wins.any(other => other.id == win.id) { @wins.push(win) }
 }
 
