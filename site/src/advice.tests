@@ -22,6 +22,15 @@ test "a hint sets out a sum, and pencils in its answer if asked" {
   expect digits_in(tab, ".mark") == "....... ...... ...2. .... ... .. ."
 }
 
+test "a hint goes when another cell is selected, so its color can't be penciled there" {
+  tab = open_clover()
+  buy(tab, [(5, 0), (2, 0)])
+  tab.click("Hint")
+  expect tab.is_visible("Pencil it in for me")
+  tab.click(cell(0, 0))
+  expect not tab.is_visible("Pencil it in for me")
+}
+
 test "a hint finds a wrong mark" {
   tab = open_clover()
   buy(tab, clover_target)

@@ -15,6 +15,7 @@ type Move =
   | buy(place: u8, pays_anyway: Bool)
   | buy_target
   | pencil(place: u8, color: Digit?)
+  | erase_all
   | undo
   | guess(Guess)
   | hint
@@ -63,6 +64,13 @@ fn expect_to_show(tab: BrowserTab, referee: Referee) {
   rows_that_fit = referee.colors.pow(referee.cells_needed()).with_commas()
   expect text_of(tab, ".purse dd") == "{referee.spent}|{referee.target}|{rows_that_fit}"
   expect tab.count(css(".result .earned")) == referee.stars()
+  expect tab.count(css(".dimmed")) == 0
+  expect text_of(tab, "#needed") == match referee.cells_needed() {
+    _ if referee.is_won => ""
+    0 => "You have enough to work out the whole top row."
+    1 => "To be sure of the top row, you need 1 more cell."
+    needed => "To be sure of the top row, you need {needed} more cells."
+  }
 }
 
 fn play(id: PuzzleId, moves: [Move]) -> Referee {
@@ -78,6 +86,10 @@ fn play(id: PuzzleId, moves: [Move]) -> Referee {
       :buy_target => for place in puzzle.target_cells { buy(tab, edit expected, place, false) }
       :pencil(place, color) =>
         pencil(tab, edit expected, all[Int(place) % all.size], color.map(digit => Int(digit)))
+      :erase_all => if not expected.referee.is_won and not expected.referee.marks.is_empty() {
+        tab.click("Erase all")
+        expected.earlier.push(replace(edit expected.referee.marks, Map()))
+      }
       :undo => {
         tab.press("ctrl+z")
         if expected.earlier.pop() is some(marks) { expected.referee.marks = marks }
@@ -117,7 +129,9 @@ test "the page shows what the referee says, and no more" {
   set_time_limit(2m)
   level = each(Level.all)
   var rng = random.new(Int(level))
-  var moves: List<Move> = [:buy_target, :guess(:first_off), :guess(:alternating), :reload]
+  var moves: List<Move> = [
+    :buy_target, :guess(:first_off), :guess(:alternating), :erase_all, :reload,
+  ]
   for _ in 0..4 {
     place = u8(rng.below(256))
     moves.extend([:buy(place, false), :buy(u8(rng.below(256)), true), :undo, :hint, :change_tabs])
@@ -135,8 +149,8 @@ test "the page shows what the referee says, and no more" {
 test "wrong guesses on a wide board give nothing away, and each is fined once in either tab" {
   set_time_limit(2m)
   referee = play(PuzzleId { level: :mosaic, number: 1 }, [
-    :guess(:first_off), :guess(:last_off), :undo, :change_tabs, :guess(:first_off), :buy_target,
-    :guess(:all_off), :guess(:right),
+    :guess(:first_off), :guess(:last_off), :erase_all, :undo, :change_tabs, :guess(:first_off),
+    :buy_target, :guess(:all_off), :guess(:right),
   ])
   expect referee.fined.size == 2 and referee.stars() == 1
 }

@@ -1,5 +1,8 @@
 import test_tabs { css }
-import ./player { buy, cell, clover_target, digits_in, open_clover, places_of, text_of }
+import ./player {
+  buy, cell, clover_target, clover_top, digits_in, open_clover, pencil, pencil_top, places_of,
+  text_of,
+}
 
 with test_tabs
 
@@ -27,6 +30,24 @@ test "the target price really buys enough" {
   buy(tab, clover_target)
   expect text_of(tab, ".purse dd") == "85|85|1" and tab.count(css(".purse.over")) == 0
   expect text_of(tab, "#needed") == "You have enough to work out the whole top row."
+}
+
+test "a player is told that they can't be sure until their last cell, and not after" {
+  tab = open_clover()
+  buy(tab, clover_target[..6])
+  pencil_top(tab, clover_top)
+  expect text_of(tab, "#needed") == "To be sure of the top row, you need 1 more cell."
+  expect tab.count(css("#risk")) == 1 and tab.is_visible("Guess the top row")
+  buy(tab, clover_target[6..])
+  expect tab.count(css("#risk")) == 0 and tab.is_visible("Name the top row")
+}
+
+test "a mark on a cell that follows is still read out as a mark" {
+  tab = open_clover()
+  buy(tab, [(6, 0), (5, 0)])
+  expect tab.name_of(cell(5, 1)) == "Row 6, cell 2: 5 coins"
+  pencil(tab, 5, 1, 2)
+  expect tab.name_of(cell(5, 1)) == "Row 6, cell 2: 5 coins, penciled 2"
 }
 
 test "the page warns of a cell that follows from far away, and shows from what" {

@@ -1,6 +1,6 @@
 import ./dealer { deal }
 import ./levels { PuzzleId }
-import ./samples { small_game }
+import ./samples { pencil_top, small_game }
 
 fn color_in(game: Game, cell: Cell) -> Color {
   game.shown(cell) else panic("a hint used a blank cell")
@@ -55,4 +55,10 @@ test "a wrong mark is pointed out only once it could have been known" {
   expect next(game) == :buy(Cell(2, 0))
   _ = game.buy(Cell(2, 0))
   expect next(game) == :mend(Cell(2, 1))
+}
+
+test "a hint doesn't say whether a guess is right" {
+  var game = small_game(bought: [Cell(3, 0)])
+  pencil_top(edit game, each([2, 2, 1, 0], [2, 0, 0, 0]))
+  expect next(game) == :buy(Cell(2, 0))
 }

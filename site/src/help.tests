@@ -1,0 +1,17 @@
+import test_tabs { css }
+import ./player { open_clover, text_of }
+
+with test_tabs
+
+test "the help gives each rule of scoring its own number of stars" {
+  tab = open_clover()
+  tab.click("How to play")
+  for (line, stars, rule) in [
+    (1, 3, "Be certain for the target price, with no hints."),
+    (2, 2, "Be certain for at most a quarter more."),
+    (3, 1, "Name the row at any price, or by a guess."),
+  ] {
+    item = ".help > ul > li:nth-child({line})"
+    expect text_of(tab, item) == rule and tab.count(css("{item} .earned")) == stars
+  }
+}
