@@ -38,13 +38,12 @@ pub proof fn best_buys_cost_least(
   if done < chosen.size {
     (kept, next) = (chosen[..done], chosen[done])
     top_row_fixes_the_rest(hidden)
-    prove is_best_buy(hidden, prices, kept, next)
-    prove is_settled(hidden, kept + rival, next)
     at = last_needed(hidden, kept, rival, rival.size, next)
     swap_keeps_the_top_row(hidden, kept, rival, at, next)
     prove not is_settled(hidden, kept, rival[at])
+
+    // The cell that's swapped out says something new too, so it can't be cheaper than the best buy.
     prove prices.of(next) <= prices.of(rival[at])
-    prove chosen[..done + 1] == kept + [next]
     best_buys_cost_least(hidden, prices, chosen, done + 1, rival.without(at))
     sum_without(rival, at, cell => prices.of(cell))
   }
@@ -85,14 +84,6 @@ proof fn swap_keeps_the_top_row(
   prove kept + rival[..at + 1] == kept + rival[..at] + [rival[at]]
 
   each_settles_the_other(hidden, kept + rival[..at], rival[at], cell)
-  prove every other: Triangle {
-    if look_alike(hidden, other, kept + [cell] + rival.without(at)) {
-      look_alike(hidden, other, kept + rival)
-    }
-  } by {
-    prove look_alike(hidden, other, kept + rival[..at] + [cell])
-    prove other.at(rival[at]) == hidden.at(rival[at])
-  }
 }
 
 // If seeing one more cell settles another, then seeing that other would have settled it.

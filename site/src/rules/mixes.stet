@@ -121,8 +121,6 @@ pub proof fn exchange_explains(
   claim mix(after, after.size, hidden, other) == hidden.at(other)
 
   exchange_takes_out(after, before, before.size, cell, unit, hidden, other)
-  prove mix(before, before.size, hidden, cell) == hidden.at(cell)
-  prove mix(before, before.size, hidden, other) == hidden.at(other)
   less_adds_back(unit.wheel, hidden.at(other), hidden.at(cell), unit.at(other))
 }
 

@@ -25,8 +25,6 @@ pub fn making(total: Cell, wheel: Wheel) -> List<Sum> {
 
   var found = List<Sum>(), reach = 1
   while reach <= total.row {
-    invariant reach == 1 or found.has(Sum { total, reach: 1 })
-
     found.push(Sum { total, reach })
     proof reach_grows(wheel, reach)
     reach *= wheel.size
