@@ -21,23 +21,32 @@ Select a cell, by a click or the arrow keys. Then uncover it for its price (U), 
 
 ## The rules that it keeps
 
-These are proved, for the code in site/src/rules:
+These are proved, for the code in site/src/rules, at every width and with each number of colors:
 
 - **The sums are exact.** In every triangle, each cell is the sum of the two above it, wrapped. Every leap is a true sum too.
-- **The warning is never missed, and never false.** A cell that's for sale is held back with a warning exactly when every triangle that fits the uncovered cells gives it the same color. A warning charges nothing, and a sale charges that cell's price, once.
-- **The target is real.** It's the total price of a set of different cells, all for sale, that only one top row fits.
-- A cell costs more than any cell in a lower row.
-- Until the game is won, the color that it gives for a cell that wasn't bought is the player's own mark, or none.
-- Naming a row wins exactly when it's the hidden one. A player whose cells determine the top row can't be fined, and a guess never earns more than one star.
-- A sum is flagged only if one of its pencil marks is wrong.
-- A hint gives a color, or calls a mark wrong, only where that follows from the cells that were bought. It never advises buying a cell that follows.
+- **The warning is never missed, and never false.** A cell that's for sale is held back with a warning exactly when every triangle that fits the uncovered cells gives it the same color. The cells that the warning points to were bought, and their multiples add up to it. A warning charges nothing, and a sale charges that cell's price, once.
+- **The target is real, and can't be beaten.** It's the total price of a set of different cells, all for sale, that only one top row fits. No such set costs less.
+- **Prices.** A cell costs more than any cell in a lower row, and a fine more than any cell.
+- **Marks.** Until the game is won, a cell that wasn't bought shows its pencil mark, or nothing. A game starts with no marks, and only penciling writes one, in just the cell and the color that it's given.
+- **Answers.** Naming a row wins exactly when it's the hidden one. It's fined exactly when it's wrong, fits every uncovered cell, and hasn't been fined before. So a row that contradicts a cell is free, and a player whose cells determine the top row can't be fined.
+- **Stars** are as "Playing" says, with fines counted in the price. Recording a win keeps the earlier ones, and counts each puzzle once.
+- **Nothing is taken back.** No move undoes a purchase, a fine, a hint or a win, and a game that's saved and resumed has the same purchases, fines, marks, hints and win.
+- **Flags.** A sum is flagged only if the colors on show don't add up, and then one of its marks is wrong. A cell that doesn't add up with the two just above it is always flagged.
+- **Hints.** One gives a color, or calls a mark wrong, only where that follows from the cells that were bought, and the sum that it gives as its reason is true. It advises buying only a cheapest cell that doesn't follow. It says "You have it" only to a player who has the right row, and cells that determine it.
+
+The compiler also checks that the page reads a triangle's colors only through the functions that app.stet lists. All are rules but the one that draws the small pictures.
+
+The proofs stop at the rules. They don't say that the page passes them the cell and color that the player chose, or draws what they return. Nor do they say that a call ends, or doesn't panic: a `require` or an index that isn't proved is checked at run time.
 
 These are only tested:
 
-- That the target is the *cheapest* such set. It's compared with every cheaper set, on triangles four wide.
-- That a puzzle's target cells lead to the top row by sums of two cells, and need a leap if there are stones. The dealer draws until that's so, and after 200 tries it would deal one with no stones. Where prices tie, another set that's as cheap may take harder reasoning, which the hints can give.
-- The count of top rows that fit, the ancestors, the cells that a warning or a hint gives as its reasons, that a broken sum does get flagged, and that hints lead to a win.
-- Saving and resuming, and all that the page draws and does. That includes that only the warning's own button gets past the warning.
+- That a puzzle's target cells lead to the top row by sums of two cells, and need a leap if there are stones. The dealer checks that as it runs, and draws until it's so. The tests work each deal back with arithmetic of their own. After 200 tries the dealer would deal a puzzle with no stones, but no test gets there, since at every level about one try in seven passes, or more. Where prices tie, another set that's as cheap may take harder reasoning, which the hints can give.
+- That an id keeps its puzzle. Every detail of 315 deals is pinned.
+- The counts of top rows that fit and of cells still needed, the ancestors, that a broken leap does get flagged, and that hints lead to a win.
+- That every move is saved, the JSON and the storage that it goes through, and what becomes of a damaged save.
+- All that the page draws and does. That includes that only the warning's own button gets past the warning, that a hint counts against the stars, that Undo brings back only earlier marks, and that the pattern is drawn only after a win.
+
+Whole games are played at every level against a plain referee that has its own arithmetic, both on the rules and on the page, in two tabs.
 
 Two tabs share a game, but if both move within a few milliseconds, one move may be lost. The puzzle is dealt in the browser, so a determined player can look up the answer.
 
@@ -48,8 +57,9 @@ Two tabs share a game, but if both move within a few milliseconds, one move may 
 | rules/wheel, cells, triangle | The colors, the places and the one rule |
 | rules/knowledge, sources, mixes | What follows from what, by Gaussian elimination, and its proof |
 | rules/sums, leaps, ancestors, echo | The patterns in a triangle |
-| rules/prices, puzzle, levels, dealer | Prices, the target and the numbered puzzles |
+| rules/prices, puzzle, bargains, levels, dealer | Prices, the target, the proof that it's the cheapest, and the numbered puzzles |
 | rules/game, clashes, hints, score, saved, progress | Playing, and what's kept |
+| rules/plain.tests, referee.tests | The tests' own arithmetic and model of a game. Keep them apart from the code that they judge |
 | session, journey, keys | The page's state, and what changes it |
 | The rest | Views, most with a style sheet and page tests of the same name |
 
