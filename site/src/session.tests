@@ -55,3 +55,22 @@ test "the game can be played when nothing can be saved" {
   win_clover(tab)
   expect text_of(tab, "#headline") == "Perfect"
 }
+
+test "a tab whose save once failed doesn't erase a win from another tab" {
+  (first, second) = (open_clover(), open_clover())
+  first.set_storage_full(true)
+  buy(first, [(6, 0)])
+  first.set_storage_full(false)
+  win_clover(second)
+  pencil(first, 0, 0, 2)
+  second.reload()
+  expect text_of(second, "#spent") == "85" and text_of(second, "#headline") == "Perfect"
+}
+
+test "a tab that missed a purchase doesn't take it back" {
+  tab = open_clover()
+  tab.store(:local, "game:clover-1", `{"bought": [{"row": 0, "column": 0}]}`, is_heard: false)
+  pencil(tab, 0, 1, 2)
+  tab.reload()
+  expect text_of(tab, "#spent") == "20"
+}
