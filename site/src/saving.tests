@@ -1,0 +1,58 @@
+// A tab can fall behind the saved game: it hears nothing while it's frozen, and hears late when two
+// tabs move at once. These try every move in such a tab, after every kind of move in another.
+import test_tabs { BrowserTab, css, open_tab }
+import ./player { buy, cell, open_clover, pencil, pencil_top, text_of }
+
+with test_tabs
+
+const game_key = "game:clover-1"
+
+type Move = uncover | pay_anyway | pencil | erase | erase_all | undo | hint | guess | win
+
+// Makes all of a move but its last press, and returns the button for that.
+fn prepare(tab: BrowserTab, move: Move) -> Text {
+  match move {
+    :uncover => tab.click(cell(2, 2))
+    :pay_anyway => buy(tab, [(5, 1)])
+    :pencil => tab.click(cell(3, 0))
+    :erase | :undo => pencil(tab, 4, 0, 1)
+    :win => pencil_top(tab, [1, 1, 2, 0, 1, 0, 1])
+    :erase_all | :hint | :guess => {}
+  }
+
+  match move {
+    :uncover => css("#buy")
+    :pay_anyway => "Pay 5 coins anyway"
+    :pencil => "Pencil in 1"
+    :erase => "Erase"
+    :erase_all => "Erase all"
+    :undo => "Undo"
+    :hint => "Hint"
+    :guess | :win => "Guess the top row"
+  }
+}
+
+fn game_on_show(tab: BrowserTab) -> Text { text_of(tab, ".tile, .purse, #headline") }
+
+test "a move on a board that's out of date erases nothing, and brings the board up to date" {
+  set_time_limit(2m)
+  late = each(Move.all)
+  missed = each(Move.uncover, Move.pencil, Move.hint, Move.guess, Move.win)
+
+  // This row is wrong, but fits every cell below the top.
+  tab = open_clover()
+  buy(tab, [(6, 0), (5, 0)])
+  pencil_top(tab, [2, 0, 0, 2, 2, 2, 2])
+  other = open_tab("/?puzzle=clover-1", browser: "other")
+  other.store(:local, game_key, tab.stored(:local, game_key))
+
+  button = prepare(tab, late)
+  other.click(prepare(other, missed))
+  newest = other.stored(:local, game_key)
+  tab.store(:local, game_key, newest, is_heard: false)
+  tab.click(button)
+
+  expect tab.stored(:local, game_key) == newest
+  expect game_on_show(tab) == game_on_show(other)
+  expect tab.count(css(".notice")) == 0
+}
