@@ -1,7 +1,11 @@
 // A tab can fall behind the saved game: it hears nothing while it's frozen, and hears late when two
 // tabs move at once. These try every move in such a tab, after every kind of move in another.
-import test_tabs { BrowserTab, css, open_tab }
-import ./player { buy, cell, open_clover, pencil, pencil_top, text_of }
+import json
+import test_tabs { BrowserTab, css, open_blank_tab }
+import ./player { buy, cell, pencil, pencil_top, text_of }
+import ./rules/cells { Cell }
+import ./rules/saved { Mark, SavedGame }
+import ./rules/wheel { Color }
 
 with test_tabs
 
@@ -32,6 +36,16 @@ fn prepare(tab: BrowserTab, move: Move) -> Text {
   }
 }
 
+// Two cells are bought. The penciled top row is wrong, but fits every cell below it.
+fn open_midgame(browser: Str) -> BrowserTab {
+  row: List<Color> = [2, 0, 0, 2, 2, 2, 2]
+  marks = List.filled_by(7, column => Mark { cell: Cell(0, column), color: row[column] })
+  tab = open_blank_tab(browser: browser)
+  tab.store(:local, game_key, json.encode(SavedGame { bought: [Cell(6, 0), Cell(5, 0)], marks }))
+  tab.visit("/?puzzle=clover-1")
+  tab
+}
+
 fn game_on_show(tab: BrowserTab) -> Text { text_of(tab, ".tile, .purse, #headline") }
 
 test "a move on a board that's out of date erases nothing, and brings the board up to date" {
@@ -39,13 +53,7 @@ test "a move on a board that's out of date erases nothing, and brings the board 
   late = each(Move.all)
   missed = each(Move.uncover, Move.pencil, Move.hint, Move.guess, Move.win)
 
-  // This row is wrong, but fits every cell below the top.
-  tab = open_clover()
-  buy(tab, [(6, 0), (5, 0)])
-  pencil_top(tab, [2, 0, 0, 2, 2, 2, 2])
-  other = open_tab("/?puzzle=clover-1", browser: "other")
-  other.store(:local, game_key, tab.stored(:local, game_key))
-
+  (tab, other) = (open_midgame("tab"), open_midgame("other"))
   button = prepare(tab, late)
   other.click(prepare(other, missed))
   newest = other.stored(:local, game_key)
@@ -54,5 +62,6 @@ test "a move on a board that's out of date erases nothing, and brings the board 
 
   expect tab.stored(:local, game_key) == newest
   expect game_on_show(tab) == game_on_show(other)
-  expect tab.count(css(".notice")) == 0
+  expect tab.count(css(".notice")) == 0 and (missed == :win or tab.is_disabled("Undo"))
+  expect tab.has_text(css(".toast"), "that move wasn’t made")
 }

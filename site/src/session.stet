@@ -1,6 +1,7 @@
 // The state of the puzzle that's on the screen, and all that a player can do to it.
 import storage
 import extra/undo
+import widgets/toasts
 import ./journey
 import ./rules/cells { Cell }
 import ./rules/dealer { deal }
@@ -16,8 +17,11 @@ import ./rules/wheel { Color }
 pub type Notice = already_follows(Cell) | answered(Verdict) | hint(Hint)
 
 pub helper session(id: PuzzleId) {
-  live saved = storage.slot("game:{id.text()}", SavedGame {}, on.outside_change: catch_up())
-  pub var game = @saved.value.resume(deal(id))
+  live saved =
+    storage.slot("game:{id.text()}", SavedGame {}, on.outside_change: forget_last_moves())
+
+  live puzzle = deal(id)
+  pub live game = @saved.value.resume(@puzzle)
   pub var selected = @game.puzzle.prices.cheapest_first()[0]
   pub var notice: Notice? = none
   pub var shows_target = false
@@ -46,49 +50,39 @@ pub helper session(id: PuzzleId) {
   }
 
   fn sell(cell: Cell, is_warned: Bool) {
-    match @game.buy(cell, is_warned: is_warned) {
-      :sold => {
-        // A purchase is final, so Undo goes back no further than this.
-        @history.clear()
-        finish_move()
-      }
+    sale = make_move(it => it.buy(cell, is_warned: is_warned)) else return
+    match sale {
+      // A purchase is final, so Undo goes back no further than this.
+      :sold => forget_last_moves()
       :already_follows => @notice = :already_follows(cell)
       :not_for_sale => {}
     }
   }
 
-  pub fn pencil(color: Color?) {
-    before = @game.marks
-    @game.pencil(@selected, color)
-    finish_penciling(before)
-  }
+  pub fn pencil(color: Color?) { change_marks(it => it.pencil(@selected, color)) }
 
-  pub fn clear_marks() {
-    before = @game.marks
-    @game.replace_marks(Map())
-    finish_penciling(before)
-  }
+  pub fn clear_marks() { change_marks(it => it.replace_marks(Map())) }
 
-  fn finish_penciling(before: Marks) {
-    if before == @game.marks { return }
+  fn change_marks(change: fn(edit Game)) {
+    before = copy @game.marks
+    if make_move(change) is none or before == @game.marks { return }
     @history.record(before)
-    finish_move()
+    @notice = none
   }
 
   pub fn undo_mark() {
     var marks = copy @game.marks
     if @history.undo(edit marks) {
-      @game.replace_marks(marks)
-      finish_move()
+      _ = make_move(it => it.replace_marks(marks))
+      @notice = none
     }
   }
 
   pub fn name_top_row() {
-    verdict = @game.name_top_row()
-    finish_move()
+    verdict = make_move(it => it.name_top_row()) else return
     if score.grade(@game) is some(grade) {
       journey.record(Win { id, stars: grade.stars })
-      @history.clear()
+      forget_last_moves()
       Window.focus("headline")
     } else {
       @notice = :answered(verdict)
@@ -96,24 +90,34 @@ pub helper session(id: PuzzleId) {
   }
 
   pub fn ask_for_hint() {
-    if @game.is_won { return }
+    if @game.is_won or make_move(it => it.note_hint()) is none { return }
     hint = hints.next(@game)
-    @game.note_hint()
-    finish_move()
     @selected = hint.subject() else @selected
     @notice = :hint(hint)
   }
 
   pub fn show_target(is_shown: Bool) { @shows_target = is_shown }
 
-  fn finish_move() {
-    @notice = none
-    @saved.set(SavedGame.of(@game))
+  // Makes a move and saves it. If the saved game has gone on without this tab, the player chose
+  // the move on an old board. Then it isn't made, and the result is none.
+  fn make_move<R: Owned>(move: fn(edit Game) -> R) -> R? {
+    var moved = copy @game
+    outcome = move(edit moved)
+    (before, after) = (copy @saved.value, SavedGame.of(moved))
+    was_current = @saved.change(newest => {
+      is_current = newest == before
+      if is_current { newest = copy after }
+      is_current
+    })
+
+    if was_current { return outcome }
+    forget_last_moves()
+    toasts.show("This game had gone on in another tab, so that move wasn’t made.")
+    none
   }
 
-  // Another tab has made a move in this puzzle.
-  fn catch_up() {
-    @game = @saved.value.resume(@game.puzzle)
+  // Drops what's being said about the last move, and the marks that Undo would bring back.
+  fn forget_last_moves() {
     @notice = none
     @history.clear()
   }
