@@ -1,4 +1,4 @@
-import test_tabs { css, open_tab }
+import test_tabs { css, open_blank_tab, open_tab }
 import ./player { buy, open_clover, text_of, win_clover }
 
 with test_tabs
@@ -72,4 +72,19 @@ test "the last puzzle of a level leads round to its first" {
   expect text_of(tab, "#level") == "Spark 999999"
   tab.click("Next puzzle")
   expect text_of(tab, "#level") == "Spark 1"
+}
+
+test "a win whose stars couldn't be saved gets them when it's next opened" {
+  tab = open_blank_tab()
+  tab.set_storage_full(true)
+  tab.visit("/?puzzle=clover-1")
+  tab.set_storage_full(false)
+
+  // Until it's reloaded, the first tab can't save its progress over this one's.
+  _ = open_tab("/?puzzle=spark-1")
+  win_clover(tab)
+  tab.reload()
+  expect text_of(tab, "#headline") == "Perfect"
+  tab.click("Clover 1")
+  expect tab.count(css("#level-clover .earned")) == 3
 }
