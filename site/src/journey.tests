@@ -1,5 +1,5 @@
 import test_tabs { css, open_blank_tab, open_tab }
-import ./player { buy, open_clover, text_of, win_clover }
+import ./player { buy, clover_target, clover_top, open_clover, pencil_top, text_of, win_clover }
 
 with test_tabs
 
@@ -87,4 +87,23 @@ test "a win whose stars couldn't be saved gets them when it's next opened" {
   expect text_of(tab, "#headline") == "Perfect"
   tab.click("Clover 1")
   expect tab.count(css("#level-clover .earned")) == 3
+}
+
+test "any won game that's opened is in the record, whatever had become of that" {
+  stars = each(1, 2, 3)
+  remains: Str? = each(none, `{"wins": 7}`, `{"opened": [], "wins": []}`)
+  tab = open_clover()
+  if stars == 2 { tab.click("Hint") }
+  if stars > 1 { buy(tab, clover_target) }
+  pencil_top(tab, clover_top)
+  tab.press("n")
+  tab.click("Next puzzle")
+  tab.store(:local, "progress", remains)
+
+  for _ in 0..2 {
+    tab.visit("/?puzzle=clover-1")
+    tab.click("Clover 1")
+    expect tab.count(css(".result .earned")) == stars and tab.count(css(".picker .earned")) == stars
+    expect text_of(tab, "#level-clover .record small") == "1 won"
+  }
 }
