@@ -9,7 +9,6 @@ import ./notices { Notices }
 import ./purse { Purse }
 import ./result { Result }
 import ./rules/levels { PuzzleId }
-import ./rules/score
 import ./session { session }
 
 // The header comes in as `children`, since only the outermost element hears every key.
@@ -35,7 +34,7 @@ view Table(play: session, id: PuzzleId) {
     </div>
     <div class="side">
       <Purse game={play.game}/>
-      if score.grade(play.game) is some(grade) {
+      if play.grade is some(grade) {
         <Result play={play} id={id} grade={grade}/>
       } else {
         <div class="dock"><Controls play={play}/><Notices play={play}/></div>

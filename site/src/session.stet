@@ -22,6 +22,7 @@ pub helper session(id: PuzzleId) {
 
   live puzzle = deal(id)
   pub live game = @saved.value.resume(@puzzle)
+  pub live grade = score.grade(@game)
   pub var selected = @game.puzzle.prices.cheapest_first()[0]
   pub var notice: Notice? = none
   pub var shows_target = false
@@ -33,6 +34,13 @@ pub helper session(id: PuzzleId) {
     some(:answered(:contradicts(cell, _))) => [cell]
     some(:hint(:deduce(step))) => step.grounds()
     else => if @shows_target { @game.puzzle.target_cells } else { [] }
+  }
+
+  // The stars are saved apart from the game, so opening a won game puts back any that were lost.
+  task record_the_win {
+    restart on @grade
+
+    if @grade is some(grade) { journey.record(Win { id, stars: grade.stars }) }
   }
 
   pub fn select(cell: Cell) {
@@ -80,8 +88,7 @@ pub helper session(id: PuzzleId) {
 
   pub fn name_top_row() {
     verdict = make_move(it => it.name_top_row()) else return
-    if score.grade(@game) is some(grade) {
-      journey.record(Win { id, stars: grade.stars })
+    if verdict == :right {
       forget_last_moves()
       Window.focus("headline")
     } else {
