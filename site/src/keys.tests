@@ -42,3 +42,9 @@ test "keys do nothing to the game while the help is open" {
   tab.press("u")
   expect text_of(tab, "#spent") == "2"
 }
+
+test "Enter after a hint stays on the hint's cell, so U buys the one that it advised" {
+  tab = open_clover()
+  press_all(tab, "up up up up h enter u")
+  expect text_of(tab, "#spent") == "2"
+}
