@@ -48,3 +48,27 @@ test "Enter after a hint stays on the hint's cell, so U buys the one that it adv
   press_all(tab, "up up up up h enter u")
   expect text_of(tab, "#spent") == "2"
 }
+
+table Key | text: Str {
+  left    | "left"
+  right   | "right"
+  up      | "up"
+  down    | "down"
+  enter   | "enter"
+  pencil  | "1"
+  erase   | "backspace"
+  undo    | "ctrl+z"
+  uncover | "u"
+  hint    | "h"
+  answer  | "n"
+}
+
+test "whatever keys are pressed, a cell that has the focus is the selected one" (keys: [Key; 6]) {
+  set_time_limit(2m)
+  tab = open_tab("/?puzzle=spark-1")
+  tab.press("up")
+  for key in keys {
+    tab.press(key.text)
+    expect tab.is_focused(css(".tile[aria-current]")) or tab.count(css("#headline")) == 1
+  }
+}
