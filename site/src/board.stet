@@ -70,12 +70,14 @@ view Margins(play: session) {
   </g>
 }
 
+pub fn tile_id(cell: Cell) -> HtmlName { "cell-{cell.row}-{cell.column}" }
+
 view Tile(play: session, cell: Cell, is_ancestor: Bool) {
   live prices = play.game.puzzle.prices
   live is_selected = play.selected == cell
 
   <g
-    id="cell-{cell.row}-{cell.column}"
+    id={tile_id(cell)}
     class="tile"
     class.ancestor={is_ancestor}
     data-cell="{cell.row}-{cell.column}"

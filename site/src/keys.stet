@@ -1,5 +1,6 @@
 // The keyboard's commands.
 import widgets/shortcuts { Command }
+import ./board { tile_id }
 import ./rules/cells { Cell, Width }
 import ./rules/wheel { Color, Wheel }
 import ./session { session }
@@ -32,15 +33,17 @@ pub fn commands(wheel: Wheel) -> List<Command<Action>> {
 pub fn run(action: Action, play: session) {
   match action {
     :move(way) => {
-      cell = neighbor(play.selected, way, play.game.width())
-      play.select(cell)
-      Window.focus("cell-{cell.row}-{cell.column}")
+      play.select(neighbor(play.selected, way, play.game.width()))
+      Window.focus(tile_id(play.selected))
     }
     :pencil(color) => play.pencil(color)
     :erase => play.pencil(none)
     :undo => play.undo_mark()
     :buy => play.buy()
-    :hint => play.ask_for_hint()
+    :hint => {
+      play.ask_for_hint()
+      Window.focus(tile_id(play.selected))
+    }
     :name_top_row => play.name_top_row()
   }
 }
