@@ -1,7 +1,11 @@
 // In a narrow window the controls and their notices lie over the foot of the page. These check
 // that they don't hide the cells that the page is talking about.
-import test_tabs { BrowserTab, css, open_tab }
-import ./player { buy, open_clover }
+import json
+import test_tabs { BrowserTab, css, open_tab, wait }
+import ./player { buy, clover_top, open_clover }
+import ./rules/cells { Cell }
+import ./rules/saved { Mark, SavedGame }
+import ./rules/wheel { Color }
 
 with test_tabs
 
@@ -24,4 +28,51 @@ test "in a window that's half a laptop's screen, the arrows don't go under the c
   tab.resize(683, 650)
   tab.press("up")
   expect_in_sight(tab, ".cursor", 650)
+}
+
+// Puts Clover 1 in this state, as another tab would.
+fn set_game(tab: BrowserTab, bought: List<Cell>, top: List<Color> = []) {
+  marks = List.filled_by(top.size, column => Mark { cell: Cell(0, column), color: top[column] })
+  tab.store(:local, "game:clover-1", json.encode(SavedGame { bought, marks }))
+}
+
+test "in any window, what a move points to is in sight" {
+  set_time_limit(2m)
+  (width, height) = each((320, 568), (360, 640), (683, 650), (740, 360), (1280, 560))
+  tab = open_clover()
+  tab.resize(width, height)
+
+  // A phone on its side has room for only a row or two above a notice.
+  pointed_to = if height > 400 { ".cursor, .spotlight" } else { ".cursor" }
+
+  // A full top row adds a line about guessing to the controls.
+  set_game(tab, [Cell(6, 0), Cell(5, 0)], top: [0, 0, 0, 0, 0, 0, 0])
+  for key in List.filled(6, "up") + List.filled(6, "down") + ["up"] {
+    tab.press(key)
+    expect_in_sight(tab, ".cursor", height)
+  }
+
+  tab.press("u")
+  expect tab.is_visible("Keep my coins")
+  expect_in_sight(tab, pointed_to, height)
+
+  for _ in 0..6 { tab.press("up") }
+  tab.press("n")
+  expect tab.has_text(css(".notice"), "That can’t be it.")
+  expect_in_sight(tab, ".spotlight", height)
+
+  // The last of these hints is a long one, whose cells run from the top row to the sixth.
+  set_game(tab, [
+    Cell(1, 3), Cell(0, 6), Cell(5, 1), Cell(0, 2), Cell(0, 0), Cell(2, 3), Cell(5, 0),
+  ])
+  for _ in 0..4 {
+    tab.click("Hint")
+    expect_in_sight(tab, pointed_to, height)
+    tab.click("Pencil it in for me")
+  }
+
+  set_game(tab, [], top: clover_top.map(color => Color(color)))
+  tab.click("Guess the top row")
+  wait(3s)
+  expect_in_sight(tab, ".face", height)
 }
