@@ -49,4 +49,9 @@ dialog { background: var(--panel); color: var(--ink) }
 
 @media (width < 56rem) {
   .panel { padding: 0.6rem 0.8rem }
+
+  /* The controls lie over the foot of the window, so whatever is scrolled to has to clear them. */
+  :root { --dock-room: 11.5rem; --notice-room: 19rem; scroll-padding-top: 0.5rem }
+  :root:has(.dock) { scroll-padding-bottom: var(--dock-room) }
+  :root:has(.notice) { scroll-padding-bottom: var(--notice-room) }
 }

@@ -1,5 +1,5 @@
 // The triangle, drawn in SVG.
-import ./geometry { hexagon, translation_to, x_of, y_of }
+import ./geometry { hexagon, tile_id, translation_to, x_of, y_of }
 import ./lineage { Lineage }
 import ./rules/ancestors
 import ./rules/cells { Cell }
@@ -17,6 +17,7 @@ pub view Board(play: session, level: Level) {
   live broken = clashes.find(play.game)
 
   <svg
+    id="board"
     class="board"
     viewBox={geometry.view_box(@width)}
     role="group"
@@ -69,8 +70,6 @@ view Margins(play: session) {
     }
   </g>
 }
-
-pub fn tile_id(cell: Cell) -> HtmlName { "cell-{cell.row}-{cell.column}" }
 
 view Tile(play: session, cell: Cell, is_ancestor: Bool) {
   live prices = play.game.puzzle.prices

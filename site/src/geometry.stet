@@ -11,6 +11,8 @@ const bottom_margin = 40
 // A hexagon round the origin, a little smaller than its place so that the cells have gaps.
 pub const hexagon = "0,-30 26,-15 26,15 0,30 -26,15 -26,-15"
 
+pub fn tile_id(cell: Cell) -> HtmlName { "cell-{cell.row}-{cell.column}" }
+
 pub fn x_of(cell: Cell) -> Int {
   side_margin + across * cell.column + across / 2 * (cell.row + 1)
 }

@@ -1,6 +1,6 @@
 // The keyboard's commands.
 import widgets/shortcuts { Command }
-import ./board { tile_id }
+import ./geometry { tile_id }
 import ./rules/cells { Cell, Width }
 import ./rules/wheel { Color, Wheel }
 import ./session { session }
@@ -35,6 +35,7 @@ pub fn run(action: Action, play: session) {
     :move(way) => {
       play.select(neighbor(play.selected, way, play.game.width()))
       Window.focus(tile_id(play.selected))
+      Window.scroll_into_view(tile_id(play.selected))
     }
     :pencil(color) => play.pencil(color)
     :erase => play.pencil(none)

@@ -4,6 +4,6 @@
 .arc circle { fill: none; stroke: var(--lineage); stroke-width: 2.5 }
 .arc { filter: drop-shadow(0 0 1px var(--night)) drop-shadow(0 0 1px var(--night)) }
 
-@media (width < 36rem) {
+@media (width < 36rem) or ((width < 56rem) and (height < 50rem)) {
   .weight { font-size: 17px }
 }

@@ -34,6 +34,9 @@
   .side > :global(.purse) { order: -2 }
   .frame { order: -1; margin-inline: -0.75rem }
 
+  /* The whole board fits above a notice, unless that would make its cells too small to tap. */
+  .frame > :global(.board) { max-height: max(20rem, 100dvh - var(--notice-room)) }
+
   .dock {
     position: sticky;
     bottom: 0;

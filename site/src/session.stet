@@ -2,6 +2,7 @@
 import storage
 import extra/undo
 import widgets/toasts
+import ./geometry { tile_id }
 import ./journey
 import ./rules/cells { Cell }
 import ./rules/dealer { deal }
@@ -62,7 +63,7 @@ pub helper session(id: PuzzleId) {
     match sale {
       // A purchase is final, so Undo goes back no further than this.
       :sold => forget_last_moves()
-      :already_follows => @notice = :already_follows(cell)
+      :already_follows => give_notice(:already_follows(cell))
       :not_for_sale => {}
     }
   }
@@ -91,8 +92,9 @@ pub helper session(id: PuzzleId) {
     if verdict == :right {
       forget_last_moves()
       Window.focus("headline")
+      Window.scroll_into_view("board")
     } else {
-      @notice = :answered(verdict)
+      give_notice(:answered(verdict))
     }
   }
 
@@ -100,10 +102,18 @@ pub helper session(id: PuzzleId) {
     if @game.is_won or make_move(it => it.note_hint()) is none { return }
     hint = hints.next(@game)
     @selected = hint.subject() else @selected
-    @notice = :hint(hint)
+    give_notice(:hint(hint))
   }
 
   pub fn show_target(is_shown: Bool) { @shows_target = is_shown }
+
+  // In a narrow window a notice opens over the board, so its cells are scrolled clear of it. The
+  // selected one goes last, in case they don't all fit.
+  fn give_notice(take given: Notice) {
+    @notice = given
+    for cell in @spotlit { Window.scroll_into_view(tile_id(cell)) }
+    if @notice is not some(:answered(_)) { Window.scroll_into_view(tile_id(@selected)) }
+  }
 
   // Makes a move and saves it. If the saved game has gone on without this tab, the player chose
   // the move on an old board. Then it isn't made, and the result is none.
