@@ -10,6 +10,13 @@ test "the widest puzzles fit a phone, above its controls" {
   expect not tab.bounding_box(css(".board")).overlaps(tab.bounding_box(css(".dock")))
 }
 
+test "the buttons fit the narrowest phone" {
+  tab = open_tab("/?puzzle=rose-2")
+  tab.resize(320, 568)
+  tab.click(cell(0, 0))
+  expect not tab.overflows_horizontally(css(".controls"))
+}
+
 test "the warning leaves Uncover where it was, so a double click can't pay" {
   tab = open_clover()
   buy(tab, [(6, 0), (5, 0)])
