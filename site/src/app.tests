@@ -1,5 +1,6 @@
 import test_tabs { css, open_tab }
-import ./player { buy, cell, digits_in, open_clover, text_of }
+import ./player { buy, cell, digits_in, open_clover, pencil_top, text_of }
+import ./rules/levels { Level }
 
 with test_tabs
 
@@ -15,6 +16,18 @@ test "the buttons fit the narrowest phone" {
   tab.resize(320, 568)
   tab.click(cell(0, 0))
   expect not tab.overflows_horizontally(css(".controls"))
+}
+
+test "nothing spills off a phone, at any level, with the longest words showing" {
+  set_time_limit(2m)
+  level = each(Level.all)
+  tab = open_tab("/?puzzle={level.name}-999999")
+  pencil_top(tab, List.filled(level.width, 0))
+  for width in [320, 360] {
+    tab.resize(width, 568)
+    for part in ["html", ".controls"] { expect not tab.overflows_horizontally(css(part)) }
+    expect tab.bounding_box(css("h1")).height <= tab.bounding_box(css("header")).height
+  }
 }
 
 test "the warning leaves Uncover where it was, so a double click can't pay" {
