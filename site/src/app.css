@@ -13,7 +13,10 @@ nav { display: flex; align-items: center; gap: 0.15rem }
 #level { white-space: nowrap }
 
 @media (width < 56rem) {
-  header { gap: 0.15rem; height: 3.25rem; padding-inline: 0.75rem }
+  header { gap: 0.15rem; height: auto; min-height: 3.25rem; padding-inline: 0.75rem }
   .words { display: none }
-  h1 { font-size: 1.05rem; line-height: 1.1 }
+
+  /* The title wraps first, and the puzzle's name only if that isn't enough. */
+  h1 { flex: 1; font-size: 1.05rem; line-height: 1.1 }
+  #level { flex-shrink: 1; line-height: 1.1; white-space: normal }
 }

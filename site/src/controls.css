@@ -35,6 +35,7 @@ button { min-height: 2.75rem }
   .controls { gap: 0.45rem }
   .moves { flex-wrap: nowrap; gap: 0.35rem }
   .moves button { gap: 0.25rem; padding-inline: 0.55rem; font-size: 0.9rem }
+  .buy { min-width: 0; padding-block: 0; line-height: 1.1; white-space: normal }
   .name { flex: none; width: auto }
   .roomy { display: none }
 }
