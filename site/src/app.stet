@@ -20,7 +20,7 @@ import ./weave
 claim never uses Triangle.at except [
   Game.shown,
   Game.name_top_row,
-  hints.next,
+  hints.ask,
   Knowledge.see,
   Knowledge.settles,
   Knowledge.recipe,

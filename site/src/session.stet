@@ -99,8 +99,8 @@ pub helper session(id: PuzzleId) {
   }
 
   pub fn ask_for_hint() {
-    if @game.is_won or make_move(it => it.note_hint()) is none { return }
-    hint = hints.next(@game)
+    if @game.is_won { return }
+    hint = make_move(it => hints.ask(edit it)) else return
     @selected = hint.subject() else @selected
     give_notice(:hint(hint))
   }

@@ -49,7 +49,18 @@ spec fn follows(game: Game, cell: Cell) -> Bool {
   cell.fits(game.width()) and is_settled(game.puzzle.hidden, game.bought(), cell)
 }
 
-pub fn next(game: Game) -> Hint {
+// This is the only way to get a hint, so none is given without counting against the stars.
+pub fn ask(edit game: Game) -> Hint {
+  claim is_fair(game, result)
+  claim game.has_used_hints or game.is_won
+  claim game.bought() == old game.bought() and game.spent() == old game.spent()
+  claim identical(game.marks, old game.marks) and game.is_won == old game.is_won
+
+  game.note_hint()
+  next(game)
+}
+
+fn next(game: Game) -> Hint {
   claim is_fair(game, result)
 
   settled = cells.all(game.width()).filter(cell => game.knowledge.settles(cell))
