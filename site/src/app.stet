@@ -11,6 +11,8 @@ import ./rules/game { Game }
 import ./rules/hints
 import ./rules/knowledge { Knowledge }
 import ./rules/levels { PuzzleId }
+import ./rules/saved { SavedGame }
+import ./rules/till
 import ./rules/triangle { Triangle }
 import ./weave
 
@@ -29,6 +31,9 @@ claim never uses Triangle.at except [
 ]
 
 claim never uses Triangle.top except [Game.name_top_row, echo.grow]
+
+// Cells are sold only at the till, which warns first. Resuming a game repeats its earlier sales.
+claim never uses Game.buy except [till.uncover, till.pay_anyway, SavedGame.resume]
 
 view Page() {
   <Play key={journey.current.text()} id={journey.current}><Header id={journey.current}/></Play>

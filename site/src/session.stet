@@ -6,16 +6,14 @@ import ./geometry { tile_id }
 import ./journey
 import ./rules/cells { Cell }
 import ./rules/dealer { deal }
-import ./rules/game { Game, Marks, Verdict }
-import ./rules/hints { Hint }
+import ./rules/game { Game, Marks, Sale }
+import ./rules/hints
 import ./rules/levels { PuzzleId }
 import ./rules/progress { Win }
 import ./rules/saved { SavedGame }
 import ./rules/score
+import ./rules/till { Notice }
 import ./rules/wheel { Color }
-
-// What the page has to say about the player's last move.
-pub type Notice = already_follows(Cell) | answered(Verdict) | hint(Hint)
 
 pub helper session(id: PuzzleId) {
   live saved =
@@ -51,19 +49,17 @@ pub helper session(id: PuzzleId) {
 
   pub fn dismiss_notice() { @notice = none }
 
-  pub fn buy() { sell(@selected, false) }
+  pub fn buy() { sell(it => till.uncover(edit it, @selected)) }
 
   // Only the warning's own button gets past it, so pressing Uncover twice buys nothing.
-  pub fn buy_anyway() {
-    if @notice is some(:already_follows(cell)) { sell(cell, true) }
-  }
+  pub fn buy_anyway() { sell(it => till.pay_anyway(edit it, @notice)) }
 
-  fn sell(cell: Cell, is_warned: Bool) {
-    sale = make_move(it => it.buy(cell, is_warned: is_warned)) else return
+  fn sell(move: fn(edit Game) -> Sale) {
+    sale = make_move(move) else return
     match sale {
       // A purchase is final, so Undo goes back no further than this.
       :sold => forget_last_moves()
-      :already_follows => give_notice(:already_follows(cell))
+      :already_follows => give_notice(:already_follows(@selected))
       :not_for_sale => {}
     }
   }

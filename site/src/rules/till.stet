@@ -1,0 +1,33 @@
+// The two ways in which the page sells a cell. Neither lets its caller just say that the player has
+// been warned.
+import ./cells { Cell }
+import ./game { Game, Sale, Verdict }
+import ./hints { Hint }
+import ./knowledge { is_settled }
+
+// What the page has to say about the player's last move.
+pub type Notice = already_follows(Cell) | answered(Verdict) | hint(Hint)
+
+pub fn uncover(edit game: Game, cell: Cell) -> Sale {
+  spec before = old game
+  spec follows =
+    cell.fits(before.width()) and is_settled(before.puzzle.hidden, before.bought(), cell)
+  claim if follows { identical(game, before) }
+  claim if before.can_buy(cell) {
+    result == if follows { Sale.already_follows } else { Sale.sold }
+  }
+
+  game.buy(cell)
+}
+
+// Sells the cell that the notice on the screen is warning about, if that's what it's doing.
+pub fn pay_anyway(edit game: Game, notice: Notice?) -> Sale {
+  claim if notice is some(:already_follows(cell)) and old game.can_buy(cell) {
+    result == :sold and game.bought() == old game.bought() + [cell]
+  } else {
+    identical(game, old game)
+  }
+
+  some(:already_follows(warned_of)) = notice else return :not_for_sale
+  game.buy(warned_of, is_warned: true)
+}
