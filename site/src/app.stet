@@ -16,9 +16,9 @@ import ./rules/till
 import ./rules/triangle { Triangle }
 import ./weave
 
-// Any view can reach the hidden triangle, so these keep the page from reading its colors, except by
-// way of the rules. Knowledge and ancestors read only triangles of their own, and the weave draws
-// the level picker and the winner's picture.
+// No view can reach the hidden triangle before a win, and these keep a new rule from passing its
+// colors on. Knowledge and ancestors read only triangles of their own, and the weave draws the
+// level picker and the winner's picture.
 claim never uses Triangle.at except [
   Game.shown,
   Game.name_top_row,

@@ -19,7 +19,7 @@ pub view Result(play: session, id: PuzzleId, grade: Grade) {
       <StarRow stars={grade.stars}/>
     </div>
     <p id="verdict">{verdict(play.game, grade)}</p>
-    <Keepsake hidden={play.game.puzzle.hidden}/>
+    if play.game.won_pattern() is some(hidden) { <Keepsake hidden={hidden}/> }
     <label>
       <input
         type="checkbox"

@@ -77,6 +77,12 @@ pub fn Game.shown(self, cell: Cell) -> Color? {
   if @is_uncovered(cell) { @puzzle.hidden.at(cell) } else { @marks.get(cell) }
 }
 
+pub fn Game.won_pattern(self) -> Triangle? {
+  claim result == if @is_won { some(@puzzle.hidden) } else { none }
+
+  if @is_won { @puzzle.hidden } else { none }
+}
+
 pub fn Game.is_uncovered(self, cell: Cell) -> Bool { @is_won or @bought().has(cell) }
 
 pub fn Game.can_buy(self, cell: Cell) -> Bool {

@@ -5,8 +5,9 @@ import ./knowledge { Knowledge, is_settled, look_alike }
 import ./prices { Prices }
 import ./triangle { Triangle }
 
+// Only the rules can reach `hidden`. The page gets its colors from a Game.
 pub type Puzzle {
-  pub readonly hidden: Triangle,
+  internal readonly hidden: Triangle,
   pub readonly prices: Prices,
   pub readonly target_cells: List<Cell>,
   pub readonly target_price: Int,
