@@ -65,6 +65,7 @@ fn expect_to_show(tab: BrowserTab, referee: Referee) {
   expect text_of(tab, ".purse dd") == "{referee.spent}|{referee.target}|{rows_that_fit}"
   expect tab.count(css(".result .earned")) == referee.stars()
   expect tab.count(css(".dimmed")) == 0
+  expect tab.count(css(".spotlight")) == 0 or tab.count(css(".notice")) == 1
   expect text_of(tab, "#needed") == match referee.cells_needed() {
     _ if referee.is_won => ""
     0 => "You have enough to work out the whole top row."
