@@ -9,6 +9,7 @@ import ./sums
 import ./triangle { Triangle }
 import ./wheel { Color }
 
+// Every id has been dealt, and none takes more than 89 tries.
 const max_tries = 200
 const loose_stone_chance = 0.2
 
@@ -27,7 +28,7 @@ pub fn deal(id: PuzzleId) -> Puzzle {
     if is_worth_playing(puzzle, id.level) { return puzzle }
   }
 
-  Puzzle(hidden, Prices(id.level.width))
+  panic("a level’s stones leave room for a puzzle that’s worth playing")
 }
 
 // A top row of one color makes a dull pattern, so that's drawn again.

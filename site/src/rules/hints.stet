@@ -94,7 +94,8 @@ fn next(game: Game) -> Hint {
   if best_buy(game) is some(cell) { return :buy(cell) }
 
   prove not blank.is_empty()
-  simplest = blank.min_by(cell => game.knowledge.recipe(cell).size) else return :name_the_row
+  simplest = blank.min_by(cell => game.knowledge.recipe(cell).size)
+    else panic("a player who is certain, and has no answer yet, has a blank cell that follows")
   deduce(game, simplest, :recipe(game.knowledge.recipe(simplest)))
 }
 
