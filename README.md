@@ -27,7 +27,7 @@ Select a cell, by a click or the arrow keys. Then uncover it for its price (U), 
 - **Answers.** One that contradicts an uncovered cell is turned down for free. One that fits them all but is wrong costs more than any cell, once for each such row.
 - **Stars.** Three are for being certain at the target price with no hints, and two for being certain at up to a quarter more. Any other win gets one, including a guess.
 - **Puzzles.** There are nine levels, each with its own numbered puzzles. An address such as `?puzzle=clover-3` gives everyone the same one. Games are kept in the browser. Purchases are final, so a puzzle can't be started over, and Undo covers the pencil marks since the last purchase.
-- **Tabs.** Two tabs share a game. A move in a tab that has fallen behind isn't saved over the other's. Its board catches up instead, or if its own saves have failed, it says so until it's reloaded.
+- **Tabs.** Two tabs share a game. A move in a tab that has fallen behind isn't saved over the other's. Its board catches up instead. If it fell behind because a save had failed, it needs a reload.
 
 ## The rules that it keeps
 
