@@ -1,0 +1,118 @@
+// A row that was fined is ruled out. Most of these play Spark 1, which is 1110 001 01 1. Its target
+// is 27, and a fine is 13.
+import test_tabs { BrowserTab, css, open_tab }
+import ./player { buy, digits_in, pencil_top, text_of }
+
+with test_tabs
+
+const enough = "You have enough to work out the whole top row."
+
+fn guess(tab: BrowserTab, row: [Int]) {
+  pencil_top(tab, row)
+  tab.click("Guess the top row")
+}
+
+// These cost 18, and both 1110 and 0001 fit them.
+fn open_with_three_cells() -> BrowserTab {
+  tab = open_tab("/?puzzle=spark-1")
+  buy(tab, [(1, 0), (2, 0), (3, 0)])
+  tab
+}
+
+fn open_with_one_row_left() -> BrowserTab {
+  tab = open_with_three_cells()
+  guess(tab, [0, 0, 0, 1])
+  tab
+}
+
+test "a fine that leaves one row makes the player certain" {
+  tab = open_with_one_row_left()
+  expect text_of(tab, ".purse dd") == "31|27|1" and text_of(tab, "#needed") == enough
+  expect text_of(tab, ".purse dt") == "Spent|Target|Top rows left"
+  pencil_top(tab, [1, 1, 1, 0])
+  expect tab.count(css("#risk")) == 0
+  tab.click("Name the top row")
+  expect text_of(tab, "#headline") == "Very close" and tab.count(css(".result .earned")) == 2
+  expect text_of(tab, "#verdict") == "You found the top row for 4 coins over the target."
+}
+
+test "naming the right one of two rows is still a guess" {
+  tab = open_with_three_cells()
+  guess(tab, [1, 1, 1, 0])
+  expect text_of(tab, "#headline") == "A lucky guess" and tab.count(css(".result .earned")) == 1
+  expect text_of(tab, "#spent") == "18"
+}
+
+test "with one row left, Uncover warns of a cell that the other cells don't give" {
+  tab = open_with_one_row_left()
+  buy(tab, [(0, 1)])
+  expect text_of(tab, "#spent") == "31" and tab.count(css(".spotlight")) == 0
+  expect text_of(tab, ".notice p")
+    == "You don’t need to pay for this one. Your wrong guesses have left only one top row."
+  tab.click("Pay 10 coins anyway")
+  expect text_of(tab, ".purse dd") == "41|27|1"
+  pencil_top(tab, [1, 1, 1, 0])
+  tab.click("Name the top row")
+  expect text_of(tab, "#headline") == "Solved" and tab.count(css(".result .earned")) == 1
+}
+
+test "with one row left, a cell that follows from the others is still shown to" {
+  tab = open_with_one_row_left()
+  buy(tab, [(2, 1)])
+  expect tab.has_text(css(".notice"), "already follows from the 2 glowing cells")
+  expect tab.count(css(".spotlight")) == 2
+}
+
+test "with one row left, hints lead from the fined row to that one, for nothing" {
+  tab = open_with_one_row_left()
+  for _ in 0..20 {
+    tab.click("Hint")
+    if tab.has_text(css(".notice"), "You have it.") { break }
+
+    // The fined row does fit what's uncovered, so the hint mustn't say otherwise.
+    if tab.has_text(css(".notice"), "Look at this mark again.") {
+      expect tab.has_text(css(".notice"), "the only top row that your wrong guesses have left")
+      tab.click("Erase")
+    } else {
+      expect tab.has_text(css(".notice"), "You can work this cell out.")
+      tab.click("Pencil it in for me")
+    }
+  }
+
+  expect text_of(tab, ".notice") == "You have it. Name the top row."
+  expect digits_in(tab, ".mark").starts_with("1110 ") and text_of(tab, "#spent") == "31"
+}
+
+test "a fined row is taken off the count only while it fits" {
+  (row, left, outlook) = each(
+    ([0, 1, 0, 0], 2, "To be sure of the top row, you need 1 more cell."),
+    ([0, 0, 0, 1], 1, enough),
+  )
+  tab = open_tab("/?puzzle=spark-1")
+  buy(tab, [(2, 0), (3, 0)])
+  expect text_of(tab, ".purse dd") == "9|27|4"
+  guess(tab, row)
+  expect text_of(tab, ".purse dd") == "22|27|3"
+  expect text_of(tab, "#needed") == "To be sure of the top row, you need at most 2 more cells."
+  buy(tab, [(1, 0)])
+  expect text_of(tab, ".purse dd") == "31|27|{left}" and text_of(tab, "#needed") == outlook
+  expect tab.is_visible(if left == 1 { "Name the top row" } else { "Guess the top row" })
+}
+
+test "with three colors it takes two different fines, which a reload keeps" {
+  tab = open_tab("/?puzzle=sprig-1")
+  buy(tab, [(4, 0), (3, 0), (2, 0), (1, 1)])
+  expect text_of(tab, ".purse dd") == "24|37|3"
+  for _ in 0..2 {
+    guess(tab, [1, 1, 0, 2, 2])
+    expect text_of(tab, ".purse dd") == "40|37|2"
+  }
+
+  guess(tab, [2, 0, 1, 1, 0])
+  expect text_of(tab, ".purse dd") == "56|37|1"
+  tab.reload()
+  expect text_of(tab, ".purse dd") == "56|37|1"
+  pencil_top(tab, [0, 2, 2, 0, 1])
+  tab.click("Name the top row")
+  expect text_of(tab, "#headline") == "Solved" and tab.count(css(".result .earned")) == 1
+}
