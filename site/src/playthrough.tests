@@ -61,16 +61,17 @@ fn expect_to_show(tab: BrowserTab, referee: Referee) {
 
   expect tab.texts(css(".tile")).map(text => text.replace(" ", "")) == tiles
   expect tab.texts(css(".face")) == faces
-  rows_that_fit = referee.colors.pow(referee.cells_needed()).with_commas()
-  expect text_of(tab, ".purse dd") == "{referee.spent}|{referee.target}|{rows_that_fit}"
+  rows_left = referee.rows_left().with_commas()
+  expect text_of(tab, ".purse dd") == "{referee.spent}|{referee.target}|{rows_left}"
   expect tab.count(css(".result .earned")) == referee.stars()
   expect tab.count(css(".dimmed")) == 0
   expect tab.count(css(".spotlight")) == 0 or tab.count(css(".notice")) == 1
+  at_most = if referee.fined_that_fit() > 0 { "at most " } else { "" }
   expect text_of(tab, "#needed") == match referee.cells_needed() {
     _ if referee.is_won => ""
-    0 => "You have enough to work out the whole top row."
-    1 => "To be sure of the top row, you need 1 more cell."
-    needed => "To be sure of the top row, you need {needed} more cells."
+    _ if referee.rows_left() == 1 => "You have enough to work out the whole top row."
+    1 => "To be sure of the top row, you need {at_most}1 more cell."
+    needed => "To be sure of the top row, you need {at_most}{needed} more cells."
   }
 }
 

@@ -108,7 +108,7 @@ fn play(id: PuzzleId, moves: [Move]) -> Referee {
     expect game.spent() == referee.spent
     expect game.knowledge.cells_needed() == referee.cells_needed()
     expect game.is_guessing()
-      == (referee.cells_needed() > 0
+      == (referee.rows_left() > 1
         and referee.cells().all(cell => cell.row > 0 or referee.shown(cell) is not none))
     expect (score.grade(game)?.stars else 0) == referee.stars()
     expect clashes.find(game).map(sum => (sum.total, Int(sum.reach)))

@@ -38,8 +38,15 @@ pub fn Referee.shown(self, cell: Cell) -> Int? {
 
 pub fn Referee.cells_needed(self) -> Int { @top.size - plain_rank(@bought, @colors, @top.size) }
 
+fn Referee.fits(self, row: [Int]) -> Bool {
+  @bought.all(cell => plain_color(row, @colors, cell) == @color(cell))
+}
+
+pub fn Referee.fined_that_fit(self) -> Int { @fined.count(row => @fits(row)) }
+pub fn Referee.rows_left(self) -> Int { @colors.pow(@cells_needed()) - @fined_that_fit() }
+
 pub fn Referee.follows(self, cell: Cell) -> Bool {
-  plain_rank(@bought + [cell], @colors, @top.size) == plain_rank(@bought, @colors, @top.size)
+  @rows_left() == 1 or plain_rank(@bought + [cell], @colors, @top.size) == plain_rank(@bought, @colors, @top.size)
 }
 
 pub type Outcome = sold | warned | refused | unfinished | contradicts | fined | tried | won
@@ -68,7 +75,7 @@ pub fn Referee.name_top_row(edit self) -> Outcome {
     return :won
   }
 
-  if @bought.any(cell => plain_color(row, @colors, cell) != @color(cell)) { return :contradicts }
+  if not @fits(row) { return :contradicts }
   if @fined.has(row) { return :tried }
   @fined.push(row)
   @spent += 3 * @top.size + 1
@@ -77,7 +84,7 @@ pub fn Referee.name_top_row(edit self) -> Outcome {
 
 pub fn Referee.stars(self) -> Int {
   if not @is_won { return 0 }
-  if @cells_needed() > 0 or 4 * @spent > 5 * @target { return 1 }
+  if @rows_left() > 1 or 4 * @spent > 5 * @target { return 1 }
   if @spent == @target and not @has_used_hints { 3 } else { 2 }
 }
 
