@@ -8,8 +8,13 @@ import ./swatch { Equation, Swatch }
 
 pub view Advice(play: session, hint: Hint) {
   match hint {
-    :mend(_) => <p>
-      <strong>"Look at this mark again."</strong>" It doesn’t fit what you’ve uncovered."
+    :mend(cell) => <p>
+      <strong>"Look at this mark again."</strong>
+      if play.game.knowledge.settles(cell) {
+        " It doesn’t fit what you’ve uncovered."
+      } else {
+        " It doesn’t fit the only top row that your wrong guesses have left."
+      }
     </p>
     :buy(_) => <p>
       <strong>"Uncover this cell next."</strong>" No cheaper one would tell you anything new."
@@ -28,6 +33,11 @@ view Reasoning(game: Game, step: Deduction) {
     match step.reason {
       :sum(sum) => <SumOfTwo game={game} sum={sum}/>
       :recipe(parts) => <Recipe game={game} parts={parts}/>
+      :only_row_left => {
+        " Your wrong guesses have left only one top row, which has "
+        <Swatch color={step.color}/>
+        " here."
+      }
     }
   </p>
 }

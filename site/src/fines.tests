@@ -83,6 +83,20 @@ test "with one row left, hints lead from the fined row to that one, for nothing"
   expect digits_in(tab, ".mark").starts_with("1110 ") and text_of(tab, "#spent") == "31"
 }
 
+test "where no sum will do, a hint gives a color of the one row left" {
+  tab = open_with_one_row_left()
+  tab.click("Erase all")
+  for _ in 0..3 {
+    tab.click("Hint")
+    tab.click("Pencil it in for me")
+  }
+
+  tab.click("Hint")
+  expect text_of(tab, ".notice p")
+    == "You can work this cell out. Your wrong guesses have left only one top row, which has 1 here."
+  expect text_of(tab, ".inspector h2") == "Top cell A" and tab.count(css(".spotlight")) == 0
+}
+
 test "a fined row is taken off the count only while it fits" {
   (row, left, outlook) = each(
     ([0, 1, 0, 0], 2, "To be sure of the top row, you need 1 more cell."),

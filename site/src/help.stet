@@ -39,6 +39,7 @@ pub view Help(wheel: Wheel, on.close) {
     </p>
     <h3>"Stars"</h3>
     <p>"The target is the price of the cheapest cells that determine the whole top row."</p>
+    <p>"You’re certain once just one row is left that fits your cells and hasn’t been fined."</p>
     <ul>
       <li><StarRow stars={3}/>"Be certain for the target price, with no hints."</li>
       <li><StarRow stars={2}/>"Be certain for at most a quarter more."</li>

@@ -27,7 +27,11 @@ view Warning(play: session, cell: Cell) {
   <div class="notice caution">
     <p>
       <strong>"You don’t need to pay for this one."</strong>
-      " Its color already follows from the {@reasons.with_noun("glowing cell", "glowing cells")}."
+      if play.game.knowledge.settles(cell) {
+        " Its color already follows from the {@reasons.with_noun("glowing cell", "glowing cells")}."
+      } else {
+        " Your wrong guesses have left only one top row."
+      }
     </p>
     <div class="choices">
       <button on.click={play.dismiss_notice()}>"Keep my coins"</button>

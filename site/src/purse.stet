@@ -4,14 +4,13 @@ import ./words { coins }
 
 pub view Purse(game: Game) {
   live target = game.puzzle.target_price
-  live possible = game.wheel().size.pow(game.knowledge.cells_needed())
 
   <section class="purse panel" class.over={game.spent() > @target} aria-label="Your spending">
     <dl>
       <div><dt>"Spent"</dt><dd id="spent">"{game.spent()}"</dd></div>
       <div><dt>"Target"</dt><dd id="target">"{@target}"</dd></div>
       <div class="possible">
-        <dt>"Top rows that fit"</dt><dd id="possible">{@possible.with_commas()}</dd>
+        <dt>"Top rows left"</dt><dd id="possible">{game.rows_left().with_commas()}</dd>
       </div>
     </dl>
     <div class="gauge" aria-hidden="true">
@@ -25,7 +24,10 @@ pub view Purse(game: Game) {
 }
 
 fn outlook(game: Game) -> Text {
+  if game.is_certain() { return "You have enough to work out the whole top row." }
   needed = game.knowledge.cells_needed()
-  if needed == 0 { return "You have enough to work out the whole top row." }
-  "To be sure of the top row, you need {needed.with_noun("more cell", "more cells")}."
+
+  // Fewer may do, if the other rows that they let through have all been fined.
+  at_most = if game.fined_that_fit() > 0 { "at most " } else { "" }
+  "To be sure of the top row, you need {at_most}{needed.with_noun("more cell", "more cells")}."
 }

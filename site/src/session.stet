@@ -29,7 +29,8 @@ pub helper session(id: PuzzleId) {
 
   // The cells that the page is talking about.
   pub live spotlit: List<Cell> = match @notice {
-    some(:already_follows(cell)) => @game.knowledge.recipe(cell).map(part => part.cell)
+    some(:already_follows(cell)) if @game.knowledge.settles(cell) =>
+      @game.knowledge.recipe(cell).map(part => part.cell)
     some(:answered(:contradicts(cell, _))) => [cell]
     some(:hint(:deduce(step))) => step.grounds()
     else => if @shows_target { @game.puzzle.target_cells } else { [] }

@@ -54,7 +54,7 @@ fn follow_hints(take game: Game, may_buy: Bool) -> score.Grade? {
 
 fn expect_to_go_by(game: Game, fitting: [List<Color>], left: [List<Color>]) {
   is_certain = left.size == 1
-  expect game.is_certain() == is_certain
+  expect game.is_certain() == is_certain and game.rows_left() == left.size
   for cell in plain_cells(game.width()).filter(cell => game.can_buy(cell)) {
     expect is_warned_of(game, cell) == (is_certain or agree_on(fitting, game, cell))
   }

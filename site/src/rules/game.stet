@@ -1,7 +1,7 @@
 // One attempt at a puzzle: buying cells, penciling others in, and naming the top row.
 import ./cells { Cell, Width }
 import ./knowledge { Knowledge, is_settled, look_alike }
-import ./puzzle { Puzzle, are_different, determines_top_row, top_cells_settle_the_row }
+import ./puzzle { Puzzle, are_different }
 import ./triangle { Triangle, top_row_fixes_the_rest }
 import ./wheel { Color, Wheel }
 
@@ -96,8 +96,7 @@ pub fn Game.buy(edit self, cell: Cell, is_warned: Bool = false) -> Sale {
   claim (result == :not_for_sale)
     == (@is_won or not @puzzle.prices.sells(cell) or old @bought().has(cell))
   claim if result != :not_for_sale {
-    (result == :already_follows)
-      == (not is_warned and is_settled(@puzzle.hidden, old @bought(), cell))
+    (result == :already_follows) == (not is_warned and old @follows(cell))
   }
 
   claim if result == :sold {
@@ -112,7 +111,7 @@ pub fn Game.buy(edit self, cell: Cell, is_warned: Bool = false) -> Sale {
   }
 
   if not @can_buy(cell) { return :not_for_sale }
-  if not is_warned and @knowledge.settles(cell) { return :already_follows }
+  if not is_warned and (@knowledge.settles(cell) or @is_certain()) { return :already_follows }
   @knowledge.see(cell)
   _ = @marks.swap_remove(cell)
   :sold
@@ -226,8 +225,8 @@ pub fn Game.name_top_row(edit self) -> Verdict {
     }
   }
 
-  // A player who has bought enough to be sure can't be fined, however they slip.
-  claim if determines_top_row(@puzzle.hidden, @bought()) { result != :wrong }
+  // A player who is certain can't be fined, however they slip.
+  claim if old @has_one_row_left() { result != :wrong }
 
   row = @answer() else return :unfinished
   if row == @puzzle.hidden.top() {
@@ -241,25 +240,46 @@ pub fn Game.name_top_row(edit self) -> Verdict {
     return :contradicts(cell, named.at(cell))
   }
 
-  // Two top rows fit what was bought, so the player can't have been certain.
+  // Unless this row has been fined, two were left, so the player can't have been certain.
   prove look_alike(@puzzle.hidden, named, @bought())
   if @wrong_answers.has(row) { return :wrong_again }
   @wrong_answers.push(row)
   :wrong
 }
 
-// Whether the cells that were bought leave only one possible top row.
-pub fn Game.is_certain(self) -> Bool {
-  claim result == determines_top_row(@puzzle.hidden, @bought())
-
-  is_certain = @top_cells().all(cell => @knowledge.settles(cell))
-  prove if is_certain { determines_top_row(@puzzle.hidden, @bought()) } by {
-    prove every column in 0..@width() { @knowledge.settles(@top_cells()[column]) }
-    top_cells_settle_the_row(@puzzle.hidden, @bought())
-  }
-
-  is_certain
+// A top row is left if it fits every uncovered cell and hasn't been fined. The true one always is.
+pub spec fn Game.is_left(self, other: Triangle) -> Bool {
+  look_alike(@puzzle.hidden, other, @bought()) and not @wrong_answers.has(other.top())
 }
 
-// Whether the player has a whole answer, though other rows would fit what they've bought.
+pub spec fn Game.has_one_row_left(self) -> Bool {
+  every other: Triangle {
+    if @is_left(other) { other.top() == @puzzle.hidden.top() }
+  }
+}
+
+// How many of the fined rows no cell has ruled out since.
+pub fn Game.fined_that_fit(self) -> Int {
+  @wrong_answers.count(row => {
+    named = Triangle(@wheel(), row)
+    @bought().all(cell => named.at(cell) == @puzzle.hidden.at(cell))
+  })
+}
+
+pub fn Game.rows_left(self) -> Int {
+  @wheel().size.pow(@knowledge.cells_needed()) - @fined_that_fit()
+}
+
+pub fn Game.is_certain(self) -> Bool {
+  claim result == @has_one_row_left()
+
+  @rows_left() == 1
+}
+
+// A cell follows from the cells that were bought, or from there being just one row left.
+pub spec fn Game.follows(self, cell: Cell) -> Bool {
+  cell.fits(@width()) and (is_settled(@puzzle.hidden, @bought(), cell) or @has_one_row_left())
+}
+
+// Whether the player has a whole answer, though more than one row is left.
 pub fn Game.is_guessing(self) -> Bool { @answer() is not none and not @is_certain() }

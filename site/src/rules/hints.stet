@@ -7,25 +7,26 @@ import ./puzzle { determines_top_row, top_cells_settle_the_row }
 import ./sums { Sum }
 import ./wheel { Color }
 
-pub type Reason = sum(Sum) | recipe(List<Ingredient>)
+pub type Reason = sum(Sum) | recipe(List<Ingredient>) | only_row_left
 pub data Deduction { cell: Cell, color: Color, reason: Reason }
 pub type Hint = mend(Cell) | deduce(Deduction) | buy(Cell) | name_the_row
 
-// A hint says something about a cell's color only if that follows from what was bought. It sends
-// the player to buy only the cheapest cell whose color doesn't, and says "You have it" only to one
-// who has the right row and could be sure of it.
+// A hint says something about a cell's color only if that follows. It sends the player to buy only
+// the cheapest cell whose color doesn't, and says "You have it" only to one who has the right row
+// and could be sure of it.
 spec fn is_fair(game: Game, hint: Hint) -> Bool {
   hidden = game.puzzle.hidden
   match hint {
     :mend(cell) =>
-      follows(game, cell) and game.marks.get(cell) is some(color) and color != hidden.at(cell)
-    :deduce(step) => follows(game, step.cell)
+      game.follows(cell) and game.marks.get(cell) is some(color) and color != hidden.at(cell)
+    :deduce(step) => game.follows(step.cell)
       and game.shown(step.cell) is none
       and step.color == hidden.at(step.cell)
       and is_good_reason(game, step.reason, step.cell)
     :buy(cell) => game.puzzle.prices.sells(cell)
       and is_best_buy(hidden, game.puzzle.prices, game.bought(), cell)
-    :name_the_row => determines_top_row(hidden, game.bought()) and game.answer() == hidden.top()
+      and not game.has_one_row_left()
+    :name_the_row => game.has_one_row_left() and game.answer() == hidden.top()
   }
 }
 
@@ -38,15 +39,13 @@ spec fn is_good_reason(game: Game, reason: Reason, cell: Cell) -> Bool {
         == (hidden.at(sum.left()) + hidden.at(sum.right())) % game.wheel().size
       and sum.cells().has(cell)
       and every other in sum.cells() {
-        other == cell or (follows(game, other) and game.shown(other) == hidden.at(other))
+        other == cell or (game.follows(other) and game.shown(other) == hidden.at(other))
       }
     :recipe(parts) => add_up_to(parts, hidden, cell)
       and every part in parts { game.bought().has(part.cell) }
+    :only_row_left =>
+      game.has_one_row_left() and cell.row == 0 and not is_settled(hidden, game.bought(), cell)
   }
-}
-
-spec fn follows(game: Game, cell: Cell) -> Bool {
-  cell.fits(game.width()) and is_settled(game.puzzle.hidden, game.bought(), cell)
 }
 
 // This is the only way to get a hint, so none is given without counting against the stars.
@@ -63,15 +62,16 @@ pub fn ask(edit game: Game) -> Hint {
 fn next(game: Game) -> Hint {
   claim is_fair(game, result)
 
-  settled = cells.all(game.width()).filter(cell => game.knowledge.settles(cell))
+  is_certain = game.is_certain()
+  settled = cells.all(game.width()).filter(cell => is_certain or game.knowledge.settles(cell))
   if settled.first_where(cell => is_marked_wrong(game, cell)) is some(cell) { return :mend(cell) }
-  prove every cell: Cell { settled.has(cell) == follows(game, cell) }
+  prove every cell: Cell { settled.has(cell) == game.follows(cell) }
   prove every cell in settled {
     game.shown(cell) is none or game.shown(cell) == game.puzzle.hidden.at(cell)
   }
 
-  if game.is_certain() and game.answer() is not none {
-    prove every column in 0..game.width() { follows(game, Cell(0, column)) }
+  if is_certain and game.answer() is not none {
+    prove every column in 0..game.width() { game.follows(Cell(0, column)) }
     prove is_fair(game, :name_the_row)
     return :name_the_row
   }
@@ -79,7 +79,7 @@ fn next(game: Game) -> Hint {
   blank = settled.filter(cell => game.shown(cell) is none)
   filled = Set.of(settled.filter(cell => game.shown(cell) is not none))
   prove every cell in filled {
-    follows(game, cell) and game.shown(cell) == game.puzzle.hidden.at(cell)
+    game.follows(cell) and game.shown(cell) == game.puzzle.hidden.at(cell)
   }
 
   all_sums = sums.all(game.wheel(), game.width())
@@ -91,15 +91,19 @@ fn next(game: Game) -> Hint {
   }
 
   // A long recipe is the last resort, since another cell may bring a sum of two within reach.
-  if best_buy(game) is some(cell) { return :buy(cell) }
+  if not is_certain and best_buy(game) is some(cell) { return :buy(cell) }
+  if blank.first_where(cell => cell.row == 0 and not game.knowledge.settles(cell)) is some(cell) {
+    return deduce(game, cell, :only_row_left)
+  }
 
-  prove not blank.is_empty()
-  simplest = blank.min_by(cell => game.knowledge.recipe(cell).size)
+  with_recipes = blank.filter(cell => game.knowledge.settles(cell))
+  prove not with_recipes.is_empty()
+  simplest = with_recipes.min_by(cell => game.knowledge.recipe(cell).size)
     else panic("a player who is certain, and has no answer yet, has a blank cell that follows")
   deduce(game, simplest, :recipe(game.knowledge.recipe(simplest)))
 }
 
-// The cheapest cell that would say something new, if the player isn't certain yet.
+// The cheapest cell that would say something new, unless the cells determine the top row.
 fn best_buy(game: Game) -> Cell? {
   spec hidden = game.puzzle.hidden
   spec prices = game.puzzle.prices
@@ -146,5 +150,6 @@ pub fn Deduction.grounds(self) -> List<Cell> {
   match @reason {
     :sum(sum) => sum.cells().filter(cell => cell != @cell)
     :recipe(parts) => parts.map(part => part.cell)
+    :only_row_left => []
   }
 }

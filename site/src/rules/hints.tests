@@ -21,6 +21,7 @@ fn follow_hints(edit game: Game) {
         (parts, total) = match step.reason {
           :sum(sum) => (color_in(game, sum.left()) + color_in(game, sum.right()), sum.total)
           :recipe(recipe) => (recipe.sum(part => part.times * color_in(game, part.cell)), step.cell)
+          :only_row_left => panic("nobody was fined")
         }
 
         expect parts % game.wheel().size == color_in(game, total)

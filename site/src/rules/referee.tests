@@ -46,7 +46,8 @@ pub fn Referee.fined_that_fit(self) -> Int { @fined.count(row => @fits(row)) }
 pub fn Referee.rows_left(self) -> Int { @colors.pow(@cells_needed()) - @fined_that_fit() }
 
 pub fn Referee.follows(self, cell: Cell) -> Bool {
-  @rows_left() == 1 or plain_rank(@bought + [cell], @colors, @top.size) == plain_rank(@bought, @colors, @top.size)
+  @rows_left() == 1
+    or plain_rank(@bought + [cell], @colors, @top.size) == plain_rank(@bought, @colors, @top.size)
 }
 
 pub type Outcome = sold | warned | refused | unfinished | contradicts | fined | tried | won

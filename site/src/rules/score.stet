@@ -1,6 +1,6 @@
 // How well a game was won.
 import ./game { Game }
-import ./puzzle { costs_at_least, determines_top_row }
+import ./puzzle { costs_at_least }
 
 pub type Stars = Int where 0 <= it <= 3
 
@@ -20,17 +20,17 @@ pub fn grade(game: Game) -> Grade? {
   claim (result == :perfect)
     == (game.is_won
       and not game.has_used_hints
-      and determines_top_row(game.puzzle.hidden, game.bought())
+      and game.has_one_row_left()
       and game.spent() <= game.puzzle.target_price)
 
   // However little it cost, a guess never beats an answer that was worked out.
-  claim if result is some(grade) and not determines_top_row(game.puzzle.hidden, game.bought()) {
-    grade.stars == 1
-  }
+  claim if result is some(grade) and not game.has_one_row_left() { grade.stars == 1 }
+
+  claim (result == :lucky) == (game.is_won and not game.has_one_row_left())
 
   // These are the stars that "How to play" promises.
   claim if result is some(grade) {
-    spec is_certain = determines_top_row(game.puzzle.hidden, game.bought())
+    spec is_certain = game.has_one_row_left()
     spec over = game.spent() - game.puzzle.target_price
     grade.stars
       == if is_certain and over == 0 and not game.has_used_hints {
@@ -45,7 +45,7 @@ pub fn grade(game: Game) -> Grade? {
   // A winner is told that they wasted nothing just when nobody could have been certain for less.
   claim (result == :perfect or result == :helped)
     == (game.is_won
-      and determines_top_row(game.puzzle.hidden, game.bought())
+      and game.has_one_row_left()
       and costs_at_least(game.puzzle.hidden, game.puzzle.prices, game.spent()))
 
   if not game.is_won { return none }

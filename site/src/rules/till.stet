@@ -4,17 +4,29 @@ import ./cells { Cell }
 import ./game { Game, Sale, Verdict }
 import ./hints { Hint }
 import ./knowledge { is_settled }
+import ./triangle { Triangle }
 
 // What the page has to say about the player's last move.
 pub type Notice = already_follows(Cell) | answered(Verdict) | hint(Hint)
 
 pub fn uncover(edit game: Game, cell: Cell) -> Sale {
   spec before = old game
-  spec follows =
-    cell.fits(before.width()) and is_settled(before.puzzle.hidden, before.bought(), cell)
+  spec follows = before.follows(cell)
   claim if follows { identical(game, before) }
   claim if before.can_buy(cell) {
     result == if follows { Sale.already_follows } else { Sale.sold }
+  }
+
+  // Whatever else they've done, a player never pays unawares for a cell that their cells give.
+  claim if cell.fits(before.width()) and is_settled(before.puzzle.hidden, before.bought(), cell) {
+    identical(game, before)
+  }
+
+  // Nor are they warned off a cell that has another color under some row that's left.
+  claim every other: Triangle {
+    if result == :already_follows and before.is_left(other) {
+      cell.fits(before.width()) and other.at(cell) == before.puzzle.hidden.at(cell)
+    }
   }
 
   game.buy(cell)
