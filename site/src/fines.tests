@@ -1,6 +1,6 @@
 // A row that was fined is ruled out. Most of these play Spark 1, which is 1110 001 01 1. Its target
 // is 27, and a fine is 13.
-import test_tabs { BrowserTab, css, open_tab }
+import test_tabs { BrowserTab, css, open_blank_tab, open_tab }
 import ./player { buy, digits_in, pencil_top, text_of }
 
 with test_tabs
@@ -129,4 +129,33 @@ test "with three colors it takes two different fines, which a reload keeps" {
   pencil_top(tab, [0, 2, 2, 0, 1])
   tab.click("Name the top row")
   expect text_of(tab, "#headline") == "Solved" and tab.count(css(".result .earned")) == 1
+}
+
+test "a win that was saved as a lucky guess is judged again, and loses no stars" {
+  (recorded, best) = each((1, 2), (3, 3))
+  tab = open_blank_tab()
+  tab.store(
+    :local,
+    "game:spark-1",
+    """
+      \{"bought": [\{"row": 1, "column": 0}, \{"row": 2, "column": 0}, \{"row": 3, "column": 0}],
+       "marks": [\{"cell": \{"row": 0, "column": 0}, "color": 1},
+                 \{"cell": \{"row": 0, "column": 1}, "color": 1},
+                 \{"cell": \{"row": 0, "column": 2}, "color": 1},
+                 \{"cell": \{"row": 0, "column": 3}, "color": 0}],
+       "wrong_answers": [[0, 0, 0, 1]], "has_used_hints": false, "is_won": true}
+      """,
+  )
+  tab.store(
+    :local,
+    "progress",
+    """
+      \{"opened": [], "wins": [\{"id": \{"level": "spark", "number": 1}, "stars": {recorded}}]}
+      """,
+  )
+  tab.visit("/?puzzle=spark-1")
+  expect text_of(tab, "#headline") == "Very close" and tab.count(css(".result .earned")) == 2
+  tab.click("Spark 1")
+  expect tab.count(css(".picker .earned")) == best
+  expect text_of(tab, "#level-spark .record small") == "1 won"
 }

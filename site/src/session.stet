@@ -36,7 +36,7 @@ pub helper session(id: PuzzleId) {
     else => if @shows_target { @game.puzzle.target_cells } else { [] }
   }
 
-  // The stars are saved apart from the game, so opening a won game puts back any that were lost.
+  // The stars are saved apart from the game, so opening a won game adds any that the record lacks.
   task record_the_win {
     restart on @grade
 

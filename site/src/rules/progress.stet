@@ -26,12 +26,22 @@ pub fn Progress.open(edit self, id: PuzzleId) {
 }
 
 pub fn Progress.record(edit self, win: Win) {
-  // No star is ever lost, and a puzzle's win is counted once.
+  // A puzzle's win is counted once.
   spec is_first = every earlier in old @wins { earlier.id != win.id }
-  claim @wins == if is_first { old @wins + [win] } else { old @wins }
+  claim if is_first { @wins == old @wins + [win] } else { @wins.size == old @wins.size }
   claim @opened == old @opened
 
+  // No star is ever lost, and only this puzzle gains any.
+  claim every at, earlier in old @wins {
+    @wins[at].id == earlier.id
+      and @wins[at].stars
+        == if earlier.id == win.id { max(earlier.stars, win.stars) } else { earlier.stars }
+  }
+
   if not @wins.any(other => other.id == win.id) { @wins.push(win) }
+  for edit other in @wins {
+    if other.id == win.id and other.stars < win.stars { other.stars = win.stars }
+  }
 }
 
 pub fn Progress.wins_in(self, level: Level) -> Int { @wins.count(win => win.id.level == level) }
