@@ -1,6 +1,8 @@
 // One attempt at a puzzle: buying cells, penciling others in, and naming the top row.
 import ./cells { Cell, Width }
-import ./knowledge { Knowledge, is_settled, look_alike }
+import ./counts { fits }
+import ./fines { each_fine_takes_off_one, rows_not_in, the_last_row_is_the_true_one }
+import ./knowledge { Knowledge, is_settled, leaves_open, look_alike }
 import ./puzzle { Puzzle, are_different }
 import ./triangle { Triangle, top_row_fixes_the_rest }
 import ./wheel { Color, Wheel }
@@ -260,6 +262,8 @@ pub spec fn Game.has_one_row_left(self) -> Bool {
 
 // How many of the fined rows no cell has ruled out since.
 pub fn Game.fined_that_fit(self) -> Int {
+  claim result == @wrong_answers.count(row => fits(row, @puzzle.hidden, @bought()))
+
   @wrong_answers.count(row => {
     named = Triangle(@wheel(), row)
     @bought().all(cell => named.at(cell) == @puzzle.hidden.at(cell))
@@ -267,12 +271,17 @@ pub fn Game.fined_that_fit(self) -> Int {
 }
 
 pub fn Game.rows_left(self) -> Int {
+  claim result == rows_not_in(@wrong_answers, @puzzle.hidden, @bought()).size
+
+  proof unfold leaves_open(@wheel(), @width(), @bought(), @knowledge.cells_needed())
+  proof each_fine_takes_off_one(@wrong_answers, @puzzle.hidden, @bought())
   @wheel().size.pow(@knowledge.cells_needed()) - @fined_that_fit()
 }
 
 pub fn Game.is_certain(self) -> Bool {
   claim result == @has_one_row_left()
 
+  proof the_last_row_is_the_true_one(self)
   @rows_left() == 1
 }
 

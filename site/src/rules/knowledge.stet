@@ -1,6 +1,9 @@
 // What follows from the cells that have been uncovered. That depends only on where they are, and
 // not on their colors, so nothing here can give a hidden color away.
 import ./cells { Cell, Width }
+import ./counts {
+  a_new_cell_divides_them, a_settled_cell_rules_out_none, all_fit_at_first, rows_that_fit,
+}
 import ./mixes { explain_all, have_shape, mix, same_sources_same_mix }
 import ./sources { Source }
 import ./triangle { Triangle }
@@ -37,10 +40,23 @@ pub type Knowledge {
   claim every source in @sources {
     every cell in @seen { source.is_known or source.shares.at(cell) == 0 }
   }
+  claim leaves_open(@wheel, @width, @seen, @width - @sources.count(source => source.is_known))
+
+// Whatever is hidden, as many top rows fit as there are ways to color `count` cells.
+pub spec fn leaves_open(wheel: Wheel, width: Width, seen: [Cell], count: Int) -> Bool {
+  opaque
+
+  every hidden: Triangle {
+    if hidden.has_shape(wheel, width) {
+      rows_that_fit(hidden, seen).size == wheel.size.power(count)
+    }
+  }
+}
 
 pub fn Knowledge.new(wheel: Wheel, width: Width) -> Knowledge {
   claim result.wheel == wheel and result.width == width and result.seen.is_empty()
 
+  proof all_is_open_at_first(wheel, width)
   Knowledge { wheel, width, seen: [], sources: sources.top_row(wheel, width) }
 }
 
@@ -86,10 +102,60 @@ pub fn Knowledge.see(edit self, cell: Cell) {
   if @unknown_source_of(cell) is some(at) {
     shares = @sources[at].shares
     unit = shares.scaled(@wheel.invert(shares.at(cell)))
+    proof a_new_cell_closes_one(@seen, @cells_needed(), cell, unit)
     @sources = sources.with_known(@sources, cell, unit)
+  } else {
+    proof a_settled_cell_closes_none(self, cell)
   }
 
   @seen.push(cell)
+}
+
+proof fn all_is_open_at_first(wheel: Wheel, width: Width) {
+  claim leaves_open(wheel, width, [], width)
+
+  unfold leaves_open(wheel, width, [], width)
+  prove every hidden: Triangle {
+    if hidden.has_shape(wheel, width) { rows_that_fit(hidden, []).size == wheel.size.power(width) }
+  } by {
+    all_fit_at_first(hidden)
+  }
+}
+
+proof fn a_new_cell_closes_one(seen: [Cell], count: Int, cell: Cell, unit: Triangle) {
+  require leaves_open(unit.wheel, unit.width, seen, count)
+    and counts.turns_only(unit, unit, seen, cell)
+  claim leaves_open(unit.wheel, unit.width, seen + [cell], count - 1)
+
+  unfold leaves_open(unit.wheel, unit.width, seen, count)
+  unfold leaves_open(unit.wheel, unit.width, seen + [cell], count - 1)
+  prove every hidden: Triangle {
+    if hidden.has_shape(unit.wheel, unit.width) {
+      rows_that_fit(hidden, seen + [cell]).size == unit.wheel.size.power(count - 1)
+    }
+  } by {
+    a_new_cell_divides_them(hidden, seen, cell, unit)
+    cases unit.wheel
+  }
+}
+
+proof fn a_settled_cell_closes_none(knowledge: Knowledge, cell: Cell) {
+  spec count = knowledge.cells_needed()
+
+  require cell.fits(knowledge.width) and knowledge.unknown_source_of(cell) is none
+
+  claim leaves_open(knowledge.wheel, knowledge.width, knowledge.seen + [cell], count)
+
+  unfold leaves_open(knowledge.wheel, knowledge.width, knowledge.seen, count)
+  unfold leaves_open(knowledge.wheel, knowledge.width, knowledge.seen + [cell], count)
+  prove every hidden: Triangle {
+    if hidden.has_shape(knowledge.wheel, knowledge.width) {
+      rows_that_fit(hidden, knowledge.seen + [cell]).size == knowledge.wheel.size.power(count)
+    }
+  } by {
+    settled_unless_unknown(knowledge, hidden, cell)
+    a_settled_cell_rules_out_none(hidden, knowledge.seen, cell)
+  }
 }
 
 // How many more cells it will take to settle the top row, if none of them is wasted.

@@ -1,6 +1,7 @@
 // How well a game was won.
+import ./fines { fines_cost_more_than_cells }
 import ./game { Game }
-import ./puzzle { costs_at_least }
+import ./puzzle { costs_at_least, determines_top_row }
 
 pub type Stars = Int where 0 <= it <= 3
 
@@ -20,7 +21,7 @@ pub fn grade(game: Game) -> Grade? {
   claim (result == :perfect)
     == (game.is_won
       and not game.has_used_hints
-      and game.has_one_row_left()
+      and determines_top_row(game.puzzle.hidden, game.bought())
       and game.spent() <= game.puzzle.target_price)
 
   // However little it cost, a guess never beats an answer that was worked out.
@@ -50,6 +51,7 @@ pub fn grade(game: Game) -> Grade? {
 
   if not game.is_won { return none }
   if not game.is_certain() { return :lucky }
+  proof fines_cost_more_than_cells(game.puzzle, game.bought(), game.wrong_answers)
   if game.spent() > close_price(game) { return :costly }
   if game.spent() > game.puzzle.target_price { return :close }
   if game.has_used_hints { :helped } else { :perfect }

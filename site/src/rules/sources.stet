@@ -40,6 +40,7 @@ pub fn with_known(sources: [Source], cell: Cell, unit: Triangle) -> List<Source>
   proved require explain_all(sources, unit.wheel, unit.width) and cell.fits(unit.width)
   claim explain_all(result, unit.wheel, unit.width)
   claim is_exchange(result, sources, cell, unit)
+  claim result.count(source => source.is_known) == sources.count(source => source.is_known) + 1
 
   var after = sources.map(source => {
     times = unit.wheel.negate(source.shares.at(cell))

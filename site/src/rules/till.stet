@@ -4,7 +4,7 @@ import ./cells { Cell }
 import ./game { Game, Sale, Verdict }
 import ./hints { Hint }
 import ./knowledge { is_settled }
-import ./triangle { Triangle }
+import ./triangle { Triangle, top_row_fixes_the_rest }
 
 // What the page has to say about the player's last move.
 pub type Notice = already_follows(Cell) | answered(Verdict) | hint(Hint)
@@ -29,6 +29,7 @@ pub fn uncover(edit game: Game, cell: Cell) -> Sale {
     }
   }
 
+  proof top_row_fixes_the_rest(game.puzzle.hidden)
   game.buy(cell)
 }
 
