@@ -95,6 +95,8 @@ spec fn rows_giving(hidden: Triangle, seen: [Cell], cell: Cell, color: Int) -> L
   rows_that_fit(hidden, seen).filter(row => gives(row, hidden, cell, color))
 }
 
+// As many rows give the cell one color as any other, and only those that give its true one are
+// kept.
 pub proof fn a_new_cell_divides_them(hidden: Triangle, seen: [Cell], cell: Cell, unit: Triangle) {
   require turns_only(unit, hidden, seen, cell)
   claim rows_that_fit(hidden, seen).size
@@ -140,6 +142,7 @@ proof fn equal_counts_multiply(
   }
 }
 
+// How many of the rows give the cell one of the first `colors` colors.
 spec fn count_below(rows: [List<Color>], hidden: Triangle, cell: Cell, colors: Int) -> Int {
   decreases colors
 
@@ -197,10 +200,9 @@ proof fn shift_turns_the_cell(
   claim fits(shifted(row, times, unit), hidden, seen)
     and gives(shifted(row, times, unit), hidden, cell, color)
 
-  unfold shifted(row, times, unit)
+  // `unit` is 0 in each cell that's seen, so the shifted triangle still fits them.
   moved = Triangle(hidden.wheel, row).plus(times, unit)
   prove look_alike(hidden, moved, seen) and moved.at(cell) == color
-  top_row_fixes_the_rest(moved)
 }
 
 proof fn shifts_stay_apart(a: [Color], b: [Color], times: Color, unit: Triangle) {
@@ -208,12 +210,6 @@ proof fn shifts_stay_apart(a: [Color], b: [Color], times: Color, unit: Triangle)
   claim a == b or shifted(a, times, unit) != shifted(b, times, unit)
 
   unfold shifted(a, times, unit)
-  unfold shifted(b, times, unit)
-  prove every column in 0..unit.width {
-    a[column] == b[column]
-      or Triangle(unit.wheel, a).plus(times, unit).at(Cell(0, column))
-        != Triangle(unit.wheel, b).plus(times, unit).at(Cell(0, column))
-  }
 }
 
 pub proof fn same_rows_same_count(a: [List<Color>], b: [List<Color>]) {

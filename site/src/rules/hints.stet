@@ -96,6 +96,7 @@ fn next(game: Game) -> Hint {
     return deduce(game, cell, :only_row_left)
   }
 
+  prove is_certain and any column in 0..game.width() { blank.has(Cell(0, column)) }
   with_recipes = blank.filter(cell => game.knowledge.settles(cell))
   prove not with_recipes.is_empty()
   simplest = with_recipes.min_by(cell => game.knowledge.recipe(cell).size)

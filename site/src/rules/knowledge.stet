@@ -114,7 +114,6 @@ pub fn Knowledge.see(edit self, cell: Cell) {
 proof fn all_is_open_at_first(wheel: Wheel, width: Width) {
   claim leaves_open(wheel, width, [], width)
 
-  unfold leaves_open(wheel, width, [], width)
   prove every hidden: Triangle {
     if hidden.has_shape(wheel, width) { rows_that_fit(hidden, []).size == wheel.size.power(width) }
   } by {
@@ -127,15 +126,12 @@ proof fn a_new_cell_closes_one(seen: [Cell], count: Int, cell: Cell, unit: Trian
     and counts.turns_only(unit, unit, seen, cell)
   claim leaves_open(unit.wheel, unit.width, seen + [cell], count - 1)
 
-  unfold leaves_open(unit.wheel, unit.width, seen, count)
-  unfold leaves_open(unit.wheel, unit.width, seen + [cell], count - 1)
   prove every hidden: Triangle {
     if hidden.has_shape(unit.wheel, unit.width) {
       rows_that_fit(hidden, seen + [cell]).size == unit.wheel.size.power(count - 1)
     }
   } by {
     a_new_cell_divides_them(hidden, seen, cell, unit)
-    cases unit.wheel
   }
 }
 
@@ -146,8 +142,6 @@ proof fn a_settled_cell_closes_none(knowledge: Knowledge, cell: Cell) {
 
   claim leaves_open(knowledge.wheel, knowledge.width, knowledge.seen + [cell], count)
 
-  unfold leaves_open(knowledge.wheel, knowledge.width, knowledge.seen, count)
-  unfold leaves_open(knowledge.wheel, knowledge.width, knowledge.seen + [cell], count)
   prove every hidden: Triangle {
     if hidden.has_shape(knowledge.wheel, knowledge.width) {
       rows_that_fit(hidden, knowledge.seen + [cell]).size == knowledge.wheel.size.power(count)
