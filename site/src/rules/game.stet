@@ -278,11 +278,14 @@ pub fn Game.rows_left(self) -> Int {
   @wheel().size.pow(@knowledge.cells_needed()) - @fined_that_fit()
 }
 
+// This asks whether `rows_left` is 1, even on a board so wide that the count wouldn't fit an Int.
 pub fn Game.is_certain(self) -> Bool {
   claim result == @has_one_row_left()
 
   proof the_last_row_is_the_true_one(self)
-  @rows_left() == 1
+  proof unfold leaves_open(@wheel(), @width(), @bought(), @knowledge.cells_needed())
+  proof each_fine_takes_off_one(@wrong_answers, @puzzle.hidden, @bought())
+  @wheel().size.checked_pow(@knowledge.cells_needed()) == @fined_that_fit() + 1
 }
 
 // A cell follows from the cells that were bought, or from there being just one row left.

@@ -46,7 +46,7 @@ pub type Knowledge {
 pub spec fn leaves_open(wheel: Wheel, width: Width, seen: [Cell], count: Int) -> Bool {
   opaque
 
-  every hidden: Triangle {
+  count >= 0 and every hidden: Triangle {
     if hidden.has_shape(wheel, width) {
       rows_that_fit(hidden, seen).size == wheel.size.power(count)
     }
