@@ -1,6 +1,9 @@
 // Where the focus goes when the puzzle changes. The whole screen is drawn afresh then.
+import json
 import test_tabs { BrowserTab, css, open_tab }
 import ./player { text_of, win_clover }
+import ./rules/cells
+import ./rules/saved { SavedGame }
 
 with test_tabs
 
@@ -25,4 +28,50 @@ test "going on from a win puts the focus on the new board" {
   win_clover(tab)
   tab.press_in(each("Another Clover", "On to Mosaic"), "enter")
   expect tab.is_focused(css(selected_cell))
+}
+
+type Way = next | previous | another | next_level | picker | back | back_and_forward
+
+// Wins the puzzle that's open, as another tab would.
+fn win(tab: BrowserTab) {
+  won = SavedGame { bought: cells.in_row(0, tab.count(css(".letter"))), is_won: true }
+  tab.store(:local, "game:{tab.address().cut('=').1 else ""}", json.encode(won))
+}
+
+// Goes to another puzzle, and gives what should then have the focus.
+fn go(tab: BrowserTab, way: Way) -> Text {
+  if way is :another | :next_level { win(tab) }
+  match way {
+    :next => tab.press_in("Next puzzle", "enter")
+    :previous => tab.press_in("Previous puzzle", "enter")
+    :another => tab.press_in(css(".onward a:first-child"), "enter")
+    :next_level => tab.press_in(css(".onward .primary"), "enter")
+    :picker => {
+      tab.press_in(css("#level"), "enter")
+      tab.press_in(css(".picker li:has(+ li > [aria-current]) a"), "enter")
+    }
+    :back => tab.back()
+    :back_and_forward => {
+      tab.back()
+      tab.forward()
+    }
+  }
+
+  match way {
+    :next => "Next puzzle"
+    :previous if tab.is_visible("Previous puzzle") => "Previous puzzle"
+    else => css(selected_cell)
+  }
+}
+
+test "after any two changes of puzzle, the focus is on the arrow that was used, or on the board" {
+  set_time_limit(2m)
+
+  // The first two give Back somewhere to go.
+  ways: List<Way> = [:next, :previous, each(Way.all), each(Way.all)]
+  tab = open_tab("/?puzzle=prism-2")
+  for way in ways {
+    if way == :previous and not tab.is_visible("Previous puzzle") { continue }
+    expect tab.is_focused(go(tab, way))
+  }
 }
