@@ -1,6 +1,7 @@
 import icons { Icon }
 import widgets/toasts { ToastList }
 import widgets/tooltips { Tooltips }
+import ./focus
 import ./help { Help }
 import ./journey
 import ./level_picker { LevelPicker }
@@ -63,10 +64,12 @@ view Stepper(id: PuzzleId, on.pick) {
   <nav aria-label="Puzzles">
     if id.previous() is some(previous) {
       <a
+        id="previous"
         class="button ghost icon"
         href={journey.address_of(previous)}
         aria-label="Previous puzzle"
         data-tip="Previous puzzle"
+        on.click={if previous.previous() is not none { focus.keep_on("previous", event) }}
       >
         <Icon name={icons.chevron_left}/>
       </a>
@@ -75,10 +78,12 @@ view Stepper(id: PuzzleId, on.pick) {
       <Icon name={icons.layout_grid}/>"{id.level.title} {id.number}"
     </button>
     <a
+      id="next"
       class="button ghost icon"
       href={journey.address_of(id.next())}
       aria-label="Next puzzle"
       data-tip="Next puzzle"
+      on.click={focus.keep_on("next", event)}
     >
       <Icon name={icons.chevron_right}/>
     </a>

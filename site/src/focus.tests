@@ -9,13 +9,17 @@ with test_tabs
 
 const selected_cell = ".tile[aria-current]"
 
+// An arrow that has the focus shows its tip, so its name alone would match both.
+const next_arrow = "a[aria-label='Next puzzle']"
+const previous_arrow = "a[aria-label='Previous puzzle']"
+
 test "Enter on Next can be pressed again, and the picker leads to the new board" {
   tab = open_tab("/?puzzle=spark-1")
 
   // Measuring moves the test to Chromium, whose handling of the focus is what's in question.
   _ = tab.bounding_box(css("#level"))
   for key in ["tab", "tab", "enter", "enter"] { tab.press(key) }
-  expect text_of(tab, "#level") == "Spark 3" and tab.is_focused("Next puzzle")
+  expect text_of(tab, "#level") == "Spark 3" and tab.is_focused(css(next_arrow))
 
   tab.press("shift+tab")
   tab.press("enter")
@@ -42,8 +46,8 @@ fn win(tab: BrowserTab) {
 fn go(tab: BrowserTab, way: Way) -> Text {
   if way is :another | :next_level { win(tab) }
   match way {
-    :next => tab.press_in("Next puzzle", "enter")
-    :previous => tab.press_in("Previous puzzle", "enter")
+    :next => tab.press_in(css(next_arrow), "enter")
+    :previous => tab.press_in(css(previous_arrow), "enter")
     :another => tab.press_in(css(".onward a:first-child"), "enter")
     :next_level => tab.press_in(css(".onward .primary"), "enter")
     :picker => {
@@ -58,8 +62,8 @@ fn go(tab: BrowserTab, way: Way) -> Text {
   }
 
   match way {
-    :next => "Next puzzle"
-    :previous if tab.is_visible("Previous puzzle") => "Previous puzzle"
+    :next => css(next_arrow)
+    :previous if tab.is_visible(css(previous_arrow)) => css(previous_arrow)
     else => css(selected_cell)
   }
 }
@@ -71,7 +75,31 @@ test "after any two changes of puzzle, the focus is on the arrow that was used, 
   ways: List<Way> = [:next, :previous, each(Way.all), each(Way.all)]
   tab = open_tab("/?puzzle=prism-2")
   for way in ways {
-    if way == :previous and not tab.is_visible("Previous puzzle") { continue }
+    if way == :previous and not tab.is_visible(css(previous_arrow)) { continue }
     expect tab.is_focused(go(tab, way))
   }
+}
+
+test "loading a page moves the focus nowhere" {
+  tab = open_tab(each("/", "/?puzzle=clover-2", "/?puzzle=clover-0"))
+  expect not tab.is_focused(css(selected_cell))
+  tab.click(css(next_arrow))
+  tab.reload()
+  expect not tab.is_focused(css(selected_cell)) and not tab.is_focused(css(next_arrow))
+}
+
+test "choosing the level that's already open doesn't lose the focus" {
+  tab = open_tab("/?puzzle=clover-1")
+  _ = tab.bounding_box(css("#level"))
+  tab.press_in(css("#level"), "enter")
+  tab.press_in(css("#level-clover"), "enter")
+  expect tab.is_focused(css("#level"))
+}
+
+test "opening an arrow in another tab doesn't claim the focus for it" {
+  tab = open_tab("/?puzzle=spark-1")
+  _ = tab.bounding_box(css("#level"))
+  tab.press_in(css(next_arrow), "ctrl+enter")
+  expect text_of(tab, "#level") == "Spark 1"
+  expect tab.is_focused(go(tab, :another))
 }

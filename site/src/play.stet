@@ -3,6 +3,8 @@ import widgets/shortcuts
 import ./board { Board }
 import ./briefing { Briefing }
 import ./controls { Controls }
+import ./focus
+import ./geometry { tile_id }
 import ./inspector { Inspector }
 import ./keys
 import ./notices { Notices }
@@ -16,6 +18,8 @@ pub view Play(id: PuzzleId, children: view()) {
   live play = session(id)
   live commands = keys.commands(id.level.wheel)
   var listener = shortcuts.Listener()
+
+  task place_the_focus { focus.place_in_new_puzzle(tile_id(@play.selected)) }
 
   <div
     class="page"
