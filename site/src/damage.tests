@@ -1,6 +1,9 @@
 // What the page says when something that it saved can't be read.
-import test_tabs { BrowserTab, css }
+import json
+import test_tabs { BrowserTab, open_blank_tab }
 import ./player { buy, open_clover, text_of }
+import ./rules/cells { Cell }
+import ./rules/saved { Mark, SavedGame }
 
 with test_tabs
 
@@ -20,4 +23,46 @@ test "a save that's cut short is said to be unreadable, until there's a new one"
   buy(tab, [(6, 0)])
   tab.reload()
   expect not says_game_is_damaged(tab) and text_of(tab, "#spent") == "2"
+}
+
+// Clover has no row, column or color 9, so a digit that's changed to one is damage too.
+type Damage = cut_short | letter | nine
+
+fn damaged(text: Str, damage: Damage, at: Int) -> Text {
+  match damage {
+    :cut_short => text[..at]
+    :letter => "{text[..at]}x{text[at + 1..]}"
+    :nine => "{text[..at]}9{text[at + 1..]}"
+  }
+}
+
+test "damage to any byte of a save is reported, and a whole save never is" {
+  set_time_limit(2m)
+  whole = json.encode(SavedGame {
+    bought: [Cell(6, 0)],
+    marks: [Mark { cell: Cell(0, 1), color: 2 }],
+    wrong_answers: [[0, 0, 0, 0, 0, 0, 0]],
+    has_used_hints: true,
+  })
+
+  damage = each(Damage.all)
+  tab = open_clover()
+  for at in 0..whole.size {
+    tab.store(:local, game_key, damaged(whole, damage, at))
+    expect says_game_is_damaged(tab)
+    tab.store(:local, game_key, whole)
+    expect not says_game_is_damaged(tab)
+  }
+}
+
+test "a damaged record of stars is reported, whichever puzzle is opened" {
+  tab = open_blank_tab()
+  won = SavedGame { bought: List.filled_by(7, column => Cell(0, column)), is_won: true }
+  tab.store(:local, game_key, json.encode(won))
+  tab.store(:local, "progress", `{"opened": [], "wi`)
+  tab.visit(each("/", "/?puzzle=clover-1"))
+  expect text_of(tab, ".toast").contains("record of stars couldn’t be read")
+  expect not says_game_is_damaged(tab)
+  tab.reload()
+  expect text_of(tab, ".toast") == ""
 }
