@@ -1,6 +1,6 @@
 // What the page says when something that it saved can't be read.
 import json
-import test_tabs { BrowserTab, open_blank_tab }
+import test_tabs { BrowserTab, css, open_blank_tab, wait }
 import ./player { buy, open_clover, text_of }
 import ./rules/cells { Cell }
 import ./rules/saved { Mark, SavedGame }
@@ -23,6 +23,41 @@ test "a save that's cut short is said to be unreadable, until there's a new one"
   buy(tab, [(6, 0)])
   tab.reload()
   expect not says_game_is_damaged(tab) and text_of(tab, "#spent") == "2"
+}
+
+test "the word of damage waits to be read, but doesn't follow the player to another puzzle" {
+  tab = open_clover()
+  tab.store(:local, game_key, "")
+  wait(1m)
+  expect tab.has_text(css(".toast"), "couldn’t be read, so this puzzle starts afresh.")
+  tab.click("Next puzzle")
+  expect not says_game_is_damaged(tab)
+}
+
+test "the moves of a damaged save that can be read are kept" {
+  tab = open_clover()
+  tab.store(
+    :local,
+    game_key,
+    each(
+      `{"bought": [{"row": 6, "column": 0}, {"row": 9, "column": 0}]}`,
+      `{"bought": [{"row": 6, "column": 0}], "mxrks": []}`,
+    ),
+  )
+  expect tab.has_text(css(".toast"), "couldn’t be read in full, so some moves may be missing.")
+  expect text_of(tab, "#spent") == "2"
+  buy(tab, [(5, 0)])
+  expect not says_game_is_damaged(tab) and text_of(tab, "#spent") == "7"
+}
+
+test "a tab that still has the game saves it over damage that it never saw" {
+  tab = open_clover()
+  buy(tab, [(6, 0)])
+  tab.store(:local, game_key, `{"bou`, is_heard: false)
+  buy(tab, [(5, 0)])
+  expect tab.count(css(".toast")) == 0
+  tab.reload()
+  expect tab.count(css(".toast")) == 0 and text_of(tab, "#spent") == "7"
 }
 
 // Clover has no row, column or color 9, so a digit that's changed to one is damage too.

@@ -64,7 +64,7 @@ fn expect_to_show(tab: BrowserTab, referee: Referee) {
   rows_left = referee.rows_left().with_commas()
   expect text_of(tab, ".purse dd") == "{referee.spent}|{referee.target}|{rows_left}"
   expect tab.count(css(".result .earned")) == referee.stars()
-  expect tab.count(css(".dimmed")) == 0
+  expect tab.count(css(".dimmed, .toast")) == 0
   expect tab.count(css(".spotlight")) == 0 or tab.count(css(".notice")) == 1
   at_most = if referee.fined_that_fit() > 0 { "at most " } else { "" }
   expect text_of(tab, "#needed") == match referee.cells_needed() {

@@ -1,4 +1,5 @@
 // The state of the puzzle that's on the screen, and all that a player can do to it.
+import json
 import storage
 import extra/undo
 import widgets/toasts
@@ -16,8 +17,11 @@ import ./rules/till { Notice }
 import ./rules/wheel { Color }
 
 pub helper session(id: PuzzleId) {
-  live saved =
-    storage.slot("game:{id.text()}", SavedGame {}, on.outside_change: forget_last_moves())
+  live save_key = "game:{id.text()}"
+  live saved = storage.slot(@save_key, SavedGame {}, on.outside_change: forget_last_moves())
+
+  // The game goes on from whatever can be read. This second look also fails on a misspelled name.
+  live strictly_read = storage.slot(@save_key, SavedGame {}, from_text: read_strictly)
 
   live puzzle = deal(id)
   pub live game = @saved.value.resume(@puzzle)
@@ -41,6 +45,20 @@ pub helper session(id: PuzzleId) {
     restart on @grade
 
     if @grade is some(grade) { journey.record(Win { id, stars: grade.stars }) }
+  }
+
+  // The toast goes when the save is replaced, or the puzzle is left.
+  task report_damage {
+    run while @strictly_read.is_unreadable or not @saved.value.records(@game)
+
+    outcome = if SavedGame.of(@game) == SavedGame {} {
+      ", so this puzzle starts afresh."
+    } else {
+      " in full, so some moves may be missing."
+    }
+
+    message = "Your saved game couldn’t be read{outcome}"
+    _ = await toasts.show_with_button(message, "OK", kind: :warning, duration: 0s)
   }
 
   pub fn select(cell: Cell) {
@@ -135,4 +153,8 @@ pub helper session(id: PuzzleId) {
     @notice = none
     @history.clear()
   }
+}
+
+fn read_strictly(text: Str) -> SavedGame? {
+  json.decode_strict<SavedGame>(text) catch _ { none }
 }

@@ -21,13 +21,13 @@ pub data SavedGame {
 pub SavedGame is Json
 
 // The save has this game's moves, and no others.
-spec fn SavedGame.records(self, game: Game) -> Bool {
+pub fn SavedGame.records(self, game: Game) -> Bool {
   @bought == game.bought()
     and @wrong_answers == game.wrong_answers
     and @has_used_hints == game.has_used_hints
     and @is_won == game.is_won
-    and (every mark in @marks { game.marks.get(mark.cell) == mark.color })
-    and (every cell, color in game.marks { @marks.has(Mark { cell, color }) })
+    and @marks.all(mark => game.marks.get(mark.cell) == mark.color)
+    and game.marks.all((cell, color) => @marks.has(Mark { cell, color }))
 }
 
 // These moves could have been made in this puzzle.
