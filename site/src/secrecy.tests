@@ -1,0 +1,37 @@
+// Until a row is named, nothing on the page may depend on whether it's the right one.
+import test_tabs { BrowserTab, css, open_tab }
+import ./player { buy, cell, pencil_top }
+
+with test_tabs
+
+const telling_attributes = [
+  "class", "style", "disabled", "tabindex", "title", "data-tip", "aria-label", "aria-pressed",
+  "aria-current", "transform", "points", "d", "fill",
+]
+
+// How this element and all that it holds are drawn and read out, but for those that match `except`.
+fn drawing_of(tab: BrowserTab, path: Str, except: Str) -> List<Text> {
+  if tab.count(css("{path}:is({except})")) > 0 { return [] }
+  attributes = telling_attributes.map(name => tab.attribute(css(path), name) else "")
+  var lines: List<Text> = ["{path}: {attributes.join("|")}"]
+  for child in 1..=tab.count(css("{path} > *")) {
+    lines.extend(drawing_of(tab, "{path} > :nth-child({child})", except))
+  }
+
+  lines
+}
+
+test "the page looks and reads the same for the right row as for another that fits" {
+  set_time_limit(2m)
+  tab = open_tab("/?puzzle=spark-1")
+  buy(tab, [(1, 0), (2, 0), (3, 0)])
+  pages = [[0, 0, 0, 1], [1, 1, 1, 0]].map(row => {
+    pencil_top(tab, row)
+
+    // With a top cell selected, its mark would show in the pencils too.
+    tab.click(cell(3, 0))
+    (drawing_of(tab, ".page", "[id^='cell-0-']"), tab.texts(css("header, .briefing, .side")))
+  })
+
+  expect pages[0] == pages[1]
+}
