@@ -1,6 +1,6 @@
 // Until a row is named, nothing on the page may depend on whether it's the right one.
 import test_tabs { BrowserTab, css, open_tab }
-import ./player { buy, cell, pencil_top }
+import ./player { buy, cell, pencil_top, text_of }
 
 with test_tabs
 
@@ -34,4 +34,37 @@ test "the page looks and reads the same for the right row as for another that fi
   })
 
   expect pages[0] == pages[1]
+}
+
+type Scene = penciled | hinted | warned | fined
+
+// Spark 1412 and 2034 have the same prices, and the same colors below their top rows, which are
+// 1000 and 0111. So only a page that peeks could tell them apart.
+test "the same moves in twin puzzles draw the same page, though the row is right in only one" {
+  set_time_limit(2m)
+  scene = each(Scene.all)
+  pages = [1412, 2034].map(number => {
+    tab = open_tab("/?puzzle=spark-{number}")
+    buy(tab, [(3, 0), (2, 0)])
+    if scene == :fined {
+      pencil_top(tab, [1, 1, 0, 1])
+      tab.click("Guess the top row")
+      expect text_of(tab, "#possible") == "3"
+    }
+
+    pencil_top(tab, [1, 0, 0, 0])
+    if scene == :hinted { tab.click("Hint") }
+    if scene == :warned { buy(tab, [(2, 1)]) }
+    (drawing_of(tab, ".page", "nav"), tab.texts(css("main, .toast")))
+  })
+
+  expect pages[0] == pages[1]
+}
+
+test "the twins do have those top rows" {
+  (number, row) = each((1412, [1, 0, 0, 0]), (2034, [0, 1, 1, 1]))
+  tab = open_tab("/?puzzle=spark-{number}")
+  pencil_top(tab, row)
+  tab.click("Guess the top row")
+  expect text_of(tab, "#headline") == "A lucky guess"
 }

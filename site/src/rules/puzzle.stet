@@ -42,8 +42,9 @@ pub spec fn costs_at_least(hidden: Triangle, prices: Prices, price: Int) -> Bool
   }
 }
 
-// The target takes the cheapest cell that says something new, until no cell does.
-pub fn Puzzle.new(take hidden: Triangle, take prices: Prices) -> Puzzle {
+// The target takes the cheapest cell that says something new, until no cell does. Only the rules
+// can make a puzzle, or a view could make one from a guess and compare it with the real one.
+internal fn Puzzle.new(take hidden: Triangle, take prices: Prices) -> Puzzle {
   require prices.width == hidden.width
   claim result.hidden == hidden and result.prices == prices
 
