@@ -9,15 +9,6 @@ A puzzle for people who like number patterns. A triangle of colors is hidden, an
 
 It's written in Stet, whose pages are experimental. It has been tried only in Chromium.
 
-## Questions for the owner
-
-The spec doesn't settle these. Each says what the page does today, and then the alternative.
-
-- **Should a wrong guess count as something that the player knows?** Only bought cells do. If two rows fit and the player is fined for one, the page still says "You can't be sure yet", sells another cell with no warning, and calls the win "A lucky guess". It could rule out the fined rows instead.
-- **Should every cheapest set of cells work by sums of two?** Only the target's own set is sure to. A player who breaks ties in price at random gets one that needs longer sums in about 15% of Mosaic games, and under 5% at any other level. A hint explains those, but costs the third star. Dealing without such ties would change existing puzzles.
-- **Is the browser's plain storage safe enough?** A browser that's killed can lose its last minute of moves. If two tabs save within a few milliseconds, one move may be lost, since that storage has no lock. If it's full, the page says so, and unsaved moves go when the puzzle is left. A damaged save starts its puzzle afresh without a word. Sturdier storage would mean moving people's saves.
-- **Does it matter that the answer can be looked up?** The puzzle is dealt in the browser, and a private window gives a fresh try at it. Only a server could stop that.
-
 ## Playing
 
 Select a cell, by a click or the arrow keys. Then uncover it for its price (U), or pencil in a color (0 to 4). When the top row is full, name it (N), and the whole pattern fills in. "How to play" has the rest.
@@ -25,38 +16,49 @@ Select a cell, by a click or the arrow keys. Then uncover it for its price (U), 
 - **Ancestors.** Selecting a cell lights the cells that it really depends on, and gives its formula in terms of the top row.
 - **Stones and leaps.** From the fourth level on, some cells are stone, which can be penciled but not bought. Without them, the cheapest cell of each row would always do. You get past them by a *leap*: with three colors a cell is also the sum of the two that are 3 or 9 rows up its diagonals, and likewise 2, 4 or 8 rows with two colors, and 5 with five.
 - **Answers.** One that contradicts an uncovered cell is turned down for free. One that fits them all but is wrong costs more than any cell, once for each such row.
-- **Stars.** Three are for being certain at the target price with no hints, and two for being certain at up to a quarter more. Any other win gets one, including a guess.
+- **Rows left.** A top row is *left* if it fits every uncovered cell and hasn't been fined, and the page counts those. When just one is left you're *certain*: Uncover warns before selling any cell, hints lead to that row with no purchase, and the win isn't a guess. While two or more are left, warnings and hints go by the cells alone. If a fined row still fits, the count of cells needed is given as "at most".
+- **Stars.** Three are for being certain at the target price with no hints, and two for being certain at up to a quarter more. Any other win gets one, including a guess. A saved win is judged again when it's opened, and the level picker keeps its best stars.
 - **Puzzles.** There are nine levels, each with its own numbered puzzles. An address such as `?puzzle=clover-3` gives everyone the same one. Games are kept in the browser. Purchases are final, so a puzzle can't be started over, and Undo covers the pencil marks since the last purchase.
 - **Tabs.** Two tabs share a game. A move in a tab that has fallen behind isn't saved over the other's. Its board catches up instead. If it fell behind because a save had failed, it needs a reload.
+- **The focus** stays on Next or Previous when one is used, if it's still there. After any other change of puzzle within the page, including Back, it's on the new board's selected cell.
+- **Damaged saves.** The page says when a saved game couldn't be read, until that's dismissed, a move is saved or the puzzle is left. Play goes on from the moves that can be read, or afresh if there are none. It also says when the record of stars couldn't be read.
+
+## Limits
+
+- **Prices can tie,** and only the target's own cells are sure to work by sums of two. A player who breaks ties at random gets a cheapest set that needs longer sums in about 15% of Mosaic games, and under 5% at any other level. A hint explains those, but costs the third star.
+- **Games are in the browser's plain storage.** A browser that's killed can lose its last minute of moves. If two tabs save within a few milliseconds, one move may be lost, since that storage has no lock. If it's full, the page says so, and unsaved moves go when the puzzle is left. Damage that turns a save into another possible game isn't noticed.
+- **The answer can be looked up.** The puzzle is dealt in the browser, and a private window gives a fresh try at it.
 
 ## The rules that it keeps
 
 These are proved, for the code in site/src/rules, at every width and with each number of colors:
 
 - **The sums are exact.** In every triangle, each cell is the sum of the two above it, wrapped. Every leap is a true sum too.
-- **The warning is never missed, and never false.** A cell that's for sale is held back with a warning exactly when every triangle that fits the uncovered cells gives it the same color. The cells that the warning points to were bought, and their multiples add up to it. A warning charges nothing, and a sale charges that cell's price, once. Getting past a warning takes the notice that names that cell.
+- **The count of rows left is exact,** and a player is certain exactly when one row is left.
+- **The warning is never missed, and never false.** A cell that's for sale is held back with a warning exactly when every triangle that fits the uncovered cells gives it the same color, or just one row is left. So nobody is warned about a cell on which two rows that are left differ. Where the cells alone give its color, those that the warning points to were bought, and their multiples add up to it. A warning charges nothing, and a sale charges that cell's price, once. Getting past a warning takes the notice that names that cell.
 - **The target is real, and can't be beaten.** It's the total price of a set of different cells, all for sale, that only one top row fits. No such set costs less.
 - **Prices.** A cell costs more than any cell in a lower row, and a fine more than any cell.
 - **Marks.** Until the game is won, a cell that wasn't bought shows its pencil mark, or nothing. A game starts with no marks, and only penciling writes one, in just the cell and the color that it's given.
-- **Answers.** Naming a row wins exactly when it's the hidden one. It's fined exactly when it's wrong, fits every uncovered cell, and hasn't been fined before. So a row that contradicts a cell is free, and a player whose cells determine the top row can't be fined.
-- **Stars** are as "Playing" says, with fines counted in the price. Recording a win keeps the earlier ones, and counts each puzzle once.
+- **Answers.** Naming a row wins exactly when it's the hidden one. It's fined exactly when it's wrong, fits every uncovered cell, and hasn't been fined before. So a row that contradicts a cell is free, and a player who is certain can't be fined.
+- **Stars** are as "Playing" says, with fines counted in the price. A win is a lucky guess exactly when more than one row was left, and three stars take cells that determine the row by themselves. Recording a win loses no stars, and counts each puzzle once.
 - **Nothing is taken back.** No move undoes a purchase, a fine, a hint or a win, and a game that's saved and resumed has the same purchases, fines, marks, hints and win.
 - **Flags.** A sum is flagged only if the colors on show don't add up, and then one of its marks is wrong. A cell that doesn't add up with the two just above it is always flagged.
-- **Hints.** One gives a color, or calls a mark wrong, only where that follows from the cells that were bought, and the sum that it gives as its reason is true. It advises buying only a cheapest cell that doesn't follow. It says "You have it" only to a player who has the right row, and cells that determine it. Asking for one before the win always marks the game as having used hints.
+- **Hints.** One gives a color, or calls a mark wrong, only where that follows from the cells that were bought or just one row is left, and the reason that it gives for a color is true. It advises buying only a cheapest cell that doesn't follow, and never to a player who is certain. It says "You have it" only to a player who has the right row, and is certain. Asking for one before the win always marks the game as having used hints.
 
-The compiler also checks that no view can reach the hidden triangle until the game is won, that a triangle's cells are read only by the functions that app.stet lists, and that the page sells cells only through rules/till, or by resuming a saved game.
+The compiler also checks that no view can reach the hidden triangle until the game is won, that a triangle's cells are read only by the functions that app.stet lists, and that the page sells cells only through rules/till, or by resuming a saved game. No view can try a move on a copy of the game, since package.stet lets only session.stet and the rules name a row, buy, ask for a hint or resume a save.
 
-The proofs stop at the rules. They don't say that the page passes them the cell and color that the player chose, or draws what they return, or that it doesn't try a move on a copy of the game to see what would happen. Nor do they say that a call ends, or doesn't panic: a `require` or an index that isn't proved is checked at run time.
+The proofs stop at the rules. They don't say that the page passes them the cell and color that the player chose, or draws what they return, or that session.stet saves each move that it tries. Nor do they say that a call ends, or doesn't panic: a `require` or an index that isn't proved is checked at run time.
 
 These are only tested:
 
 - That a puzzle's target cells lead to the top row by sums of two cells, and need a leap if there are stones. The dealer checks that as it runs, and draws until it's so. The tests work each deal back with arithmetic of their own. It would panic after 200 tries. A run over every id, which isn't among the tests, found none that takes more than 89.
 - That an id keeps its puzzle. Every detail of 315 deals is pinned.
-- The counts of top rows that fit and of cells still needed, the ancestors, that a broken leap does get flagged, and that hints lead to a win.
+- That the cells still needed are enough, the ancestors, that a broken leap does get flagged, and that hints lead to a win.
 - That every move is saved and erases no other tab's, the JSON and the storage that it goes through, and what becomes of a damaged save. Opening a won game puts back its stars, if they were lost.
-- All that the page draws and does. That includes that only the warning's own button pays anyway, that Undo brings back only earlier marks, and that the cells which a move points to are in sight, in windows from 320 pixels wide.
+- That the page shows nothing of whether an unnamed row is the right one. The tests compare its text and its elements' attributes for two rows that fit, and for the same moves in two puzzles that differ only in their top rows.
+- All that the page draws and does. That includes where the focus goes, that only the warning's own button pays anyway, that Undo brings back only earlier marks, and that the cells which a move points to are in sight, in windows from 320 pixels wide.
 
-Whole games are played at every level against a plain referee that has its own arithmetic, both on the rules and on the page, in two tabs.
+Whole games are played at every level against a plain referee that has its own arithmetic, both on the rules and on the page, in two tabs. Small games are also judged against a list of every row that's left.
 
 ## The code
 
@@ -64,11 +66,12 @@ Whole games are played at every level against a plain referee that has its own a
 |-|-|
 | rules/wheel, cells, triangle | The colors, the places and the one rule |
 | rules/knowledge, sources, mixes | What follows from what, by Gaussian elimination, and its proof |
+| rules/counts, fines | The proof of how many rows are left |
 | rules/sums, leaps, ancestors, echo | The patterns in a triangle |
 | rules/prices, puzzle, bargains, levels, dealer | Prices, the target, the proof that it's the cheapest, and the numbered puzzles |
 | rules/game, till, clashes, hints, score, saved, progress | Playing, and what's kept |
 | rules/plain.tests, referee.tests | The tests' own arithmetic and model of a game. Keep them apart from the code that they judge |
-| session, journey, keys | The page's state, and what changes it |
+| session, journey, keys, focus | The page's state, and what changes it |
 | The rest | Views, most with a style sheet and page tests of the same name |
 
 It uses Stet's look, dialog, toasts, tooltips, shortcuts, icons and extra/undo. It leaves out extra/zoomable, since the widest board fits a phone, and extra/data_table, since the level picker is a grid of pictures with nothing to sort. The warning isn't a dialog, because that would cover the cells that it points to.
