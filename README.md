@@ -9,6 +9,12 @@ A puzzle for people who like number patterns. A triangle of colors is hidden, an
 
 It's written in Stet, whose pages are experimental. It has been tried only in Chromium.
 
+## Open questions
+
+- **Should the page say at once that a poor purchase has put the crown out of reach?** It does, since "within reach" would then be false. It doesn't name the cell or give a reason, but a player who watches that line learns of their first needless cell before the account shows it.
+- **May a try be given up when that can't be saved?** It may not, since a reload would reopen a try whose answer had been seen. The page says so, and the try goes on.
+- **Can a puzzle whose save couldn't be read earn a crown?** It can't, since the lost save may have had a warning or an earlier try in it.
+
 ## Playing
 
 Select a cell, by a click or the arrow keys. Then uncover it for its price (U), or pencil in a color (0 to 4). When the top row is full, name it (N), and the whole pattern fills in. "How to play" has the rest.
@@ -18,10 +24,14 @@ Select a cell, by a click or the arrow keys. Then uncover it for its price (U), 
 - **Answers.** One that contradicts an uncovered cell is turned down for free. One that fits them all but is wrong costs more than any cell, once for each such row.
 - **Rows left.** A top row is *left* if it fits every uncovered cell and hasn't been fined, and the page counts those. When just one is left you're *certain*: Uncover warns before selling any cell, hints lead to that row with no purchase, and the win isn't a guess. While two or more are left, warnings and hints go by the cells alone. If a fined row still fits, the count of cells needed is given as "at most".
 - **Stars.** Three are for being certain at the target price with no hints, and two for being certain at up to a quarter more. Any other win gets one, including a guess. A saved win is judged again when it's opened, and the level picker keeps its best stars.
-- **Puzzles.** There are nine levels, each with its own numbered puzzles. An address such as `?puzzle=clover-3` gives everyone the same one. Games are kept in the browser. Purchases are final, so a puzzle can't be started over, and Undo covers the pencil marks since the last purchase.
-- **Tabs.** Two tabs share a game. A move in a tab that has fallen behind isn't saved over the other's. Its board catches up instead. If it fell behind because a save had failed, it needs a reload.
-- **The focus** stays on Next or Previous when one is used, if it's still there. After any other change of puzzle within the page, including Back, it's on the new board's selected cell.
-- **Damaged saves.** The page says when a saved game couldn't be read, until that's dismissed, a move is saved or the puzzle is left. Play goes on from the moves that can be read, or afresh if there are none. It also says when the record of stars couldn't be read.
+- **Giving up** has to be confirmed. It ends the try for good, and fills in the pattern, with no stars and no win.
+- **The account** is shown once a try has ended, and never before. It compares your cells with the *best set*, which is found by going through the cells for sale from the cheapest up, and keeping each that doesn't follow from those kept. At one price yours come first, in the order bought, and then the rest from left to right. A cell of yours is *well bought* if it's in that set, and otherwise *needless*. The rest of the set are *missed*. Target + needless + fines − missed = spent. Each kind has its own sign on the board. Choosing a cell's line selects it, and for a needless one lights the cells of the best set that it follows from. Where prices tie, the best set can differ from the cells that "Show the target's cells" lights.
+- **Trying again** is offered once a try has ended, any number of times. The next try has the same prices, stones and target, and none of the last one's moves. Its top row is never all one color, and depends only on the puzzle and the try's number, so a row may come up again. From the second try the page shows that number and your best stars, and a copied challenge names the try. Only a win has a challenge to copy. A puzzle keeps its best stars, and counts as won once.
+- **The crown** is for three stars on try 1 with no warning, even one that was declined. During try 1 the page says whether it's within reach, which it is until a warning, a hint, a fine or a needless cell. The level picker counts crowns. A game that was saved before there were crowns is try 1, and can't earn one.
+- **Puzzles.** There are nine levels, each with its own numbered puzzles. An address such as `?puzzle=clover-3` gives everyone the same one, at their own latest try. Games are kept in the browser. Within a try purchases are final, and Undo covers the pencil marks since the last purchase.
+- **Tabs.** Two tabs share a game. A move in a tab that has fallen behind isn't saved over the other's. Its board catches up instead. That goes for giving up and trying again too. If it fell behind because a save had failed, it needs a reload.
+- **The focus** stays on Next or Previous when one is used, if it's still there. After "Try again", or any other change of puzzle within the page, including Back, it's on the new board's selected cell.
+- **Damaged saves.** The page says when a saved game couldn't be read, until that's dismissed, a move is saved or the puzzle is left. Play goes on from the moves that can be read, or afresh if there are none. It also says when the record of stars couldn't be read. Opening a puzzle puts its best stars and its crown back in that record, whichever try it's on.
 
 ## Limits
 
