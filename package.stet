@@ -7,6 +7,7 @@ limits site
   // A move that's tried on a copy of the game would tell a view the answer. So the page's moves are
   // made only by the session, which saves each one.
   only site/src/session, site/src/rules/ may use site/src/rules/game.Game.name_top_row
+  only site/src/session, site/src/rules/ may use site/src/rules/game.Game.give_up
   only site/src/session, site/src/rules/ may use site/src/rules/saved.SavedGame.resume
   only site/src/session, site/src/rules/ may use site/src/rules/till.stet, site/src/rules/hints.ask
 

@@ -1,4 +1,5 @@
 import icons { Icon }
+import widgets/dialog { ConfirmDialog }
 import widgets/toasts { ToastList }
 import widgets/tooltips { Tooltips }
 import ./focus
@@ -17,7 +18,7 @@ import ./rules/till
 import ./rules/triangle { Triangle }
 import ./weave
 
-// No view can reach the hidden triangle before a win, and these keep a new rule from passing its
+// No view can reach the hidden triangle before a try ends, and these keep a new rule from passing its
 // colors on. Knowledge and ancestors read only triangles of their own, and the weave draws the
 // level picker and the winner's picture.
 claim never uses Triangle.at except [
@@ -39,6 +40,7 @@ claim never uses Game.buy except [till.uncover, till.pay_anyway, SavedGame.resum
 
 view Page() {
   <Play key={journey.current.text()} id={journey.current}><Header id={journey.current}/></Play>
+  <ConfirmDialog/>
   <Tooltips/>
   <ToastList/>
 }

@@ -107,7 +107,7 @@ view Tile(play: session, cell: Cell, is_ancestor: Bool) {
   </g>
 }
 
-// A bought cell turns over at once. After a win the rest follow, each after the two above it.
+// A bought cell turns over at once. When the try ends the rest follow, each after the two above it.
 fn turn_delay(game: Game, cell: Cell) -> Int {
   if game.bought().has(cell) { 0 } else { 260 * cell.row + 45 * cell.column }
 }

@@ -63,7 +63,7 @@ view Refusal(game: Game, verdict: Verdict) {
           <strong>"You’ve already tried that row."</strong>
           " There’s no second fee."
         }
-        :right => {}
+        :right | :too_late => {}
       }
     </p>
   </div>

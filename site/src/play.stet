@@ -12,6 +12,7 @@ import ./purse { Purse }
 import ./result { Result }
 import ./rules/levels { PuzzleId }
 import ./session { session }
+import ./standing { Standing }
 
 // The header comes in as `children`, since only the outermost element hears every key.
 pub view Play(id: PuzzleId, children: view()) {
@@ -38,8 +39,9 @@ view Table(play: session, id: PuzzleId) {
     </div>
     <div class="side">
       <Purse game={play.game}/>
-      if play.grade is some(grade) {
-        <Result play={play} id={id} grade={grade}/>
+      <Standing play={play}/>
+      if play.game.is_over() {
+        <Result play={play} id={id}/>
       } else {
         <div class="dock"><Controls play={play}/><Notices play={play}/></div>
       }

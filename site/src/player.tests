@@ -72,3 +72,10 @@ pub fn win_clover(tab: BrowserTab) {
   pencil_top(tab, clover_top)
   tab.click("Name the top row")
 }
+
+pub const confirm_button = ".confirm .danger"
+
+pub fn give_up(tab: BrowserTab) {
+  tab.click("Give up")
+  tab.click(css(confirm_button))
+}

@@ -16,7 +16,7 @@ pub view Purse(game: Game) {
     <div class="gauge" aria-hidden="true">
       <div style.width="{min(100, game.spent() * 100 / @target)}%"></div>
     </div>
-    if not game.is_won { <p id="needed">{outlook(game)}</p> }
+    if not game.is_over() { <p id="needed">{outlook(game)}</p> }
     if game.fees() > 0 {
       <p id="fees">"Wrong guesses have cost {coins(game.fees())} of that."</p>
     }

@@ -1,4 +1,4 @@
-// What takes the place of the controls once the top row is named.
+// What takes the place of the controls once a try has ended.
 import browser { window }
 import icons { Icon }
 import router
@@ -12,13 +12,13 @@ import ./session { session }
 import ./stars { StarRow }
 import ./words { coins }
 
-pub view Result(play: session, id: PuzzleId, grade: Grade) {
+pub view Result(play: session, id: PuzzleId) {
   <section class="result panel" aria-label="Result">
     <div class="heading">
-      <h2 id="headline" tabindex="-1">{headline(grade)}</h2>
-      <StarRow stars={grade.stars}/>
+      <h2 id="headline" tabindex="-1">{headline(play.grade)}</h2>
+      <StarRow stars={play.grade?.stars else 0}/>
     </div>
-    <p id="verdict">{verdict(play.game, grade)}</p>
+    <p id="verdict">{verdict(play.game, play.grade)}</p>
     if play.game.won_pattern() is some(hidden) { <Keepsake hidden={hidden}/> }
     <label>
       <input
@@ -31,9 +31,11 @@ pub view Result(play: session, id: PuzzleId, grade: Grade) {
     </label>
     if play.shows_target { <p id="receipt">{receipt(play.game)}</p> }
     <Onward id={id}/>
-    <button class="ghost" on.click={await copy_challenge(play.game, id)}>
-      <Icon name={icons.link}/>"Copy a challenge for a friend"
-    </button>
+    if play.game.is_won {
+      <button class="ghost" on.click={await copy_challenge(play.game, id)}>
+        <Icon name={icons.link}/>"Copy a challenge for a friend"
+      </button>
+    }
   </section>
 }
 
@@ -58,15 +60,17 @@ view Onward(id: PuzzleId) {
   </div>
 }
 
-table headline(grade: Grade) -> Str {
-  :perfect => "Perfect"
-  :helped  => "On target"
-  :close   => "Very close"
-  :costly  => "Solved"
-  :lucky   => "A lucky guess"
+table headline(grade: Grade?) -> Str {
+  some(:perfect) => "Perfect"
+  some(:helped)  => "On target"
+  some(:close)   => "Very close"
+  some(:costly)  => "Solved"
+  some(:lucky)   => "A lucky guess"
+  none           => "You gave up"
 }
 
-fn verdict(game: Game, grade: Grade) -> Text {
+fn verdict(game: Game, earned: Grade?) -> Text {
+  grade = earned else return "The board shows what was hidden. This try earns no stars."
   over = coins(game.spent() - game.puzzle.target_price)
   match grade {
     :perfect => "You worked out the top row without wasting a coin."

@@ -2,7 +2,7 @@
 // tabs move at once. These try every move in such a tab, after every kind of move in another.
 import json
 import test_tabs { BrowserTab, css, open_blank_tab }
-import ./player { buy, cell, pencil, pencil_top, text_of }
+import ./player { buy, cell, confirm_button, pencil, pencil_top, text_of }
 import ./rules/cells { Cell }
 import ./rules/saved { Mark, SavedGame }
 import ./rules/wheel { Color }
@@ -11,7 +11,7 @@ with test_tabs
 
 const game_key = "game:clover-1"
 
-type Move = uncover | pay_anyway | pencil | erase | erase_all | undo | hint | guess | win
+type Move = uncover | pay_anyway | pencil | erase | erase_all | undo | hint | guess | win | give_up
 
 // Makes all of a move but its last press, and returns the button for that.
 fn prepare(tab: BrowserTab, move: Move) -> Text {
@@ -21,6 +21,7 @@ fn prepare(tab: BrowserTab, move: Move) -> Text {
     :pencil => tab.click(cell(3, 0))
     :erase | :undo => pencil(tab, 4, 0, 1)
     :win => pencil_top(tab, [1, 1, 2, 0, 1, 0, 1])
+    :give_up => tab.click("Give up")
     :erase_all | :hint | :guess => {}
   }
 
@@ -33,6 +34,7 @@ fn prepare(tab: BrowserTab, move: Move) -> Text {
     :undo => "Undo"
     :hint => "Hint"
     :guess | :win => "Guess the top row"
+    :give_up => css(confirm_button)
   }
 }
 
@@ -51,7 +53,7 @@ fn game_on_show(tab: BrowserTab) -> Text { text_of(tab, ".tile, .purse, #headlin
 test "a move on a board that's out of date erases nothing, and brings the board up to date" {
   set_time_limit(2m)
   late = each(Move.all)
-  missed = each(Move.uncover, Move.pencil, Move.hint, Move.guess, Move.win)
+  missed = each(Move.uncover, Move.pencil, Move.hint, Move.guess, Move.win, Move.give_up)
 
   (tab, other) = (open_midgame("tab"), open_midgame("other"))
   button = prepare(tab, late)
@@ -62,6 +64,6 @@ test "a move on a board that's out of date erases nothing, and brings the board 
 
   expect tab.stored(:local, game_key) == newest
   expect game_on_show(tab) == game_on_show(other)
-  expect tab.count(css(".notice")) == 0 and (missed == :win or tab.is_disabled("Undo"))
+  expect tab.count(css(".notice")) == 0 and (missed is :win | :give_up or tab.is_disabled("Undo"))
   expect tab.has_text(css(".toast"), "that move wasn’t made")
 }

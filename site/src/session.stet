@@ -2,6 +2,7 @@
 import json
 import storage
 import extra/undo
+import widgets/dialog
 import widgets/toasts
 import ./geometry { tile_id }
 import ./journey
@@ -18,7 +19,7 @@ import ./rules/wheel { Color }
 
 pub helper session(id: PuzzleId) {
   live save_key = "game:{id.text()}"
-  live saved = storage.slot(@save_key, SavedGame {}, on.outside_change: forget_last_moves())
+  live saved = storage.slot(@save_key, SavedGame {}, on.outside_change: catch_up())
 
   // The game goes on from whatever can be read. This second look also fails on a misspelled name.
   live strictly_read = storage.slot(@save_key, SavedGame {}, from_text: read_strictly)
@@ -104,17 +105,44 @@ pub helper session(id: PuzzleId) {
 
   pub fn name_top_row() {
     verdict = make_move(it => it.name_top_row()) else return
-    if verdict == :right {
-      forget_last_moves()
-      Window.focus("headline")
-      Window.scroll_into_view("board")
-    } else {
-      give_notice(:answered(verdict))
+    if verdict is :right | :too_late { show_result() } else { give_notice(:answered(verdict)) }
+  }
+
+  pub action ask_to_give_up() {
+    skip if running
+
+    detail = "The pattern will fill in, and this try will end with no stars."
+    if await dialog.confirm(
+      "Give up this try?",
+      detail: detail,
+      accept: "Give up",
+      is_destructive: true,
+    ) {
+      give_up()
     }
   }
 
+  fn give_up() {
+    before = copy @saved.value
+    if make_move(it => it.give_up()) is none { return }
+
+    // Unless the end is saved, a reload would reopen a try whose answer had been seen.
+    if @saved.has_failed {
+      @saved.change(it => it = copy before)
+      toasts.show("Giving up couldn’t be saved, so this try goes on.", kind: :warning)
+    } else {
+      show_result()
+    }
+  }
+
+  fn show_result() {
+    forget_last_moves()
+    Window.focus("headline")
+    Window.scroll_into_view("board")
+  }
+
   pub fn ask_for_hint() {
-    if @game.is_won { return }
+    if @game.is_over() { return }
     hint = make_move(it => hints.ask(edit it)) else return
     @selected = hint.subject() else @selected
     give_notice(:hint(hint))
@@ -143,9 +171,15 @@ pub helper session(id: PuzzleId) {
     })
 
     if was_current { return outcome }
-    forget_last_moves()
+    catch_up()
     toasts.show("This game had gone on in another tab, so that move wasn’t made.")
     none
+  }
+
+  // The game has gone on in another tab, so a question about giving up was asked of an old board.
+  fn catch_up() {
+    forget_last_moves()
+    ask_to_give_up.stop()
   }
 
   // Drops what's being said about the last move, and the marks that Undo would bring back.

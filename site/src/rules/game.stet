@@ -1,4 +1,4 @@
-// One attempt at a puzzle: buying cells, penciling others in, and naming the top row.
+// One try at a puzzle: buying cells, penciling others in, and naming the top row or giving up.
 import ./cells { Cell, Width }
 import ./counts { fits }
 import ./fines { each_fine_takes_off_one, rows_not_in, the_last_row_is_the_true_one }
@@ -16,7 +16,9 @@ pub type Game {
   pub readonly wrong_answers: List<List<Color>> = [],
   pub readonly has_used_hints: Bool = false,
   pub readonly is_won: Bool = false,
+  pub readonly has_given_up: Bool = false,
 }
+  claim not (@is_won and @has_given_up)
   claim @puzzle.hidden.has_shape(@knowledge.wheel, @knowledge.width)
   // No stone is ever uncovered, and no cell is paid for twice.
   claim every cell in @knowledge.seen { @puzzle.prices.sells(cell) }
@@ -34,13 +36,18 @@ pub type Game {
       @knowledge.seen.has(Cell(0, column)) or @marks.get(Cell(0, column)) == color
     }
   }
-  // No move changes the puzzle, or takes back a purchase, a fine, a hint or a win.
+  // No move changes the puzzle, or takes back a purchase, a fine, a hint, a win or giving up.
   claim every method {
     identical(@puzzle, old @puzzle)
       and @bought().starts_with(old @bought())
       and @wrong_answers.starts_with(old @wrong_answers)
       and (@has_used_hints or not old @has_used_hints)
       and (@is_won or not old @is_won)
+      and (@has_given_up or not old @has_given_up)
+  }
+  // Once the pattern is on show, no move does anything.
+  claim every method {
+    if old @is_won or old @has_given_up { identical(self, old self) }
   }
   // Only penciling writes a mark, so no other move can slip a hidden color in among them.
   claim every method except [pencil, replace_marks] {
@@ -54,7 +61,7 @@ pub spec fn is_whole_row(row: [Color], hidden: Triangle) -> Bool {
 pub fn Game.new(take puzzle: Puzzle) -> Game {
   claim identical(result.puzzle, puzzle)
   claim result.bought().is_empty() and result.marks.is_empty() and result.wrong_answers.is_empty()
-  claim result.spent() == 0 and not result.has_used_hints and not result.is_won
+  claim result.spent() == 0 and not result.has_used_hints and not result.is_over()
 
   Game { knowledge: Knowledge(puzzle.hidden.wheel, puzzle.hidden.width), puzzle }
 }
@@ -64,6 +71,8 @@ pub fn Game.width(self) -> Width { @knowledge.width }
 pub fn Game.bought(self) -> [Cell] { @knowledge.seen }
 pub fn Game.top_cells(self) -> List<Cell> { cells.in_row(0, @width()) }
 
+pub fn Game.is_over(self) -> Bool { @is_won or @has_given_up }
+
 pub fn Game.fees(self) -> Int { @wrong_answers.size * @puzzle.prices.wrong_answer_fee() }
 pub fn Game.spent(self) -> Int { @puzzle.prices.total(@bought()) + @fees() }
 
@@ -72,9 +81,13 @@ pub fn Game.shown(self, cell: Cell) -> Color? {
   require cell.fits(@width())
   claim if result is some(color) { color < @wheel().size }
 
-  // Until the game is won, nothing that's hidden shows unless it was bought.
+  // Until the game is won or given up, nothing that's hidden shows unless it was bought.
   claim result
-    == if @is_won or @bought().has(cell) { some(@puzzle.hidden.at(cell)) } else { @marks.get(cell) }
+    == if @is_won or @has_given_up or @bought().has(cell) {
+      some(@puzzle.hidden.at(cell))
+    } else {
+      @marks.get(cell)
+    }
 
   if @is_uncovered(cell) { @puzzle.hidden.at(cell) } else { @marks.get(cell) }
 }
@@ -85,7 +98,7 @@ pub fn Game.won_pattern(self) -> Triangle? {
   if @is_won { @puzzle.hidden } else { none }
 }
 
-pub fn Game.is_uncovered(self, cell: Cell) -> Bool { @is_won or @bought().has(cell) }
+pub fn Game.is_uncovered(self, cell: Cell) -> Bool { @is_over() or @bought().has(cell) }
 
 pub fn Game.can_buy(self, cell: Cell) -> Bool {
   @puzzle.prices.sells(cell) and not @is_uncovered(cell)
@@ -96,7 +109,7 @@ pub type Sale = sold | already_follows | not_for_sale
 // A cell whose color already follows is sold only to a player who has been warned.
 pub fn Game.buy(edit self, cell: Cell, is_warned: Bool = false) -> Sale {
   claim (result == :not_for_sale)
-    == (@is_won or not @puzzle.prices.sells(cell) or old @bought().has(cell))
+    == (@is_over() or not @puzzle.prices.sells(cell) or old @bought().has(cell))
   claim if result != :not_for_sale {
     (result == :already_follows) == (not is_warned and old @follows(cell))
   }
@@ -121,7 +134,7 @@ pub fn Game.buy(edit self, cell: Cell, is_warned: Bool = false) -> Sale {
 
 // A mark has to be one of the puzzle's colors, on one of its covered cells.
 spec fn Game.takes_mark(self, cell: Cell, color: Color) -> Bool {
-  not @is_won and cell.fits(@width()) and not @bought().has(cell) and color < @wheel().size
+  not @is_over() and cell.fits(@width()) and not @bought().has(cell) and color < @wheel().size
 }
 
 // Writes a pencil mark, or with none rubs it out. That's free, and nothing says if it's right.
@@ -133,7 +146,7 @@ pub fn Game.pencil(edit self, cell: Cell, color: Color?) {
 
   claim @marks.get(cell) == match color {
     some(chosen) if @takes_mark(cell, chosen) => color
-    none if not @is_won => none
+    none if not @is_over() => none
     else => (old @marks).get(cell)
   }
 
@@ -146,8 +159,8 @@ pub fn Game.pencil(edit self, cell: Cell, color: Color?) {
 
 pub fn Game.replace_marks(edit self, marks: Marks) {
   claim identical(self, Game { ..old self, marks: @marks })
-  claim if @is_won { identical(self, old self) }
-  claim if not @is_won {
+  claim if @is_over() { identical(self, old self) }
+  claim if not @is_over() {
     every cell, color in @marks { marks.get(cell) == color }
   }
 
@@ -155,15 +168,21 @@ pub fn Game.replace_marks(edit self, marks: Marks) {
     if @takes_mark(cell, color) { @marks.get(cell) == color }
   }
 
-  if @is_won { return }
+  if @is_over() { return }
   @marks = Map()
   for cell, color in marks { @pencil(cell, color) }
 }
 
 pub fn Game.note_hint(edit self) {
-  claim identical(self, Game { ..old self, has_used_hints: old @has_used_hints or not @is_won })
+  claim identical(self, Game { ..old self, has_used_hints: old @has_used_hints or not @is_over() })
 
-  if not @is_won { @has_used_hints = true }
+  if not @is_over() { @has_used_hints = true }
+}
+
+pub fn Game.give_up(edit self) {
+  claim identical(self, Game { ..old self, has_given_up: not @is_won })
+
+  @has_given_up = not @is_won
 }
 
 // The top row as the player has it, once it has no gaps.
@@ -190,6 +209,7 @@ pub type Verdict =
   | wrong
   | wrong_again
   | right
+  | too_late
 
 // Whether the triangle that grows from this row has the true color in every cell that was bought.
 spec fn Game.could_be(self, row: [Color]) -> Bool {
@@ -201,7 +221,9 @@ spec fn Game.could_be(self, row: [Color]) -> Bool {
 // Only an answer that fits every uncovered cell risks the fee. Any other tells the player nothing
 // that they couldn't have worked out, so it's turned down for free.
 pub fn Game.name_top_row(edit self) -> Verdict {
-  claim (result == :right) == (old @answer() is some(row) and row == @puzzle.hidden.top())
+  claim (result == :too_late) == @has_given_up
+  claim (result == :right)
+    == (not @has_given_up and old @answer() is some(row) and row == @puzzle.hidden.top())
   claim @is_won == (old @is_won or result == :right)
   claim identical(self, Game { ..old self, wrong_answers: @wrong_answers, is_won: @is_won })
   claim @spent()
@@ -230,6 +252,7 @@ pub fn Game.name_top_row(edit self) -> Verdict {
   // A player who is certain can't be fined, however they slip.
   claim if old @has_one_row_left() { result != :wrong }
 
+  if @has_given_up { return :too_late }
   row = @answer() else return :unfinished
   if row == @puzzle.hidden.top() {
     @is_won = true

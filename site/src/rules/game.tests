@@ -68,3 +68,21 @@ test "the right answer shows everything, and ends the buying" {
   expect game.shown(Cell(1, 2)) == 1
   expect game.buy(Cell(1, 2), is_warned: true) == :not_for_sale and game.spent() == 22
 }
+
+test "giving up shows everything, and the row that it shows can't be named" {
+  var game = small_game(bought: [Cell(3, 0)])
+  game.give_up()
+  ended = copy game
+  expect game.answer() == [2, 2, 1, 0] and game.won_pattern() is none
+  expect game.name_top_row() == :too_late and game.buy(Cell(0, 0)) == :not_for_sale
+  game.pencil(Cell(0, 0), 1)
+  game.note_hint()
+  expect game == ended and not game.is_won
+}
+
+test "a win can't be given up" {
+  var game = small_game()
+  expect guess(edit game, [2, 2, 1, 0]) == :right
+  game.give_up()
+  expect game.is_won and not game.has_given_up
+}

@@ -51,9 +51,10 @@ spec fn is_good_reason(game: Game, reason: Reason, cell: Cell) -> Bool {
 // This is the only way to get a hint, so none is given without counting against the stars.
 pub fn ask(edit game: Game) -> Hint {
   claim is_fair(game, result)
-  claim game.has_used_hints or game.is_won
+  claim game.has_used_hints or game.is_over()
   claim game.bought() == old game.bought() and game.spent() == old game.spent()
   claim identical(game.marks, old game.marks) and game.is_won == old game.is_won
+  claim game.has_given_up == old game.has_given_up
 
   game.note_hint()
   next(game)

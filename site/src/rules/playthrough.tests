@@ -19,6 +19,7 @@ type Move =
   | guess(Guess)
   | name_top_row
   | hint
+  | give_up
   | reload
 
 fn buy(edit game: Game, edit referee: Referee, cell: Cell, is_warned: Bool) {
@@ -43,6 +44,7 @@ fn name_top_row(edit game: Game, edit referee: Referee) {
     :wrong => :fined
     :wrong_again => :tried
     :right => :won
+    :too_late => :refused
   }
 
   expect outcome == referee.name_top_row()
@@ -73,7 +75,11 @@ fn make_move(edit game: Game, edit referee: Referee, move: Move) {
     :name_top_row => name_top_row(edit game, edit referee)
     :hint => {
       game.note_hint()
-      if not referee.is_won { referee.has_used_hints = true }
+      if not referee.is_over() { referee.has_used_hints = true }
+    }
+    :give_up => {
+      game.give_up()
+      referee.give_up()
     }
     :reload => game = json.decode<SavedGame>(json.encode(SavedGame.of(game))).resume(game.puzzle)
   }

@@ -15,6 +15,7 @@ pub data Referee {
   spent: Int = 0,
   has_used_hints: Bool = false,
   is_won: Bool = false,
+  has_given_up: Bool = false,
 }
 
 // All that it takes from the real code is what was dealt.
@@ -30,7 +31,8 @@ pub fn Referee.new(puzzle: Puzzle) -> Referee {
 
 pub fn Referee.cells(self) -> List<Cell> { plain_cells(@top.size) }
 pub fn Referee.color(self, cell: Cell) -> Int { plain_color(@top, @colors, cell) }
-pub fn Referee.is_covered(self, cell: Cell) -> Bool { not @is_won and not @bought.has(cell) }
+pub fn Referee.is_over(self) -> Bool { @is_won or @has_given_up }
+pub fn Referee.is_covered(self, cell: Cell) -> Bool { not @is_over() and not @bought.has(cell) }
 
 pub fn Referee.shown(self, cell: Cell) -> Int? {
   if @is_covered(cell) { @marks.get(cell) } else { @color(cell) }
@@ -68,7 +70,12 @@ pub fn Referee.pencil(edit self, cell: Cell, color: Int?) {
   if color is some(chosen) and chosen < @colors { @marks[cell] = chosen }
 }
 
+pub fn Referee.give_up(edit self) {
+  if not @is_won { @has_given_up = true }
+}
+
 pub fn Referee.name_top_row(edit self) -> Outcome {
+  if @has_given_up { return :refused }
   var row = List<Int>()
   for column in 0..@top.size { row.push(@shown(Cell(0, column)) else return :unfinished) }
   if row == @top {

@@ -16,6 +16,7 @@ pub data SavedGame {
   wrong_answers: List<List<Color>> = [],
   has_used_hints: Bool = false,
   is_won: Bool = false,
+  has_given_up: Bool = false,
 }
 
 pub SavedGame is Json
@@ -26,6 +27,7 @@ pub fn SavedGame.records(self, game: Game) -> Bool {
     and @wrong_answers == game.wrong_answers
     and @has_used_hints == game.has_used_hints
     and @is_won == game.is_won
+    and @has_given_up == game.has_given_up
     and @marks.all(mark => game.marks.get(mark.cell) == mark.color)
     and game.marks.all((cell, color) => @marks.has(Mark { cell, color }))
 }
@@ -43,6 +45,7 @@ spec fn SavedGame.is_possible(self, puzzle: Puzzle) -> Bool {
         and mark.color < hidden.wheel.size
         and every other in @marks { other.cell != mark.cell or other.color == mark.color }
     })
+    and not (@is_won and @has_given_up)
     and (not @is_won or every column, color in hidden.top() {
       @bought.has(Cell(0, column)) or @marks.has(Mark { cell: Cell(0, column), color })
     })
@@ -54,6 +57,7 @@ pub proof fn a_game_resumes_as_it_was(game: Game) {
   claim resumed.bought() == game.bought() and resumed.spent() == game.spent()
   claim resumed.wrong_answers == game.wrong_answers
   claim resumed.has_used_hints == game.has_used_hints and resumed.is_won == game.is_won
+  claim resumed.has_given_up == game.has_given_up
   claim every cell: Cell { resumed.marks.get(cell) == game.marks.get(cell) }
 }
 
@@ -66,6 +70,7 @@ pub fn SavedGame.of(game: Game) -> SavedGame {
     wrong_answers: game.wrong_answers,
     has_used_hints: game.has_used_hints,
     is_won: game.is_won,
+    has_given_up: game.has_given_up,
   }
 }
 
@@ -141,6 +146,7 @@ pub fn SavedGame.resume(self, puzzle: Puzzle) -> Game {
   }
 
   if @has_used_hints { game.note_hint() }
+  if @has_given_up { game.give_up() }
   prove if is_possible and @is_won { game.answer() == puzzle.hidden.top() }
   if @is_won { _ = game.name_top_row() }
   game

@@ -2,7 +2,7 @@ import ./samples { pencil_top, small_game }
 
 type Place = Int where 0 <= it < 10
 type Digit = Int where 0 <= it < 3
-type Move = buy(Place) | pencil(Place, Color?) | answer([Digit; 4]) | win | hint
+type Move = buy(Place) | pencil(Place, Color?) | answer([Digit; 4]) | win | hint | give_up
 
 fn make_move(edit game: Game, move: Move) {
   match move {
@@ -11,6 +11,7 @@ fn make_move(edit game: Game, move: Move) {
     :answer(row) => answer(edit game, row.map(digit => Color(digit)))
     :win => answer(edit game, [2, 2, 1, 0])
     :hint => game.note_hint()
+    :give_up => game.give_up()
   }
 }
 
