@@ -42,13 +42,27 @@ pub spec fn costs_at_least(hidden: Triangle, prices: Prices, price: Int) -> Bool
   }
 }
 
-// The target takes the cheapest cell that says something new, until no cell does. Only the rules
-// can make a puzzle, or a view could make one from a guess and compare it with the real one.
+// Only the rules can make a puzzle, or a view could make one from a guess and compare it with the
+// real one.
 internal fn Puzzle.new(take hidden: Triangle, take prices: Prices) -> Puzzle {
   require prices.width == hidden.width
   claim result.hidden == hidden and result.prices == prices
 
-  offered = prices.cheapest_first()
+  target_cells = cheapest_set(hidden, prices, prices.cheapest_first()).seen
+  Puzzle { target_price: prices.total(target_cells), target_cells, hidden, prices }
+}
+
+// Takes the cheapest cell that says something new, until no cell does. The order of `offered`
+// decides between cells of one price.
+internal fn cheapest_set(hidden: Triangle, prices: Prices, offered: [Cell]) -> Knowledge {
+  proved require prices.width == hidden.width
+  proved require every cell: Cell { offered.has(cell) == prices.sells(cell) }
+  proved require every i in 1..offered.size { prices.of(offered[i - 1]) <= prices.of(offered[i]) }
+  claim hidden.has_shape(result.wheel, result.width)
+  claim are_different(result.seen) and every cell in result.seen { prices.sells(cell) }
+  claim determines_top_row(hidden, result.seen)
+  claim costs_at_least(hidden, prices, prices.total(result.seen))
+
   var known = Knowledge(hidden.wheel, hidden.width)
   for at, cell in offered {
     invariant every passed in offered[..at] { is_settled(hidden, known.seen, passed) }
@@ -69,7 +83,7 @@ internal fn Puzzle.new(take hidden: Triangle, take prices: Prices) -> Puzzle {
   }
 
   proof top_cells_settle_the_row(hidden, known.seen)
-  Puzzle { target_price: prices.total(known.seen), target_cells: known.seen, hidden, prices }
+  known
 }
 
 pub proof fn top_cells_settle_the_row(hidden: Triangle, seen: [Cell]) {

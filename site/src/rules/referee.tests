@@ -48,8 +48,7 @@ pub fn Referee.fined_that_fit(self) -> Int { @fined.count(row => @fits(row)) }
 pub fn Referee.rows_left(self) -> Int { @colors.pow(@cells_needed()) - @fined_that_fit() }
 
 pub fn Referee.follows(self, cell: Cell) -> Bool {
-  @rows_left() == 1
-    or plain_rank(@bought + [cell], @colors, @top.size) == plain_rank(@bought, @colors, @top.size)
+  @rows_left() == 1 or @gives(@bought, cell)
 }
 
 pub type Outcome = sold | warned | refused | unfinished | contradicts | fined | tried | won
@@ -88,6 +87,23 @@ pub fn Referee.name_top_row(edit self) -> Outcome {
   @fined.push(row)
   @spent += 3 * @top.size + 1
   :fined
+}
+
+// From the cheapest up, it keeps each cell that doesn't follow from those kept. At one price the
+// player's cells come first, in the order bought, and then the others from left to right.
+pub fn Referee.best_set(self) -> List<Cell> {
+  var kept = List<Cell>()
+  for price in 1..=3 * @top.size {
+    for cell in @bought + @cells().filter(other => not @bought.has(other)) {
+      if @prices.get(cell) == price and not @gives(kept, cell) { kept.push(cell) }
+    }
+  }
+
+  kept
+}
+
+pub fn Referee.gives(self, seen: [Cell], cell: Cell) -> Bool {
+  plain_rank(seen + [cell], @colors, @top.size) == plain_rank(seen, @colors, @top.size)
 }
 
 pub fn Referee.stars(self) -> Int {
