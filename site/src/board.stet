@@ -1,6 +1,7 @@
 // The triangle, drawn in SVG.
 import ./geometry { hexagon, tile_id, translation_to, x_of, y_of }
 import ./lineage { Lineage }
+import ./rules/account { Account }
 import ./rules/ancestors
 import ./rules/cells { Cell }
 import ./rules/clashes
@@ -8,6 +9,7 @@ import ./rules/game { Game }
 import ./rules/levels { Level }
 import ./rules/sums { Sum }
 import ./session { session }
+import ./signs { Sign }
 import ./words
 
 pub view Board(play: session, level: Level) {
@@ -53,6 +55,7 @@ pub view Board(play: session, level: Level) {
       points={hexagon}
       transform="{translation_to(play.selected)} scale(1.15)"
     />
+    if play.account is some(account) { <Signs account={account}/> }
     for i, sum in @broken key i { <Clash sum={sum}/> }
   </svg>
 }
@@ -85,7 +88,7 @@ view Tile(play: session, cell: Cell, is_ancestor: Bool) {
     transform={translation_to(cell)}
     role="button"
     tabindex={if @is_selected { 0 } else { -1 }}
-    aria-label={words.cell_label(play.game, cell)}
+    aria-label={words.cell_label(play.game, cell, play.account?.kind_of(cell))}
     aria-current={if @is_selected { "true" }}
     on.click={play.select(cell)}
     on.keydown.enter={play.select(cell)}
@@ -110,6 +113,20 @@ view Tile(play: session, cell: Cell, is_ancestor: Bool) {
 // A bought cell turns over at once. When the try ends the rest follow, each after the two above it.
 fn turn_delay(game: Game, cell: Cell) -> Int {
   if game.bought().has(cell) { 0 } else { 260 * cell.row + 45 * cell.column }
+}
+
+// These sit at the foot of their cells, clear of the digits.
+view Signs(account: Account) {
+  for cell in account.bought + account.missed key (cell.row, cell.column) {
+    kind = account.kind_of(cell) else continue
+    <g
+      data-cell="{cell.row}-{cell.column}"
+      transform="translate({x_of(cell)} {y_of(cell) + 24})"
+      aria-hidden="true"
+    >
+      <Sign kind={kind}/>
+    </g>
+  }
 }
 
 // A sum that doesn't add up has a sign where its cells meet, or for a leap, lines to join them.

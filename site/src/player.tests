@@ -79,3 +79,13 @@ pub fn give_up(tab: BrowserTab) {
   tab.click("Give up")
   tab.click(css(confirm_button))
 }
+
+// Spark 1 is 1110 001 01 1. Its target is 27, and a fine is 13.
+pub const spark_top = [1, 1, 1, 0]
+
+pub fn open_spark() -> BrowserTab { open_tab("/?puzzle=spark-1") }
+
+pub fn name_row(tab: BrowserTab, row: [Int]) {
+  pencil_top(tab, row)
+  tab.click(css("button.name"))
+}

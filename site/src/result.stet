@@ -5,6 +5,7 @@ import router
 import widgets/toasts
 import ./journey { address_of }
 import ./keepsake { Keepsake }
+import ./ledger { Ledger }
 import ./rules/game { Game }
 import ./rules/levels { PuzzleId }
 import ./rules/score { Grade }
@@ -19,6 +20,7 @@ pub view Result(play: session, id: PuzzleId) {
       <StarRow stars={play.grade?.stars else 0}/>
     </div>
     <p id="verdict">{verdict(play.game, play.grade)}</p>
+    if play.account is some(account) { <Ledger play={play} account={account}/> }
     if play.game.won_pattern() is some(hidden) { <Keepsake hidden={hidden}/> }
     <label>
       <input

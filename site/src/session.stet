@@ -6,6 +6,7 @@ import widgets/dialog
 import widgets/toasts
 import ./geometry { tile_id }
 import ./journey
+import ./rules/account { Account }
 import ./rules/cells { Cell }
 import ./rules/dealer { deal }
 import ./rules/game { Game, Marks, Sale }
@@ -27,9 +28,11 @@ pub helper session(id: PuzzleId) {
   live puzzle = deal(id)
   pub live game = @saved.value.resume(@puzzle)
   pub live grade = score.grade(@game)
+  pub live account = Account.of(@game)
   pub var selected = @game.puzzle.prices.cheapest_first()[0]
   pub var notice: Notice? = none
   pub var shows_target = false
+  var is_line_chosen = false
   pub var history = undo.History<Marks>.new()
 
   // The cells that the page is talking about.
@@ -38,6 +41,7 @@ pub helper session(id: PuzzleId) {
       @game.knowledge.recipe(cell).map(part => part.cell)
     some(:answered(:contradicts(cell, _))) => [cell]
     some(:hint(:deduce(step))) => step.grounds()
+    _ if @is_line_chosen and @account is some(account) => account.grounds_of(@selected)
     else => if @shows_target { @game.puzzle.target_cells } else { [] }
   }
 
@@ -63,8 +67,15 @@ pub helper session(id: PuzzleId) {
   }
 
   pub fn select(cell: Cell) {
-    if cell != @selected { @notice = none }
+    if cell != @selected { (@notice, @is_line_chosen) = (none, false) }
     @selected = cell
+  }
+
+  // Selects a cell by its line in the account, and lights what it follows from if it's needless.
+  pub fn choose_line(cell: Cell) {
+    select(cell)
+    (@is_line_chosen, @shows_target) = (true, false)
+    for lit in @spotlit + [cell] { Window.scroll_into_view(tile_id(lit)) }
   }
 
   pub fn dismiss_notice() { @notice = none }
@@ -148,7 +159,7 @@ pub helper session(id: PuzzleId) {
     give_notice(:hint(hint))
   }
 
-  pub fn show_target(is_shown: Bool) { @shows_target = is_shown }
+  pub fn show_target(is_shown: Bool) { (@is_line_chosen, @shows_target) = (false, is_shown) }
 
   // In a narrow window a notice opens over the board, so its cells are scrolled clear of it. The
   // selected one goes last, in case they don't all fit.

@@ -2,7 +2,7 @@
 // that they don't hide the cells that the page is talking about.
 import json
 import test_tabs { BrowserTab, css, open_tab, wait }
-import ./player { buy, clover_top, open_clover }
+import ./player { buy, clover_top, give_up, open_clover }
 import ./rules/cells { Cell }
 import ./rules/saved { Mark, SavedGame }
 import ./rules/wheel { Color }
@@ -75,4 +75,16 @@ test "in any window, what a move points to is in sight" {
   tab.click("Guess the top row")
   wait(3s)
   expect_in_sight(tab, ".face", height)
+}
+
+test "on the narrowest phone, the account fits, and a line brings its cells into sight" {
+  tab = open_clover()
+  tab.resize(320, 568)
+  buy(tab, [(6, 0), (0, 6), (2, 3)])
+  give_up(tab)
+  for part in ["html", ".result"] { expect not tab.overflows_horizontally(css(part)) }
+  for line in ["#line-0-6", "#line-0-3"] {
+    tab.click(css(line))
+    expect_in_sight(tab, ".cursor, .spotlight", 568)
+  }
 }

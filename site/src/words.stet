@@ -1,4 +1,5 @@
 // How the page names things.
+import ./rules/account { Kind }
 import ./rules/cells { Cell }
 import ./rules/game { Game }
 import ./rules/sums { Sum }
@@ -14,6 +15,12 @@ pub fn cell_name(cell: Cell) -> Text {
   }
 }
 
+pub table kind_name(kind: Kind) -> Str {
+  :well_bought => "well bought"
+  :needless => "needless"
+  :missed => "missed"
+}
+
 pub fn coins(count: Int) -> Text { count.with_noun("coin", "coins") }
 
 pub fn listed(items: [Text], last_joint: Str = "and") -> Text {
@@ -24,7 +31,7 @@ pub fn listed(items: [Text], last_joint: Str = "and") -> Text {
 expect listed(["A"]) == "A" and listed(["A", "B", "C"]) == "A, B and C"
 
 // All that the drawing of a cell shows, for a screen reader.
-pub fn cell_label(game: Game, cell: Cell) -> Text {
+pub fn cell_label(game: Game, cell: Cell, kind: Kind?) -> Text {
   prices = game.puzzle.prices
   cover = if prices.sells(cell) { coins(prices.of(cell)) } else { "stone" }
   state = match game.shown(cell) {
@@ -33,7 +40,8 @@ pub fn cell_label(game: Game, cell: Cell) -> Text {
     none => cover
   }
 
-  "{cell_name(cell)}: {state}"
+  sign = if kind is some(known) { ", {kind_name(known)}" } else { "" }
+  "{cell_name(cell)}: {state}{sign}"
 }
 
 pub fn clash_label(sum: Sum) -> Text {
