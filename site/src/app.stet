@@ -18,8 +18,8 @@ import ./rules/till
 import ./rules/triangle { Triangle }
 import ./weave
 
-// No view can reach the hidden triangle before a try ends, and these keep a new rule from passing its
-// colors on. Knowledge and ancestors read only triangles of their own, and the weave draws the
+// No view can reach the hidden triangle before a try ends, and these keep a new rule from passing
+// its colors on. Knowledge and ancestors read only triangles of their own, and the weave draws the
 // level picker and the winner's picture.
 claim never uses Triangle.at except [
   Game.shown,

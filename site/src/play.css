@@ -31,7 +31,7 @@
   }
 
   .stage, .side { display: contents }
-  .side > :global(.purse) { order: -2 }
+  .side > :global(.purse), .side > :global(.standing) { order: -2 }
   .frame { order: -1; margin-inline: -0.75rem }
 
   /* The whole board fits above a notice, unless that would make its cells too small to tap. */

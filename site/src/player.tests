@@ -89,3 +89,26 @@ pub fn name_row(tab: BrowserTab, row: [Int]) {
   pencil_top(tab, row)
   tab.click(css("button.name"))
 }
+
+// These are Spark 1's target cells, which are 4.1, 3.1, 2.2 and B.
+pub const spark_target = [(3, 0), (2, 0), (1, 1), (0, 1)]
+
+// Works back from those cells as a player would. With two colors, a difference is also a sum.
+pub fn win_spark_at_target(tab: BrowserTab) {
+  buy(tab, spark_target)
+  colors = spark_target.map(((row, column)) => {
+    text_of(tab, "#cell-{row}-{column} .face").to_int() else panic("a bought cell shows its color")
+  })
+
+  (bottom, third, second, b) = (colors[0], colors[1], colors[2], colors[3])
+  c = (second + b) % 2
+  name_row(tab, [(third + second + b) % 2, b, c, (bottom + third + second + c) % 2])
+}
+
+// The stars and the words that the picker has for Spark, while Spark 1 is open.
+pub fn spark_record(tab: BrowserTab) -> (Int, Text) {
+  tab.click("Spark 1")
+  record = (tab.count(css("#level-spark .earned")), text_of(tab, "#level-spark .record small"))
+  tab.click("Close")
+  record
+}

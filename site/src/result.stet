@@ -42,7 +42,8 @@ pub view Result(play: session, id: PuzzleId) {
 }
 
 fn copy_challenge(game: Game, id: PuzzleId) {
-  challenge = "I found the top row of {id.level.title} {id.number} for {coins(game.spent())}. "
+  on_try = if game.retry is some(retry) { " on try {retry.number}" } else { "" }
+  challenge = "I found the top row of {id.level.title} {id.number}{on_try} for {coins(game.spent())}. "
     + "The target is {game.puzzle.target_price}. {window.origin}{router.url}"
   if await Clipboard.write(challenge) {
     toasts.show("Copied.", kind: :success)
@@ -72,7 +73,7 @@ table headline(grade: Grade?) -> Str {
 }
 
 fn verdict(game: Game, earned: Grade?) -> Text {
-  grade = earned else return "The board shows what was hidden. This try earns no stars."
+  grade = earned else return "The board shows what was hidden. Try again, for a new top row at the same prices."
   over = coins(game.spent() - game.puzzle.target_price)
   match grade {
     :perfect => "You worked out the top row without wasting a coin."

@@ -16,6 +16,7 @@ import ./rules/progress { Win }
 import ./rules/saved { SavedGame }
 import ./rules/score
 import ./rules/till { Notice }
+import ./rules/tries
 import ./rules/wheel { Color }
 
 pub helper session(id: PuzzleId) {
@@ -25,11 +26,18 @@ pub helper session(id: PuzzleId) {
   // The game goes on from whatever can be read. This second look also fails on a misspelled name.
   live strictly_read = storage.slot(@save_key, SavedGame {}, from_text: read_strictly)
 
-  live puzzle = deal(id)
+  live try_number = @saved.value.try_number()
+  live puzzle = deal(id, try_number: @try_number)
   pub live game = @saved.value.resume(@puzzle)
   pub live grade = score.grade(@game)
   pub live account = Account.of(@game)
-  pub var selected = @game.puzzle.prices.cheapest_first()[0]
+  live best = Win { id, stars: tries.best_stars(@game) }
+
+  // The record can have more, if the save was once lost.
+  pub live best_stars = max(@best.stars, journey.progress.win_of(id)?.stars else 0)
+
+  live cheapest = @puzzle.prices.cheapest_first()[0]
+  pub var selected = @cheapest
   pub var notice: Notice? = none
   pub var shows_target = false
   var is_line_chosen = false
@@ -45,11 +53,11 @@ pub helper session(id: PuzzleId) {
     else => if @shows_target { @game.puzzle.target_cells } else { [] }
   }
 
-  // The stars are saved apart from the game, so opening a won game adds any that the record lacks.
+  // The stars are saved apart from the game, so opening a puzzle adds any that the record lacks.
   task record_the_win {
-    restart on @grade
+    restart on @best
 
-    if @grade is some(grade) { journey.record(Win { id, stars: grade.stars }) }
+    if @best.stars > 0 { journey.record(@best) }
   }
 
   // The toast goes when the save is replaced, or the puzzle is left.
@@ -152,6 +160,13 @@ pub helper session(id: PuzzleId) {
     Window.scroll_into_view("board")
   }
 
+  pub fn try_again() {
+    if save(tries.next(@game) else return) { catch_up() }
+    @selected = @cheapest
+    Window.focus(tile_id(@selected))
+    Window.scroll_into_view(tile_id(@selected))
+  }
+
   pub fn ask_for_hint() {
     if @game.is_over() { return }
     hint = make_move(it => hints.ask(edit it)) else return
@@ -174,22 +189,27 @@ pub helper session(id: PuzzleId) {
   fn make_move<R: Owned>(move: fn(edit Game) -> R) -> R? {
     var moved = copy @game
     outcome = move(edit moved)
-    (before, after) = (copy @saved.value, SavedGame.of(moved))
+    if save(SavedGame.of(moved)) { outcome } else { none }
+  }
+
+  fn save(after: SavedGame) -> Bool {
+    before = copy @saved.value
     was_current = @saved.change(newest => {
       is_current = newest == before
       if is_current { newest = copy after }
       is_current
     })
 
-    if was_current { return outcome }
+    if was_current { return true }
     catch_up()
     toasts.show("This game had gone on in another tab, so that move wasn’t made.")
-    none
+    false
   }
 
-  // The game has gone on in another tab, so a question about giving up was asked of an old board.
+  // Drops all that was about the old board, after a new try or a move in another tab.
   fn catch_up() {
     forget_last_moves()
+    show_target(false)
     ask_to_give_up.stop()
   }
 

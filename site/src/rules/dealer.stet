@@ -1,5 +1,5 @@
 // Makes the puzzle that an id names. Saved games and shared links depend on what this deals, so
-// a change to it has to leave the old ids' puzzles as they were.
+// a change to it has to leave every try of the old ids' puzzles as it was.
 import random { Rng }
 import ./cells { Cell }
 import ./levels { Level, PuzzleId }
@@ -9,14 +9,25 @@ import ./sums
 import ./triangle { Triangle }
 import ./wheel { Color }
 
-// Every id has been dealt, and none takes more than 89 tries.
-const max_tries = 200
+// Every id has been dealt, and none takes more than 89 draws.
+const max_draws = 200
 const loose_stone_chance = 0.2
 
-pub fn deal(id: PuzzleId) -> Puzzle {
+pub fn deal(id: PuzzleId, try_number: Int = 1) -> Puzzle {
+  first = deal_first(id)
+  if try_number == 1 { return first }
+
+  // Each later try draws from a stream of its own. No earlier row is left out, since that would
+  // tell the player something.
+  var seeds = random.stream(id.number, Int(id.level))
+  var rng = random.stream(seeds.next(), try_number)
+  first.with_hidden(hidden_triangle(id.level, edit rng))
+}
+
+fn deal_first(id: PuzzleId) -> Puzzle {
   var rng = random.stream(id.number, Int(id.level))
   hidden = hidden_triangle(id.level, edit rng)
-  for _ in 0..max_tries {
+  for _ in 0..max_draws {
     puzzle = Puzzle(
       hidden,
       Prices(

@@ -2,6 +2,7 @@ import codec
 import sha256
 import ./levels { Number }
 import ./plain { plain_cells, plain_rank, plain_reaches }
+import ./tries { LaterTry }
 
 // Works as a player would, from the colors of the target's cells: wherever two cells of a sum are
 // known, it pencils in the third. It gives the top row if it gets that far.
@@ -105,4 +106,46 @@ test "an id keeps every color, price, stone and target cell" {
 
   expect digests.join(" ")
     == "64bf66fd f38c195a 5ace44fd 4074cba4 18689bc7 c78d25b6 85e165cb 71a6bbe0 a119ec31"
+}
+
+test "a later try has the same prices, stones and target, and more than one color" (
+  id: PuzzleId,
+  try_number: LaterTry,
+) {
+  (first, later) = (deal(id), deal(id, try_number: try_number))
+  expect later.prices == first.prices and later.target_price == first.target_price
+  expect later.hidden.wheel == id.level.wheel and Set.of(later.hidden.top()).size > 1
+}
+
+fn top_of(level: Level, number: Number, try_number: Int) -> Text {
+  deal(PuzzleId { level, number }, try_number: try_number).hidden
+    .top()
+    .map(color => "{color}")
+    .join("")
+}
+
+// If this fails, people's saves would open with other colors. Mend the dealer.
+test "a try keeps its top row" {
+  expect [1, 2, 3, 4, 5, 1_000_000, Int.max_value()].map(number => top_of(:rose, 1, number)) == [
+    "2424213101", "3021322141", "0044130014", "3302102143", "1314024104", "4030444214",
+    "2343400443",
+  ]
+  expect Level.all.map(level => top_of(level, 1, 2)) == [
+    "1011", "20120", "02134", "1100111", "2101200", "12003210", "00110110110", "2110020012",
+    "3021322141",
+  ]
+}
+
+// Spark has 14 top rows, so each of the 196 pairs should come up about 20 times.
+test "one try's row tells nothing of the next's, which may be the same" {
+  set_time_limit(2m)
+  is_one_puzzle = each(true, false)
+  var pairs = Map<(Text, Text), Int>()
+  for at in 1..=196 * 20 {
+    (number, earlier) = if is_one_puzzle { (1, at) } else { (at, 1) }
+    pair = (top_of(:spark, number, earlier), top_of(:spark, number, earlier + 1))
+    pairs.get_or_insert(pair, 0) += 1
+  }
+
+  expect pairs.size == 196 and pairs.all((_, count) => 5 <= count <= 40)
 }

@@ -5,12 +5,14 @@ import ./fines { each_fine_takes_off_one, rows_not_in, the_last_row_is_the_true_
 import ./knowledge { Knowledge, is_settled, leaves_open, look_alike }
 import ./puzzle { Puzzle, are_different }
 import ./triangle { Triangle, top_row_fixes_the_rest }
+import ./tries { Retry }
 import ./wheel { Color, Wheel }
 
 pub type Marks = Map<Cell, Color>
 
 pub type Game {
   pub readonly puzzle: Puzzle,
+  pub readonly retry: Retry?,
   pub readonly knowledge: Knowledge,
   pub readonly marks: Marks = Map(),
   pub readonly wrong_answers: List<List<Color>> = [],
@@ -36,9 +38,10 @@ pub type Game {
       @knowledge.seen.has(Cell(0, column)) or @marks.get(Cell(0, column)) == color
     }
   }
-  // No move changes the puzzle, or takes back a purchase, a fine, a hint, a win or giving up.
+  // No move changes the puzzle or the try, or takes back a purchase, a fine, a hint, a win or giving up.
   claim every method {
     identical(@puzzle, old @puzzle)
+      and @retry == old @retry
       and @bought().starts_with(old @bought())
       and @wrong_answers.starts_with(old @wrong_answers)
       and (@has_used_hints or not old @has_used_hints)
@@ -58,12 +61,12 @@ pub spec fn is_whole_row(row: [Color], hidden: Triangle) -> Bool {
   row.size == hidden.width and every color in row { color < hidden.wheel.size }
 }
 
-pub fn Game.new(take puzzle: Puzzle) -> Game {
-  claim identical(result.puzzle, puzzle)
+pub fn Game.new(take puzzle: Puzzle, retry: Retry? = none) -> Game {
+  claim identical(result.puzzle, puzzle) and result.retry == retry
   claim result.bought().is_empty() and result.marks.is_empty() and result.wrong_answers.is_empty()
   claim result.spent() == 0 and not result.has_used_hints and not result.is_over()
 
-  Game { knowledge: Knowledge(puzzle.hidden.wheel, puzzle.hidden.width), puzzle }
+  Game { knowledge: Knowledge(puzzle.hidden.wheel, puzzle.hidden.width), puzzle, retry }
 }
 
 pub fn Game.wheel(self) -> Wheel { @knowledge.wheel }
@@ -71,6 +74,7 @@ pub fn Game.width(self) -> Width { @knowledge.width }
 pub fn Game.bought(self) -> [Cell] { @knowledge.seen }
 pub fn Game.top_cells(self) -> List<Cell> { cells.in_row(0, @width()) }
 
+pub fn Game.try_number(self) -> Int { @retry?.number else 1 }
 pub fn Game.is_over(self) -> Bool { @is_won or @has_given_up }
 
 pub fn Game.fees(self) -> Int { @wrong_answers.size * @puzzle.prices.wrong_answer_fee() }

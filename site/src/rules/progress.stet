@@ -44,6 +44,8 @@ pub fn Progress.record(edit self, win: Win) {
   }
 }
 
+pub fn Progress.win_of(self, id: PuzzleId) -> Win? { @wins.first_where(win => win.id == id) }
+
 pub fn Progress.wins_in(self, level: Level) -> Int { @wins.count(win => win.id.level == level) }
 
 pub fn Progress.best_in(self, level: Level) -> Stars {

@@ -52,6 +52,15 @@ internal fn Puzzle.new(take hidden: Triangle, take prices: Prices) -> Puzzle {
   Puzzle { target_price: prices.total(target_cells), target_cells, hidden, prices }
 }
 
+// The same puzzle with another top row. Which cells determine that doesn't depend on its colors.
+internal fn Puzzle.with_hidden(self, take hidden: Triangle) -> Puzzle {
+  require hidden.wheel == @hidden.wheel and hidden.width == @hidden.width
+  claim identical(result.hidden, hidden) and identical(result.prices, @prices)
+  claim result.target_cells == @target_cells and result.target_price == @target_price
+
+  Puzzle { ..self, hidden }
+}
+
 // Takes the cheapest cell that says something new, until no cell does. The order of `offered`
 // decides between cells of one price.
 internal fn cheapest_set(hidden: Triangle, prices: Prices, offered: [Cell]) -> Knowledge {

@@ -5,12 +5,14 @@ import ./game { Game, is_whole_row }
 import ./knowledge { look_alike }
 import ./triangle { Triangle }
 import ./puzzle { Puzzle, are_different }
+import ./tries { Retry }
 import ./wheel { Color }
 
 pub data Mark { cell: Cell, color: Color }
 pub Mark is Json
 
 pub data SavedGame {
+  retry: Retry? = none,
   bought: List<Cell> = [],
   marks: List<Mark> = [],
   wrong_answers: List<List<Color>> = [],
@@ -21,9 +23,12 @@ pub data SavedGame {
 
 pub SavedGame is Json
 
+pub fn SavedGame.try_number(self) -> Int { @retry?.number else 1 }
+
 // The save has this game's moves, and no others.
 pub fn SavedGame.records(self, game: Game) -> Bool {
-  @bought == game.bought()
+  @retry == game.retry
+    and @bought == game.bought()
     and @wrong_answers == game.wrong_answers
     and @has_used_hints == game.has_used_hints
     and @is_won == game.is_won
@@ -57,7 +62,7 @@ pub proof fn a_game_resumes_as_it_was(game: Game) {
   claim resumed.bought() == game.bought() and resumed.spent() == game.spent()
   claim resumed.wrong_answers == game.wrong_answers
   claim resumed.has_used_hints == game.has_used_hints and resumed.is_won == game.is_won
-  claim resumed.has_given_up == game.has_given_up
+  claim resumed.has_given_up == game.has_given_up and resumed.retry == game.retry
   claim every cell: Cell { resumed.marks.get(cell) == game.marks.get(cell) }
 }
 
@@ -65,6 +70,7 @@ pub fn SavedGame.of(game: Game) -> SavedGame {
   claim result.records(game) and result.is_possible(game.puzzle)
 
   SavedGame {
+    retry: game.retry,
     bought: game.bought(),
     marks: game.marks.map((cell, color) => Mark { cell, color }),
     wrong_answers: game.wrong_answers,
@@ -76,11 +82,11 @@ pub fn SavedGame.of(game: Game) -> SavedGame {
 
 // Plays the moves again, so that a save that's been tampered with can't break the game's rules.
 pub fn SavedGame.resume(self, puzzle: Puzzle) -> Game {
-  claim identical(result.puzzle, puzzle)
+  claim identical(result.puzzle, puzzle) and result.retry == @retry
   spec is_possible = @is_possible(puzzle)
   claim if is_possible { @records(result) }
 
-  var game = Game(puzzle)
+  var game = Game(puzzle, retry: @retry)
 
   // These go first, since a cell that was bought later may contradict one and so waive its fee.
   for at, row in @wrong_answers {
