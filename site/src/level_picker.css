@@ -4,6 +4,7 @@ li { margin: 0 }
 
 a {
   display: grid;
+  align-content: start;
   justify-items: center;
   gap: 0.1rem;
   height: 100%;
@@ -22,6 +23,7 @@ a :global(.weave) { height: 4.25rem }
 strong { font: 600 1.1rem var(--font-heading) }
 small { color: var(--soft-ink); font-size: 0.78rem }
 .record { display: flex; align-items: center; gap: 0.4rem }
+.crowns { display: flex; align-items: center; gap: 0.25rem; color: var(--gold); font-size: 0.78rem }
 
 @media (width < 36rem) {
   .picker { padding-inline: 0.75rem }

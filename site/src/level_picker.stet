@@ -5,7 +5,7 @@ import ./journey
 import ./rules/cells
 import ./rules/levels { Level }
 import ./rules/triangle { Triangle }
-import ./stars { StarRow }
+import ./stars { Crown, StarRow }
 import ./weave { Weave }
 
 pub view LevelPicker(on.close) {
@@ -26,6 +26,7 @@ pub view LevelPicker(on.close) {
 
 view LevelCard(level: Level, on.choose) {
   live wins = journey.progress.wins_in(level)
+  live crowns = journey.progress.crowns_in(level)
 
   <a
     id="level-{level.name}"
@@ -43,5 +44,6 @@ view LevelCard(level: Level, on.choose) {
       <StarRow stars={journey.progress.best_in(level)}/>
       if @wins > 0 { <small>"{@wins} won"</small> }
     </span>
+    if @crowns > 0 { <span class="crowns"><Crown/>{@crowns.with_noun("crown", "crowns")}</span> }
   </a>
 }

@@ -6,11 +6,12 @@ import widgets/toasts
 import ./journey { address_of }
 import ./keepsake { Keepsake }
 import ./ledger { Ledger }
+import ./rules/crown
 import ./rules/game { Game }
 import ./rules/levels { PuzzleId }
 import ./rules/score { Grade }
 import ./session { session }
-import ./stars { StarRow }
+import ./stars { Crown, StarRow }
 import ./words { coins }
 
 pub view Result(play: session, id: PuzzleId) {
@@ -20,6 +21,9 @@ pub view Result(play: session, id: PuzzleId) {
       <StarRow stars={play.grade?.stars else 0}/>
     </div>
     <p id="verdict">{verdict(play.game, play.grade)}</p>
+    if crown.is_earned(play.game) {
+      <p id="crown"><Crown/>"You earned a crown, for three stars on your first try with no warning."</p>
+    }
     if play.account is some(account) { <Ledger play={play} account={account}/> }
     if play.game.won_pattern() is some(hidden) { <Keepsake hidden={hidden}/> }
     <label>

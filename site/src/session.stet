@@ -26,15 +26,21 @@ pub helper session(id: PuzzleId) {
   // The game goes on from whatever can be read. This second look also fails on a misspelled name.
   live strictly_read = storage.slot(@save_key, SavedGame {}, from_text: read_strictly)
 
-  live try_number = @saved.value.try_number()
+  // A save that can't be read may have had a warning in it, so it doesn't count as a new game.
+  live is_new = @saved.found is none and not @saved.is_unreadable
+  live moves = if @is_new { SavedGame { is_unwarned: true } } else { @saved.value }
+
+  live try_number = @moves.try_number()
   live puzzle = deal(id, try_number: @try_number)
-  pub live game = @saved.value.resume(@puzzle)
+  pub live game = @moves.resume(@puzzle)
   pub live grade = score.grade(@game)
   pub live account = Account.of(@game)
-  live best = Win { id, stars: tries.best_stars(@game) }
+  live best = Win { id, stars: tries.best_stars(@game), has_crown: tries.has_crown(@game) }
 
   // The record can have more, if the save was once lost.
-  pub live best_stars = max(@best.stars, journey.progress.win_of(id)?.stars else 0)
+  live recorded = journey.progress.win_of(id) else @best
+  pub live best_stars = max(@best.stars, @recorded.stars)
+  pub live has_crown = @best.has_crown or @recorded.has_crown
 
   live cheapest = @puzzle.prices.cheapest_first()[0]
   pub var selected = @cheapest
@@ -53,7 +59,7 @@ pub helper session(id: PuzzleId) {
     else => if @shows_target { @game.puzzle.target_cells } else { [] }
   }
 
-  // The stars are saved apart from the game, so opening a puzzle adds any that the record lacks.
+  // Stars and crowns are recorded apart from the game, so opening a puzzle adds any that the record lacks.
   task record_the_win {
     restart on @best
 
@@ -62,9 +68,9 @@ pub helper session(id: PuzzleId) {
 
   // The toast goes when the save is replaced, or the puzzle is left.
   task report_damage {
-    run while @strictly_read.is_unreadable or not @saved.value.records(@game)
+    run while @strictly_read.is_unreadable or not @moves.records(@game)
 
-    outcome = if SavedGame.of(@game) == SavedGame {} {
+    outcome = if SavedGame.of(@game) == SavedGame { is_unwarned: @game.is_unwarned } {
       ", so this puzzle starts afresh."
     } else {
       " in full, so some moves may be missing."
@@ -142,7 +148,7 @@ pub helper session(id: PuzzleId) {
   }
 
   fn give_up() {
-    before = copy @saved.value
+    before = copy @moves
     if make_move(it => it.give_up()) is none { return }
 
     // Unless the end is saved, a reload would reopen a try whose answer had been seen.

@@ -8,3 +8,8 @@ pub view StarRow(stars: Stars) {
     }
   </span>
 }
+
+// Words go beside it, so it has none of its own.
+pub view Crown(is_lit: Bool = true) {
+  <span class="crown" class.lit={is_lit} aria-hidden="true"><Icon name={icons.crown}/></span>
+}

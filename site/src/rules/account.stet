@@ -43,6 +43,13 @@ pub fn Account.of(game: Game) -> Account? {
   }
 }
 
+// Whether the player's cells are all in the best set. This doesn't wait for the try to end, and so
+// doesn't say which isn't.
+internal fn is_all_well_bought(game: Game) -> Bool {
+  best = best_set(game)
+  game.bought().all(cell => best.seen.has(cell))
+}
+
 // The sort is stable, so at one price the player's cells come first, in the order bought. Each
 // comes up again among the rest, by when it follows.
 fn best_set(game: Game) -> Knowledge {

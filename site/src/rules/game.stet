@@ -17,6 +17,7 @@ pub type Game {
   pub readonly marks: Marks = Map(),
   pub readonly wrong_answers: List<List<Color>> = [],
   pub readonly has_used_hints: Bool = false,
+  pub readonly is_unwarned: Bool,
   pub readonly is_won: Bool = false,
   pub readonly has_given_up: Bool = false,
 }
@@ -38,13 +39,14 @@ pub type Game {
       @knowledge.seen.has(Cell(0, column)) or @marks.get(Cell(0, column)) == color
     }
   }
-  // No move changes the puzzle or the try, or takes back a purchase, a fine, a hint, a win or giving up.
+  // No move changes the puzzle or the try, or takes back a purchase, a fine, a hint, a warning, a win or giving up.
   claim every method {
     identical(@puzzle, old @puzzle)
       and @retry == old @retry
       and @bought().starts_with(old @bought())
       and @wrong_answers.starts_with(old @wrong_answers)
       and (@has_used_hints or not old @has_used_hints)
+      and (old @is_unwarned or not @is_unwarned)
       and (@is_won or not old @is_won)
       and (@has_given_up or not old @has_given_up)
   }
@@ -61,12 +63,13 @@ pub spec fn is_whole_row(row: [Color], hidden: Triangle) -> Bool {
   row.size == hidden.width and every color in row { color < hidden.wheel.size }
 }
 
-pub fn Game.new(take puzzle: Puzzle, retry: Retry? = none) -> Game {
+pub fn Game.new(take puzzle: Puzzle, retry: Retry? = none, is_unwarned: Bool = true) -> Game {
   claim identical(result.puzzle, puzzle) and result.retry == retry
+  claim result.is_unwarned == is_unwarned
   claim result.bought().is_empty() and result.marks.is_empty() and result.wrong_answers.is_empty()
   claim result.spent() == 0 and not result.has_used_hints and not result.is_over()
 
-  Game { knowledge: Knowledge(puzzle.hidden.wheel, puzzle.hidden.width), puzzle, retry }
+  Game { knowledge: Knowledge(puzzle.hidden.wheel, puzzle.hidden.width), puzzle, retry, is_unwarned }
 }
 
 pub fn Game.wheel(self) -> Wheel { @knowledge.wheel }
@@ -120,20 +123,31 @@ pub fn Game.buy(edit self, cell: Cell, is_warned: Bool = false) -> Sale {
 
   claim if result == :sold {
     @bought() == old @bought() + [cell] and @spent() == old @spent() + @puzzle.prices.of(cell)
+  } else if result == :already_follows {
+    @is_only_warned_since(old self)
   } else {
     identical(self, old self)
   }
 
-  claim identical(self, Game { ..old self, knowledge: @knowledge, marks: @marks })
+  claim result == :already_follows or identical(self, Game { ..old self, knowledge: @knowledge, marks: @marks })
   claim every other: Cell {
     other == cell or @marks.get(other) == (old @marks).get(other)
   }
 
   if not @can_buy(cell) { return :not_for_sale }
-  if not is_warned and (@knowledge.settles(cell) or @is_certain()) { return :already_follows }
+  if not is_warned and (@knowledge.settles(cell) or @is_certain()) {
+    @is_unwarned = false
+    return :already_follows
+  }
+
   @knowledge.see(cell)
   _ = @marks.swap_remove(cell)
   :sold
+}
+
+// The warning is noted, and nothing else has changed.
+pub spec fn Game.is_only_warned_since(self, before: Game) -> Bool {
+  identical(self, Game { ..before, is_unwarned: false })
 }
 
 // A mark has to be one of the puzzle's colors, on one of its covered cells.

@@ -54,7 +54,7 @@ pub fn ask(edit game: Game) -> Hint {
   claim game.has_used_hints or game.is_over()
   claim game.bought() == old game.bought() and game.spent() == old game.spent()
   claim identical(game.marks, old game.marks) and game.is_won == old game.is_won
-  claim game.has_given_up == old game.has_given_up
+  claim game.has_given_up == old game.has_given_up and game.is_unwarned == old game.is_unwarned
 
   game.note_hint()
   next(game)

@@ -1,9 +1,9 @@
-// Where a player has got to, and the stars that they've earned.
+// Where a player has got to, and the stars and crowns that they've earned.
 import json { Json }
 import ./levels { Level, PuzzleId }
 import ./score { Stars }
 
-pub data Win { id: PuzzleId, stars: Stars }
+pub data Win { id: PuzzleId, stars: Stars, has_crown: Bool = false }
 pub Win is Json
 
 // `opened` has the latest puzzle of each level that's been tried, with the most recent one last.
@@ -31,22 +31,28 @@ pub fn Progress.record(edit self, win: Win) {
   claim if is_first { @wins == old @wins + [win] } else { @wins.size == old @wins.size }
   claim @opened == old @opened
 
-  // No star is ever lost, and only this puzzle gains any.
+  // No star or crown is ever lost, and only this puzzle gains any.
   claim every at, earlier in old @wins {
     @wins[at].id == earlier.id
       and @wins[at].stars
         == if earlier.id == win.id { max(earlier.stars, win.stars) } else { earlier.stars }
+      and @wins[at].has_crown == (earlier.has_crown or (earlier.id == win.id and win.has_crown))
   }
 
   if not @wins.any(other => other.id == win.id) { @wins.push(win) }
   for edit other in @wins {
     if other.id == win.id and other.stars < win.stars { other.stars = win.stars }
+    if other.id == win.id and win.has_crown { other.has_crown = true }
   }
 }
 
 pub fn Progress.win_of(self, id: PuzzleId) -> Win? { @wins.first_where(win => win.id == id) }
 
 pub fn Progress.wins_in(self, level: Level) -> Int { @wins.count(win => win.id.level == level) }
+
+pub fn Progress.crowns_in(self, level: Level) -> Int {
+  @wins.count(win => win.id.level == level and win.has_crown)
+}
 
 pub fn Progress.best_in(self, level: Level) -> Stars {
   @wins.filter(win => win.id.level == level).map(win => win.stars).max() else 0

@@ -17,6 +17,8 @@ pub data SavedGame {
   marks: List<Mark> = [],
   wrong_answers: List<List<Color>> = [],
   has_used_hints: Bool = false,
+  // A save from before there were crowns doesn't say, so it can't earn one.
+  is_unwarned: Bool = false,
   is_won: Bool = false,
   has_given_up: Bool = false,
 }
@@ -31,6 +33,7 @@ pub fn SavedGame.records(self, game: Game) -> Bool {
     and @bought == game.bought()
     and @wrong_answers == game.wrong_answers
     and @has_used_hints == game.has_used_hints
+    and @is_unwarned == game.is_unwarned
     and @is_won == game.is_won
     and @has_given_up == game.has_given_up
     and @marks.all(mark => game.marks.get(mark.cell) == mark.color)
@@ -56,11 +59,12 @@ spec fn SavedGame.is_possible(self, puzzle: Puzzle) -> Bool {
     })
 }
 
-// A reload changes nothing. It gives back no coins, forgives no hint, and shows no new color.
+// A reload changes nothing. It gives back no coins, forgives no hint or warning, and shows no new
+// color.
 pub proof fn a_game_resumes_as_it_was(game: Game) {
   spec resumed = SavedGame.of(game).resume(game.puzzle)
   claim resumed.bought() == game.bought() and resumed.spent() == game.spent()
-  claim resumed.wrong_answers == game.wrong_answers
+  claim resumed.wrong_answers == game.wrong_answers and resumed.is_unwarned == game.is_unwarned
   claim resumed.has_used_hints == game.has_used_hints and resumed.is_won == game.is_won
   claim resumed.has_given_up == game.has_given_up and resumed.retry == game.retry
   claim every cell: Cell { resumed.marks.get(cell) == game.marks.get(cell) }
@@ -75,6 +79,7 @@ pub fn SavedGame.of(game: Game) -> SavedGame {
     marks: game.marks.map((cell, color) => Mark { cell, color }),
     wrong_answers: game.wrong_answers,
     has_used_hints: game.has_used_hints,
+    is_unwarned: game.is_unwarned,
     is_won: game.is_won,
     has_given_up: game.has_given_up,
   }
@@ -86,7 +91,7 @@ pub fn SavedGame.resume(self, puzzle: Puzzle) -> Game {
   spec is_possible = @is_possible(puzzle)
   claim if is_possible { @records(result) }
 
-  var game = Game(puzzle, retry: @retry)
+  var game = Game(puzzle, retry: @retry, is_unwarned: @is_unwarned)
 
   // These go first, since a cell that was bought later may contradict one and so waive its fee.
   for at, row in @wrong_answers {

@@ -12,14 +12,15 @@ pub type Notice = already_follows(Cell) | answered(Verdict) | hint(Hint)
 pub fn uncover(edit game: Game, cell: Cell) -> Sale {
   spec before = old game
   spec follows = before.follows(cell)
-  claim if follows { identical(game, before) }
+  claim if follows { identical(game, before) or game.is_only_warned_since(before) }
+  claim game.is_unwarned == (before.is_unwarned and result != :already_follows)
   claim if before.can_buy(cell) {
     result == if follows { Sale.already_follows } else { Sale.sold }
   }
 
   // Whatever else they've done, a player never pays unawares for a cell that their cells give.
   claim if cell.fits(before.width()) and is_settled(before.puzzle.hidden, before.bought(), cell) {
-    identical(game, before)
+    identical(game, before) or game.is_only_warned_since(before)
   }
 
   // Nor are they warned off a cell that has another color under some row that's left.
