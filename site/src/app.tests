@@ -1,5 +1,5 @@
 import test_tabs { css, open_tab }
-import ./player { buy, cell, digits_in, open_clover, pencil_top, text_of }
+import ./player { buy, cell, confirm_button, digits_in, name_row, open_clover, pencil_top, text_of }
 import ./rules/levels { Level }
 
 with test_tabs
@@ -28,6 +28,26 @@ test "nothing spills off a phone, at any level, with the longest words showing" 
     for part in ["html", ".controls"] { expect not tab.overflows_horizontally(css(part)) }
     expect tab.bounding_box(css("h1")).height <= tab.bounding_box(css("header")).height
   }
+}
+
+test "nor does a late try's standing, its account, the question before it or the picker" {
+  tab = open_tab("/?puzzle=rose-1")
+  tab.resize(320, 568)
+  tab.store(
+    :local,
+    "game:rose-1",
+    `{"retry": {"number": 1000, "best_stars": 3, "has_crown": true}}`,
+  )
+  name_row(tab, List.filled(10, 0))
+  steps = [css("#give-up"), css(confirm_button), css("#level"), "Close", "How to play"]
+  for step in steps {
+    tab.click(step)
+    for part in ["html", ".standing", ".result", "dialog"] {
+      expect tab.count(css(part)) == 0 or not tab.overflows_horizontally(css(part))
+    }
+  }
+
+  expect text_of(tab, "#try") == "Try 1000" and text_of(tab, "#sum") == "170 + 0 + 31 − 170 = 31"
 }
 
 test "the warning leaves Uncover where it was, so a double click can't pay" {

@@ -4,7 +4,8 @@ import widgets/dialog { Dialog }
 import widgets/shortcuts
 import ./keys
 import ./rules/wheel { Wheel }
-import ./stars { StarRow }
+import ./signs { SignIcon }
+import ./stars { Crown, StarRow }
 import ./swatch { Equation }
 
 pub view Help(wheel: Wheel, on.close) {
@@ -45,9 +46,43 @@ pub view Help(wheel: Wheel, on.close) {
       <li><StarRow stars={2}/>"Be certain for at most a quarter more."</li>
       <li><StarRow stars={1}/>"Name the row at any price, or by a guess."</li>
     </ul>
+    <Afterward/>
     <div class="keyboard">
       <h3>"Keys"</h3>
       <shortcuts.Sheet commands={keys.commands(wheel)}/>
     </div>
   </Dialog>
+}
+
+view Afterward() {
+  <section id="afterward">
+    <h3>"The crown"</h3>
+    <p>
+      <Crown/>" Three stars on your first try earn a crown, if you were never warned off a cell. "
+      "A warning costs no coins or stars, but it loses the crown even if you keep your coins. "
+      "During the first try, the page says whether the crown is still within reach. A game that you began before there were crowns can’t earn one."
+    </p>
+    <h3>"Giving up, and trying again"</h3>
+    <p>
+      <strong>"Give up"</strong>
+      " ends a try for good: the pattern fills in, with no stars and no win. "
+      "Once a try has ended, you can "<strong>"try again"</strong>
+      " as often as you like, with the same prices, stones and target. The top row is drawn afresh, so earlier tries tell you nothing about it. "
+      "A puzzle keeps its best stars and its crown, and counts as won once."
+    </p>
+    <h3>"The account"</h3>
+    <p>
+      "When a try ends, your cells are compared with the best set, which is the cheapest set that’s closest to yours. "
+      "It takes each cell, from the cheapest up, that doesn’t follow from those before it. At one price, yours go first."
+    </p>
+    <ul>
+      <li><SignIcon kind={:well_bought}/>"Well bought: yours, and in the best set."</li>
+      <li><SignIcon kind={:needless}/>"Needless: yours, but not in the best set."</li>
+      <li><SignIcon kind={:missed}/>"Missed: in the best set, but not yours."</li>
+    </ul>
+    <p>
+      "So target + needless + fines − missed = spent. Choose a cell’s line to select it. "
+      "If it was needless, the cells of the best set that it follows from light up."
+    </p>
+  </section>
 }

@@ -15,3 +15,12 @@ test "the help gives each rule of scoring its own number of stars" {
     expect text_of(tab, item) == rule and tab.count(css("{item} .earned")) == stars
   }
 }
+
+test "the help explains tries, the crown and the account, with the board's own signs" {
+  tab = open_clover()
+  tab.click("How to play")
+  expect text_of(tab, "#afterward h3") == "The crown|Giving up, and trying again|The account"
+  for (shape, kind) in [("circle", "Well bought:"), ("rect", "Needless:"), ("polygon", "Missed:")] {
+    expect text_of(tab, "#afterward li:has({shape})").starts_with(kind)
+  }
+}

@@ -16,6 +16,21 @@ test "a whole game can be played from the keyboard" {
   expect digits_in(tab, ".face") == "1110 001 01 1"
 }
 
+test "so can giving up, reading the account and trying again" {
+  tab = open_tab("/")
+
+  // Measuring moves the test to Chromium, whose handling of the focus is what's in question.
+  _ = tab.bounding_box(css("#give-up"))
+  press_all(tab, "up up up u tab enter u escape")
+  expect tab.is_focused(css("#give-up")) and text_of(tab, "#spent") == "10"
+  press_all(tab, "enter tab enter")
+  expect tab.is_focused(css("#headline")) and text_of(tab, "#headline") == "You gave up"
+  press_all(tab, "tab tab enter")
+  expect places_of(tab, ".tile[aria-current]") == ["3-0"]
+  press_all(tab, "shift+tab shift+tab enter")
+  expect text_of(tab, "#try") == "Try 2" and tab.is_focused(cell(3, 0))
+}
+
 test "the arrows stop at the edges, and take the focus with them" {
   tab = open_clover()
   press_all(tab, "down left right")
