@@ -31,7 +31,8 @@
   }
 
   .stage, .side { display: contents }
-  .side > :global(.purse), .side > :global(.standing) { order: -2 }
+  .side > :global(.purse) { order: -2 }
+  .side > :global(.standing) { order: -1 }
   .frame { order: -1; margin-inline: -0.75rem }
 
   /* The whole board fits above a notice, unless that would make its cells too small to tap. */

@@ -88,3 +88,18 @@ test "on the narrowest phone, the account fits, and a line brings its cells into
     expect_in_sight(tab, ".cursor, .spotlight", 568)
   }
 }
+
+test "on the narrowest phone, a try's standing is clear of the cells and the controls" {
+  set_time_limit(2m)
+  level = each("spark", "sprig", "beacon")
+  tab = open_tab("/?puzzle={level}-1")
+  tab.resize(320, 568)
+  for step in ["Give up", "Try again", "Give up"] {
+    expect_in_sight(tab, ".standing > *", 568)
+    for part in tab.bounding_boxes(css(".standing > *")) {
+      expect not tab.bounding_boxes(css(".cover")).any(cell => cell.overlaps(part))
+    }
+
+    if step == "Give up" { give_up(tab) } else { tab.click(step) }
+  }
+}

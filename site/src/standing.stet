@@ -7,11 +7,13 @@ import ./stars { Crown, StarRow }
 pub view Standing(play: session) {
   <section class="standing" aria-label="This try">
     if play.game.retry is some(retry) {
-      <strong id="try">"Try {retry.number}"</strong>
-      <span id="best">
-        "Best "<StarRow stars={play.best_stars}/>
-        if play.has_crown { <Crown/><span class="sr-only">"and a crown"</span> }
-      </span>
+      <div class="retry">
+        <strong id="try">"Try {retry.number}"</strong>
+        <span id="best">
+          "Best "<StarRow stars={play.best_stars}/>
+          if play.has_crown { <Crown/><span class="sr-only">"and a crown"</span> }
+        </span>
+      </div>
     } else if not play.game.is_over() {
       <Reach is_in_reach={crown.is_in_reach(play.game)}/>
     }
