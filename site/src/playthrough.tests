@@ -1,7 +1,7 @@
 // Games played on the page, in two tabs, with the board and the purse read back after every move.
 import random
 import test_tabs { BrowserTab, css, open_tab }
-import ./player { cell, text_of }
+import ./player { cell, give_up, text_of }
 import ./rules/cells { Cell }
 import ./rules/dealer { deal }
 import ./rules/levels { Level, PuzzleId }
@@ -19,6 +19,8 @@ type Move =
   | undo
   | guess(Guess)
   | hint
+  | give_up
+  | try_again
   | reload
   | change_tabs
 
@@ -68,11 +70,27 @@ fn expect_to_show(tab: BrowserTab, referee: Referee) {
   expect tab.count(css(".spotlight")) == 0 or tab.count(css(".notice")) == 1
   at_most = if referee.fined_that_fit() > 0 { "at most " } else { "" }
   expect text_of(tab, "#needed") == match referee.cells_needed() {
-    _ if referee.is_won => ""
+    _ if referee.is_over() => ""
     _ if referee.rows_left() == 1 => "You have enough to work out the whole top row."
     1 => "To be sure of the top row, you need {at_most}1 more cell."
     needed => "To be sure of the top row, you need {at_most}{needed} more cells."
   }
+
+  expect text_of(tab, "#sum") == if referee.is_over() { account_sum(referee) } else { "" }
+  expect tab.count(css("#crown")) == Int(referee.earns_crown())
+  expect (text_of(tab, "#try"), tab.count(css("#best .earned")))
+    == match referee.earlier_stars.max() {
+      some(earlier) => ("Try {referee.earlier_stars.size + 1}", max(earlier, referee.stars()))
+      none => ("", 0)
+    }
+}
+
+fn account_sum(referee: Referee) -> Text {
+  (mine, best) = (referee.bought, referee.best_set())
+  needless = mine.filter(place => not best.has(place)).sum(place => referee.prices[place])
+  missed = best.filter(place => not mine.has(place)).sum(place => referee.prices[place])
+  fines = referee.spent - mine.sum(place => referee.prices[place])
+  "{referee.target} + {needless} + {fines} − {missed} = {referee.spent}"
 }
 
 fn play(id: PuzzleId, moves: [Move]) -> Referee {
@@ -88,7 +106,7 @@ fn play(id: PuzzleId, moves: [Move]) -> Referee {
       :buy_target => for place in puzzle.target_cells { buy(tab, edit expected, place, false) }
       :pencil(place, color) =>
         pencil(tab, edit expected, all[Int(place) % all.size], color.map(digit => Int(digit)))
-      :erase_all => if not expected.referee.is_won and not expected.referee.marks.is_empty() {
+      :erase_all => if not expected.referee.is_over() and not expected.referee.marks.is_empty() {
         tab.click("Erase all")
         expected.earlier.push(replace(edit expected.referee.marks, Map()))
       }
@@ -106,7 +124,16 @@ fn play(id: PuzzleId, moves: [Move]) -> Referee {
       }
       :hint => {
         tab.press("h")
-        if not expected.referee.is_won { expected.referee.has_used_hints = true }
+        if not expected.referee.is_over() { expected.referee.has_used_hints = true }
+      }
+      :give_up => {
+        give_up(tab)
+        expected.referee.give_up()
+        expected.earlier.clear()
+      }
+      :try_again => {
+        tab.click("Try again")
+        expected.referee.try_again(deal(id, try_number: expected.referee.earlier_stars.size + 2))
       }
       :reload => {
         tab.reload()
@@ -166,4 +193,17 @@ test "the hint key costs a star before the win, and no key changes anything afte
     start + [:buy_target, :guess(:right), :hint, :undo, :pencil(4, 1), :buy(5, true), :reload],
   )
   expect referee.stars() == if id.number == 1 { 2 } else { 3 }
+}
+
+test "each of several tries, in either tab, shows no more than its own moves have uncovered" {
+  set_time_limit(2m)
+  referee = play(PuzzleId { level: :prism, number: 7 }, [
+    :buy_target, :guess(:right), :try_again, :guess(:first_off), :buy(2, true), :hint, :change_tabs,
+    :give_up, :guess(:right), :buy(3, true), :undo, :reload, :guess(:right), :change_tabs,
+    :try_again, :undo, :buy(0, true), :buy(1, true), :buy_target, :change_tabs, :guess(:right),
+    :try_again, :reload,
+  ])
+
+  // The third try spends 15 + 15 + 3 + 5 + 7, which is within a quarter of the target of 38.
+  expect referee.earlier_stars == [3, 0, 2]
 }

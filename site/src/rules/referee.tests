@@ -16,6 +16,8 @@ pub data Referee {
   has_used_hints: Bool = false,
   is_won: Bool = false,
   has_given_up: Bool = false,
+  was_warned: Bool = false,
+  earlier_stars: List<Int> = [],
 }
 
 // All that it takes from the real code is what was dealt.
@@ -47,16 +49,18 @@ fn Referee.fits(self, row: [Int]) -> Bool {
 pub fn Referee.fined_that_fit(self) -> Int { @fined.count(row => @fits(row)) }
 pub fn Referee.rows_left(self) -> Int { @colors.pow(@cells_needed()) - @fined_that_fit() }
 
-pub fn Referee.follows(self, cell: Cell) -> Bool {
-  @rows_left() == 1 or @gives(@bought, cell)
-}
+pub fn Referee.follows(self, cell: Cell) -> Bool { @rows_left() == 1 or @gives(@bought, cell) }
 
 pub type Outcome = sold | warned | refused | unfinished | contradicts | fined | tried | won
 
 pub fn Referee.buy(edit self, cell: Cell, is_warned: Bool) -> Outcome {
   price = @prices.get(cell) else return :refused
   if not @is_covered(cell) { return :refused }
-  if @follows(cell) and not is_warned { return :warned }
+  if @follows(cell) and not is_warned {
+    @was_warned = true
+    return :warned
+  }
+
   @bought.push(cell)
   @spent += price
   _ = @marks.swap_remove(cell)
@@ -110,6 +114,14 @@ pub fn Referee.stars(self) -> Int {
   if not @is_won { return 0 }
   if @rows_left() > 1 or 4 * @spent > 5 * @target { return 1 }
   if @spent == @target and not @has_used_hints { 3 } else { 2 }
+}
+
+pub fn Referee.earns_crown(self) -> Bool {
+  @stars() == 3 and @earlier_stars.is_empty() and not @was_warned
+}
+
+pub fn Referee.try_again(edit self, puzzle: Puzzle) {
+  self = Referee { ..Referee(puzzle), earlier_stars: @earlier_stars + [@stars()] }
 }
 
 // There are few of these, so that a game often names the same row again.
