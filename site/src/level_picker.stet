@@ -44,6 +44,8 @@ view LevelCard(level: Level, on.choose) {
       <StarRow stars={journey.progress.best_in(level)}/>
       if @wins > 0 { <small>"{@wins} won"</small> }
     </span>
-    if @crowns > 0 { <span class="crowns"><Crown/>{@crowns.with_noun("crown", "crowns")}</span> }
+    if @crowns > 0 {
+      <span class="crowns"><Crown/>{@crowns.with_noun("crown", "crowns")}</span>
+    }
   </a>
 }

@@ -22,7 +22,9 @@ pub view Result(play: session, id: PuzzleId) {
     </div>
     <p id="verdict">{verdict(play.game, play.grade)}</p>
     if crown.is_earned(play.game) {
-      <p id="crown"><Crown/>"You earned a crown, for three stars on your first try with no warning."</p>
+      <p id="crown">
+        <Crown/>"You earned a crown, for three stars on your first try with no warning."
+      </p>
     }
     if play.account is some(account) { <Ledger play={play} account={account}/> }
     if play.game.won_pattern() is some(hidden) { <Keepsake hidden={hidden}/> }
@@ -47,8 +49,9 @@ pub view Result(play: session, id: PuzzleId) {
 
 fn copy_challenge(game: Game, id: PuzzleId) {
   on_try = if game.retry is some(retry) { " on try {retry.number}" } else { "" }
-  challenge = "I found the top row of {id.level.title} {id.number}{on_try} for {coins(game.spent())}. "
-    + "The target is {game.puzzle.target_price}. {window.origin}{router.url}"
+  challenge =
+    "I found the top row of {id.level.title} {id.number}{on_try} for {coins(game.spent())}. "
+      + "The target is {game.puzzle.target_price}. {window.origin}{router.url}"
   if await Clipboard.write(challenge) {
     toasts.show("Copied.", kind: :success)
   } else {
@@ -77,7 +80,8 @@ table headline(grade: Grade?) -> Str {
 }
 
 fn verdict(game: Game, earned: Grade?) -> Text {
-  grade = earned else return "The board shows what was hidden. Try again, for a new top row at the same prices."
+  grade = earned
+    else return "The board shows what was hidden. Try again, for a new top row at the same prices."
   over = coins(game.spent() - game.puzzle.target_price)
   match grade {
     :perfect => "You worked out the top row without wasting a coin."

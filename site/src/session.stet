@@ -59,7 +59,8 @@ pub helper session(id: PuzzleId) {
     else => if @shows_target { @game.puzzle.target_cells } else { [] }
   }
 
-  // Stars and crowns are recorded apart from the game, so opening a puzzle adds any that the record lacks.
+  // Stars and crowns are recorded apart from the game, so opening a puzzle adds any that the record
+  // lacks.
   task record_the_win {
     restart on @best
 

@@ -17,8 +17,8 @@ pub fn cell_name(cell: Cell) -> Text {
 
 pub table kind_name(kind: Kind) -> Str {
   :well_bought => "well bought"
-  :needless => "needless"
-  :missed => "missed"
+  :needless    => "needless"
+  :missed      => "missed"
 }
 
 pub fn coins(count: Int) -> Text { count.with_noun("coin", "coins") }

@@ -3,7 +3,8 @@
 import ./cells { Cell }
 import ./game { Game }
 import ./knowledge { Knowledge }
-import ./puzzle { cheapest_set, determines_top_row }
+import ./prices { Prices }
+import ./puzzle { are_different, cheapest_set, determines_top_row }
 
 pub type Kind = well_bought | needless | missed
 
@@ -21,6 +22,7 @@ pub fn Account.of(game: Game) -> Account? {
   claim (result is none) == not (game.is_won or game.has_given_up)
   claim if result is some(account) {
     account.bought == game.bought()
+      and account.best.seen.all(cell => puzzle.prices.sells(cell))
       and determines_top_row(puzzle.hidden, account.best.seen)
       and puzzle.prices.total(account.best.seen) == puzzle.target_price
   }
@@ -35,6 +37,7 @@ pub fn Account.of(game: Game) -> Account? {
 
   if not game.is_over() { return none }
   best = best_set(game)
+  proof shared_cells_cancel(game.bought(), best.seen, game.puzzle.prices)
   Account {
     bought: game.bought(),
     needless: game.bought().filter(cell => not best.seen.has(cell)),
@@ -59,6 +62,13 @@ fn best_set(game: Game) -> Knowledge {
 }
 
 pub fn Account.kind_of(self, cell: Cell) -> Kind? {
+  claim result == match (@bought.has(cell), @best.seen.has(cell)) {
+    (true, true) => some(Kind.well_bought)
+    (true, false) => some(Kind.needless)
+    (false, true) => some(Kind.missed)
+    (false, false) => none
+  }
+
   if @needless.has(cell) { return :needless }
   if @missed.has(cell) { return :missed }
   if @bought.has(cell) { :well_bought } else { none }
@@ -66,5 +76,42 @@ pub fn Account.kind_of(self, cell: Cell) -> Kind? {
 
 // The cells of the best set from which a needless one follows. Any other cell has none.
 pub fn Account.grounds_of(self, cell: Cell) -> List<Cell> {
+  claim every ground in result { @best.seen.has(ground) }
+
   if @needless.has(cell) { @best.recipe(cell).map(part => part.cell) } else { [] }
+}
+
+// The cells that are in both lists cost the same in each.
+proof fn shared_cells_cancel(a: [Cell], b: [Cell], prices: Prices) {
+  require are_different(a) and are_different(b)
+  claim a.sum(cell => prices.of(cell))
+      - a.filter(cell => not b.has(cell)).sum(cell => prices.of(cell))
+    == b.sum(cell => prices.of(cell))
+      - b.filter(cell => not a.has(cell)).sum(cell => prices.of(cell))
+
+  price_splits(a, b, prices)
+  price_splits(b, a, prices)
+  same_cells_same_price(a.filter(cell => b.has(cell)), b.filter(cell => a.has(cell)), prices)
+}
+
+proof fn price_splits(a: [Cell], b: [Cell], prices: Prices) {
+  claim a.sum(cell => prices.of(cell))
+    == a.filter(cell => b.has(cell)).sum(cell => prices.of(cell))
+      + a.filter(cell => not b.has(cell)).sum(cell => prices.of(cell))
+  decreases a.size
+
+  if a.size > 0 { price_splits(a[1..], b, prices) }
+}
+
+proof fn same_cells_same_price(a: [Cell], b: [Cell], prices: Prices) {
+  require a.all_distinct(cell => cell) and b.all_distinct(cell => cell)
+  require (every cell in a { b.has(cell) }) and (every cell in b { a.has(cell) })
+  claim a.sum(cell => prices.of(cell)) == b.sum(cell => prices.of(cell))
+  decreases a.size
+
+  if a.size > 0 {
+    at = b.find(a[0]) else return
+    same_cells_same_price(a[1..], b.without(at), prices)
+    sum_without(b, at, cell => prices.of(cell))
+  }
 }

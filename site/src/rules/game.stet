@@ -5,7 +5,7 @@ import ./fines { each_fine_takes_off_one, rows_not_in, the_last_row_is_the_true_
 import ./knowledge { Knowledge, is_settled, leaves_open, look_alike }
 import ./puzzle { Puzzle, are_different }
 import ./triangle { Triangle, top_row_fixes_the_rest }
-import ./tries { Retry }
+import ./tries { Retry, best_stars, has_crown }
 import ./wheel { Color, Wheel }
 
 pub type Marks = Map<Cell, Color>
@@ -39,7 +39,8 @@ pub type Game {
       @knowledge.seen.has(Cell(0, column)) or @marks.get(Cell(0, column)) == color
     }
   }
-  // No move changes the puzzle or the try, or takes back a purchase, a fine, a hint, a warning, a win or giving up.
+  // No move changes the puzzle or the try, or takes back a purchase, a fine, a hint, a warning, a
+  // win or giving up.
   claim every method {
     identical(@puzzle, old @puzzle)
       and @retry == old @retry
@@ -69,7 +70,12 @@ pub fn Game.new(take puzzle: Puzzle, retry: Retry? = none, is_unwarned: Bool = t
   claim result.bought().is_empty() and result.marks.is_empty() and result.wrong_answers.is_empty()
   claim result.spent() == 0 and not result.has_used_hints and not result.is_over()
 
-  Game { knowledge: Knowledge(puzzle.hidden.wheel, puzzle.hidden.width), puzzle, retry, is_unwarned }
+  Game {
+    knowledge: Knowledge(puzzle.hidden.wheel, puzzle.hidden.width),
+    puzzle,
+    retry,
+    is_unwarned,
+  }
 }
 
 pub fn Game.wheel(self) -> Wheel { @knowledge.wheel }
@@ -129,7 +135,8 @@ pub fn Game.buy(edit self, cell: Cell, is_warned: Bool = false) -> Sale {
     identical(self, old self)
   }
 
-  claim result == :already_follows or identical(self, Game { ..old self, knowledge: @knowledge, marks: @marks })
+  claim result == :already_follows
+    or identical(self, Game { ..old self, knowledge: @knowledge, marks: @marks })
   claim every other: Cell {
     other == cell or @marks.get(other) == (old @marks).get(other)
   }
@@ -199,6 +206,7 @@ pub fn Game.note_hint(edit self) {
 
 pub fn Game.give_up(edit self) {
   claim identical(self, Game { ..old self, has_given_up: not @is_won })
+  claim best_stars(self) == best_stars(old self) and has_crown(self) == has_crown(old self)
 
   @has_given_up = not @is_won
 }

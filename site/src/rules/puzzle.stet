@@ -58,7 +58,33 @@ internal fn Puzzle.with_hidden(self, take hidden: Triangle) -> Puzzle {
   claim identical(result.hidden, hidden) and identical(result.prices, @prices)
   claim result.target_cells == @target_cells and result.target_price == @target_price
 
+  proof colors_make_no_difference(@hidden, hidden, @target_cells)
+  prove every rival: List<Cell> {
+    if rival.all(cell => @prices.sells(cell)) and determines_top_row(hidden, rival) {
+      @target_price <= @prices.total(rival)
+    }
+  } by {
+    colors_make_no_difference(hidden, @hidden, rival)
+  }
+
   Puzzle { ..self, hidden }
+}
+
+proof fn colors_make_no_difference(a: Triangle, b: Triangle, seen: [Cell]) {
+  require b.has_shape(a.wheel, a.width) and determines_top_row(a, seen)
+  claim determines_top_row(b, seen)
+
+  prove every other: Triangle {
+    if look_alike(b, other, seen) { other.top() == b.top() }
+  } by {
+    // Whatever sets `other` apart from `b` can be added to `a`, and no cell that's seen changes.
+    difference = other.plus(a.wheel.negate(1), b)
+    prove every cell in seen { difference.at(cell) == 0 }
+    moved = a.plus(1, difference)
+    prove look_alike(a, moved, seen)
+    prove every column in 0..a.width { moved.at(Cell(0, column)) == a.at(Cell(0, column)) }
+    prove every column in 0..a.width { other.at(Cell(0, column)) == b.at(Cell(0, column)) }
+  }
 }
 
 // Takes the cheapest cell that says something new, until no cell does. The order of `offered`
