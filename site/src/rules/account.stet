@@ -112,6 +112,5 @@ proof fn same_cells_same_price(a: [Cell], b: [Cell], prices: Prices) {
   if a.size > 0 {
     at = b.find(a[0]) else return
     same_cells_same_price(a[1..], b.without(at), prices)
-    sum_without(b, at, cell => prices.of(cell))
   }
 }

@@ -59,6 +59,8 @@ internal fn Puzzle.with_hidden(self, take hidden: Triangle) -> Puzzle {
   claim result.target_cells == @target_cells and result.target_price == @target_price
 
   proof colors_make_no_difference(@hidden, hidden, @target_cells)
+
+  // A cheaper set for the new row would have done for the old one too.
   prove every rival: List<Cell> {
     if rival.all(cell => @prices.sells(cell)) and determines_top_row(hidden, rival) {
       @target_price <= @prices.total(rival)

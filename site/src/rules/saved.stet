@@ -157,6 +157,7 @@ pub fn SavedGame.resume(self, puzzle: Puzzle) -> Game {
   }
 
   if @has_used_hints { game.note_hint() }
+  prove game.is_unwarned == @is_unwarned and not game.has_given_up
   if @has_given_up { game.give_up() }
   prove if is_possible and @is_won { game.answer() == puzzle.hidden.top() }
   if @is_won { _ = game.name_top_row() }
