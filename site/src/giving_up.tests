@@ -67,3 +67,19 @@ test "giving up in a tab whose save once failed doesn't erase a win from another
   second.reload()
   expect text_of(second, "#headline") == "Perfect"
 }
+
+test "nor can that tab win a try that another has given up, and it catches up" {
+  (first, second) = (open_clover(), open_clover())
+  first.set_storage_full(true)
+  pencil_top(first, clover_top)
+  first.set_storage_full(false)
+  give_up(second)
+  is_retried = each(false, true)
+  if is_retried { second.click("Try again") }
+  newest = second.stored(:local, "game:clover-1")
+  first.press("n")
+  expect text_of(first, "#headline, #try") == if is_retried { "Try 2" } else { "You gave up" }
+  expect first.stored(:local, "game:clover-1") == newest
+  second.click("Clover 1")
+  expect second.count(css(".earned")) == 0
+}

@@ -125,3 +125,12 @@ test "nor can it give up a newer try, or move in one, though the two boards look
   expect second.stored(:local, game_key) == first.stored(:local, game_key)
   expect text_of(second, "#try") == "Try 2" and second.count(css(".face, .confirm")) == 0
 }
+
+test "a new try can be played when nothing can be saved" {
+  tab = open_spark()
+  give_up(tab)
+  tab.set_storage_full(true)
+  tab.click("Try again")
+  win_spark_at_target(tab)
+  expect text_of(tab, "#headline") == "Perfect" and standing(tab) == ("Try 2", 3)
+}

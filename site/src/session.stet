@@ -201,6 +201,14 @@ pub helper session(id: PuzzleId) {
 
   fn save(after: SavedGame) -> Bool {
     before = copy @saved.value
+
+    // After a failed save the slot stops following other tabs, though the second look doesn't. Play
+    // may go on unsaved, but not in a try that has ended.
+    if @saved.has_failed {
+      @strictly_read.read_again()
+      if @strictly_read.value.has_closed(before) { @saved.set(@strictly_read.value) }
+    }
+
     was_current = @saved.change(newest => {
       is_current = newest == before
       if is_current { newest = copy after }

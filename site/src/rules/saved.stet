@@ -27,6 +27,12 @@ pub SavedGame is Json
 
 pub fn SavedGame.try_number(self) -> Int { @retry?.number else 1 }
 
+// This save has ended the try that the other is on, and the other doesn't know.
+pub fn SavedGame.has_closed(self, other: SavedGame) -> Bool {
+  if @try_number() != other.try_number() { return @try_number() > other.try_number() }
+  (@is_won or @has_given_up) and self != other
+}
+
 // The save has this game's moves, and no others.
 pub fn SavedGame.records(self, game: Game) -> Bool {
   @retry == game.retry
