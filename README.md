@@ -29,15 +29,16 @@ Select a cell, by a click or the arrow keys. Then uncover it for its price (U), 
 - **Trying again** is offered once a try has ended, any number of times. The next try has the same prices, stones and target, and none of the last one's moves. Its top row is never all one color, and depends only on the puzzle and the try's number, so a row may come up again. From the second try the page shows that number and your best stars, and a copied challenge names the try. Only a win has a challenge to copy. A puzzle keeps its best stars, and counts as won once.
 - **The crown** is for three stars on try 1 with no warning, even one that was declined. During try 1 the page says whether it's within reach, which it is until a warning, a hint, a fine or a needless cell. The level picker counts crowns. A game that was saved before there were crowns is try 1, and can't earn one.
 - **Puzzles.** There are nine levels, each with its own numbered puzzles. An address such as `?puzzle=clover-3` gives everyone the same one, at their own latest try. Games are kept in the browser. Within a try purchases are final, and Undo covers the pencil marks since the last purchase.
-- **Tabs.** Two tabs share a game. A move in a tab that has fallen behind isn't saved over the other's. Its board catches up instead. That goes for giving up and trying again too. If it fell behind because a save had failed, it needs a reload.
+- **Tabs.** Two tabs share a game. A move in a tab that has fallen behind isn't saved over the other's. Its board catches up instead. That goes for giving up and trying again too. If it fell behind because a save had failed, it needs a reload, unless its try has ended meanwhile.
 - **The focus** stays on Next or Previous when one is used, if it's still there. After "Try again", or any other change of puzzle within the page, including Back, it's on the new board's selected cell.
 - **Damaged saves.** The page says when a saved game couldn't be read, until that's dismissed, a move is saved or the puzzle is left. Play goes on from the moves that can be read, or afresh if there are none. It also says when the record of stars couldn't be read. Opening a puzzle puts its best stars and its crown back in that record, whichever try it's on.
 
 ## Limits
 
 - **Prices can tie,** and only the target's own cells are sure to work by sums of two. A player who breaks ties at random gets a cheapest set that needs longer sums in about 15% of Mosaic games, and under 5% at any other level. A hint explains those, but costs the third star.
-- **Games are in the browser's plain storage.** A browser that's killed can lose its last minute of moves. If two tabs save within a few milliseconds, one move may be lost, since that storage has no lock. If it's full, the page says so, and unsaved moves go when the puzzle is left. Damage that turns a save into another possible game isn't noticed.
-- **The answer can be looked up.** The puzzle is dealt in the browser, and a private window gives a fresh try at it.
+- **Games are in the browser's plain storage.** A browser that's killed can lose its last minute of moves. If two tabs save within a few milliseconds, one move may be lost, since that storage has no lock. If it's full, the page says so, and unsaved moves and warnings go when the puzzle is left. Damage that turns a save into another possible game isn't noticed.
+- **A puzzle's tries are known only from its save.** If that's deleted or can't be read, the puzzle is back on try 1, even one that was given up, though the record keeps its stars and crown. A tab that's still running the page from before there were tries takes any save for an unfinished or won try 1.
+- **The answer can be looked up.** The puzzle is dealt in the browser, and a private window starts it again from try 1.
 
 ## The rules that it keeps
 
@@ -45,28 +46,34 @@ These are proved, for the code in site/src/rules, at every width and with each n
 
 - **The sums are exact.** In every triangle, each cell is the sum of the two above it, wrapped. Every leap is a true sum too.
 - **The count of rows left is exact,** and a player is certain exactly when one row is left.
-- **The warning is never missed, and never false.** A cell that's for sale is held back with a warning exactly when every triangle that fits the uncovered cells gives it the same color, or just one row is left. So nobody is warned about a cell on which two rows that are left differ. Where the cells alone give its color, those that the warning points to were bought, and their multiples add up to it. A warning charges nothing, and a sale charges that cell's price, once. Getting past a warning takes the notice that names that cell.
+- **The warning is never missed, and never false.** A cell that's for sale is held back with a warning exactly when every triangle that fits the uncovered cells gives it the same color, or just one row is left. So nobody is warned about a cell on which two rows that are left differ. Where the cells alone give its color, those that the warning points to were bought, and their multiples add up to it. A warning charges nothing, and changes nothing but the note that there was one. A sale charges that cell's price, once. Getting past a warning takes the notice that names that cell.
 - **The target is real, and can't be beaten.** It's the total price of a set of different cells, all for sale, that only one top row fits. No such set costs less.
+- **The account adds up.** There is one exactly when the try has ended. Its best set is for sale, determines the top row and costs exactly the target, and target + needless + fines − missed = spent. Each cell's kind is as "Playing" says, given that set. Which of the cheapest sets it is, is only tested.
 - **Prices.** A cell costs more than any cell in a lower row, and a fine more than any cell.
-- **Marks.** Until the game is won, a cell that wasn't bought shows its pencil mark, or nothing. A game starts with no marks, and only penciling writes one, in just the cell and the color that it's given.
-- **Answers.** Naming a row wins exactly when it's the hidden one. It's fined exactly when it's wrong, fits every uncovered cell, and hasn't been fined before. So a row that contradicts a cell is free, and a player who is certain can't be fined.
-- **Stars** are as "Playing" says, with fines counted in the price. A win is a lucky guess exactly when more than one row was left, and three stars take cells that determine the row by themselves. Recording a win loses no stars, and counts each puzzle once.
-- **Nothing is taken back.** No move undoes a purchase, a fine, a hint or a win, and a game that's saved and resumed has the same purchases, fines, marks, hints and win.
+- **Marks.** Until the try is won or given up, a cell that wasn't bought shows its pencil mark, or nothing. A game starts with no marks, and only penciling writes one, in just the cell and the color that it's given.
+- **Answers.** Naming a row wins exactly when it's the hidden one, and the try wasn't given up. It's fined exactly when it's wrong, fits every uncovered cell, and hasn't been fined before. So a row that contradicts a cell is free, and a player who is certain can't be fined.
+- **Stars** are as "Playing" says, with fines counted in the price. A win is a lucky guess exactly when more than one row was left, and three stars take cells that determine the row by themselves. Recording a win loses no star or crown, and counts each puzzle once.
+- **The crown** is earned exactly by three stars on try 1 with no warning noted, and every warning is noted.
+- **Tries.** No try is both given up and won, and no move changes one that has ended. Giving up keeps the best stars and the crown. So does the next try, which is offered exactly when this one has ended, has the next number, and starts with no purchases, fines, marks or hints. A puzzle that's given another top row keeps its prices, stones and target.
+- **Nothing is taken back.** No move undoes a purchase, a fine, a hint, a warning, a win or giving up, and a game that's saved and resumed has all of those as they were, with its marks, its try's number and the best of its earlier tries.
 - **Flags.** A sum is flagged only if the colors on show don't add up, and then one of its marks is wrong. A cell that doesn't add up with the two just above it is always flagged.
-- **Hints.** One gives a color, or calls a mark wrong, only where that follows from the cells that were bought or just one row is left, and the reason that it gives for a color is true. It advises buying only a cheapest cell that doesn't follow, and never to a player who is certain. It says "You have it" only to a player who has the right row, and is certain. Asking for one before the win always marks the game as having used hints.
+- **Hints.** One gives a color, or calls a mark wrong, only where that follows from the cells that were bought or just one row is left, and the reason that it gives for a color is true. It advises buying only a cheapest cell that doesn't follow, and never to a player who is certain. It says "You have it" only to a player who has the right row, and is certain. Asking for one before the try ends always marks the game as having used hints.
 
-The compiler also checks that no view can reach the hidden triangle until the game is won, that a triangle's cells are read only by the functions that app.stet lists, and that the page sells cells only through rules/till, or by resuming a saved game. No view can try a move on a copy of the game, since package.stet lets only session.stet and the rules name a row, buy, ask for a hint or resume a save.
+The compiler also checks that no view can reach the hidden triangle until the try has ended, that a triangle's cells are read only by the functions that app.stet lists, and that the page sells cells only through rules/till, or by resuming a saved game. No view can try a move on a copy of the game, since package.stet lets only session.stet and the rules name a row, give up, buy, ask for a hint or resume a save.
 
 The proofs stop at the rules. They don't say that the page passes them the cell and color that the player chose, or draws what they return, or that session.stet saves each move that it tries. Nor do they say that a call ends, or doesn't panic: a `require` or an index that isn't proved is checked at run time.
 
 These are only tested:
 
-- That a puzzle's target cells lead to the top row by sums of two cells, and need a leap if there are stones. The dealer checks that as it runs, and draws until it's so. The tests work each deal back with arithmetic of their own. It would panic after 200 tries. A run over every id, which isn't among the tests, found none that takes more than 89.
-- That an id keeps its puzzle. Every detail of 315 deals is pinned.
+- That a puzzle's target cells lead to the top row by sums of two cells, and need a leap if there are stones. The dealer checks that as it runs, and draws until it's so. The tests work each deal back with arithmetic of their own. It would panic after 200 draws. A run over every id, which isn't among the tests, found none that takes more than 89.
+- That an id keeps its puzzle. Every detail of 315 deals is pinned, and so are the top rows of 14 later tries.
+- That a later try's row has more than one color, and tells nothing of the next's. The tests count pairs of rows over 3,920 tries of one Spark, and over as many Sparks.
+- The best set's order at a tie, and the cells that a needless one follows from, against the referee at every level.
+- That the crown is said to be within reach exactly when it can still be earned. In Spark puzzles, the tests try every set of further purchases.
 - That the cells still needed are enough, the ancestors, that a broken leap does get flagged, and that hints lead to a win.
-- That every move is saved and erases no other tab's, the JSON and the storage that it goes through, and what becomes of a damaged save. Opening a won game puts back its stars, if they were lost.
+- That every move is saved and erases no other tab's, the JSON and the storage that it goes through, and what becomes of a damaged save. Opening a puzzle puts back its stars and its crown, if they were lost. A tab that's behind can't move in an ended try, or end or restart a newer one, and an old save can't earn a crown.
 - That the page shows nothing of whether an unnamed row is the right one. The tests compare its text and its elements' attributes for two rows that fit, and for the same moves in two puzzles that differ only in their top rows.
-- All that the page draws and does. That includes where the focus goes, that only the warning's own button pays anyway, that Undo brings back only earlier marks, and that the cells which a move points to are in sight, in windows from 320 pixels wide.
+- All that the page draws and does. That includes where the focus goes, that only the warning's own button pays anyway, that giving up has to be confirmed, that Undo brings back only earlier marks, and that the cells which a move points to are in sight, in windows from 320 pixels wide.
 
 Whole games are played at every level against a plain referee that has its own arithmetic, both on the rules and on the page, in two tabs. Small games are also judged against a list of every row that's left.
 
@@ -80,8 +87,9 @@ Whole games are played at every level against a plain referee that has its own a
 | rules/sums, leaps, ancestors, echo | The patterns in a triangle |
 | rules/prices, puzzle, bargains, levels, dealer | Prices, the target, the proof that it's the cheapest, and the numbered puzzles |
 | rules/game, till, clashes, hints, score, saved, progress | Playing, and what's kept |
+| rules/account, tries, crown | The best set and the account, what one try hands to the next, and the crown |
 | rules/plain.tests, referee.tests | The tests' own arithmetic and model of a game. Keep them apart from the code that they judge |
 | session, journey, keys, focus | The page's state, and what changes it |
-| The rest | Views, most with a style sheet and page tests of the same name |
+| The rest | Views, most with a style sheet and page tests of the same name. The account's is ledger |
 
-It uses Stet's look, dialog, toasts, tooltips, shortcuts, icons and extra/undo. It leaves out extra/zoomable, since the widest board fits a phone, and extra/data_table, since the level picker is a grid of pictures with nothing to sort. The warning isn't a dialog, because that would cover the cells that it points to.
+It uses Stet's look, dialog, toasts, tooltips, shortcuts, icons and extra/undo. It leaves out extra/zoomable, since the widest board fits a phone, and extra/data_table, since the level picker is a grid of pictures with nothing to sort, and the account is three short lists in a fixed order, whose lines are buttons. The warning isn't a dialog, because that would cover the cells that it points to.
