@@ -11,9 +11,7 @@ It's written in Stet, whose pages are experimental. It has been tried only in Ch
 
 ## Open questions
 
-- **Should the page say at once that a poor purchase has put the crown out of reach?** It does, since "within reach" would then be false. It doesn't name the cell or give a reason, but a player who watches that line learns of their first needless cell before the account shows it.
-- **May a try be given up when that can't be saved?** It may not, since a reload would reopen a try whose answer had been seen. The page says so, and the try goes on.
-- **Can a puzzle whose save couldn't be read earn a crown?** It can't, since the lost save may have had a warning or an earlier try in it.
+- **Should "Buy last try's good cells" sell a cell that already follows?** The ticket has it take every one that's still covered, but the spec sells no such cell without a warning, and a press has to charge what the button showed. So the button leaves that cell out of its count and its price, and Uncover still sells it after the warning. After a fine it can also stop short, and need a second press, as "Playing" says.
 
 ## Playing
 
@@ -24,13 +22,16 @@ Select a cell, by a click or the arrow keys. Then uncover it for its price (U), 
 - **Answers.** One that contradicts an uncovered cell is turned down for free. One that fits them all but is wrong costs more than any cell, once for each such row.
 - **Rows left.** A top row is *left* if it fits every uncovered cell and hasn't been fined, and the page counts those. When just one is left you're *certain*: Uncover warns before selling any cell, hints lead to that row with no purchase, and the win isn't a guess. While two or more are left, warnings and hints go by the cells alone. If a fined row still fits, the count of cells needed is given as "at most".
 - **Stars.** Three are for being certain at the target price with no hints, and two for being certain at up to a quarter more. Any other win gets one, including a guess. A saved win is judged again when it's opened, and the level picker keeps its best stars.
-- **Giving up** has to be confirmed. It ends the try for good, and fills in the pattern, with no stars and no win.
-- **The account** is shown once a try has ended, and never before. It compares your cells with the *best set*, which is found by going through the cells for sale from the cheapest up, and keeping each that doesn't follow from those kept. At one price yours come first, in the order bought, and then the rest from left to right. A cell of yours is *well bought* if it's in that set, and otherwise *needless*. The rest of the set are *missed*. Target + needless + fines − missed = spent. Each kind has its own sign on the board. Choosing a cell's line selects it, and for a needless one lights the cells of the best set that it follows from. Where prices tie, the best set can differ from the cells that "Show the target's cells" lights.
+- **Giving up** has to be confirmed. It ends the try for good, and fills in the pattern, with no stars and no win. A try can't be given up unless that's saved, since a reload would reopen a try whose answer had been seen. The page says so, and the try goes on.
+- **The account** is shown once a try has ended, and never before. "Another…" and "On to…" are above it. It compares your cells with the *best set*, which is found by going through the cells for sale from the cheapest up, and keeping each that doesn't follow from those kept. At one price yours come first, in the order bought, and then the rest from left to right. A cell of yours is *well bought* if it's in that set, and otherwise *needless*. The rest of the set are *missed*. Target + needless + fines − missed = spent. Each kind has its own sign on the board. Choosing a cell's line selects it, and for a needless one lights the cells of the best set that it follows from. Where prices tie, the best set can differ from the cells that "Show the target's cells" lights.
 - **Trying again** is offered once a try has ended, any number of times. The next try has the same prices, stones and target, and none of the last one's moves. Its top row is never all one color, and depends only on the puzzle and the try's number, so a row may come up again. From the second try the page shows that number and your best stars, and a copied challenge names the try. Only a win has a challenge to copy. A puzzle keeps its best stars, and counts as won once.
-- **The crown** is for three stars on try 1 with no warning, even one that was declined. During try 1 the page says whether it's within reach, which it is until a warning, a hint, a fine or a needless cell. The level picker counts crowns. A game that was saved before there were crowns is try 1, and can't earn one.
+- **Buying last try's good cells.** From the second try, one button uncovers the cells that were well bought in the try just before and are still covered, in the order bought then, at their usual prices. It says how many cells and coins that is, charges exactly that, and shows only while it has a cell to uncover. These are ordinary purchases, and no hint. A try that was begun before there was such a button has none.
+  - It never sells a cell that Uncover would warn about. So it leaves out one that follows from the uncovered cells and those that it takes first, and has none for a player who is certain.
+  - It tells nothing of a covered cell's color. After a fine, those colors can decide whether its first cells make the player certain, so it stops where they would under any row that's left. If they didn't, it then offers the rest.
+- **The crown** is for three stars on try 1 with no warning, even one that was declined. During try 1 the page says whether it's within reach, which it is until a warning, a hint, a fine or a needless cell. "Crown out of reach" shows at once, and names no cell or reason. The level picker counts crowns. A game that was saved before there were crowns is try 1, and can't earn one. Nor can a puzzle whose save couldn't be read, since that may have had a warning or an earlier try in it.
 - **Puzzles.** There are nine levels, each with its own numbered puzzles. An address such as `?puzzle=clover-3` gives everyone the same one, at their own latest try. Games are kept in the browser. Within a try purchases are final, and Undo covers the pencil marks since the last purchase.
 - **Tabs.** Two tabs share a game. A move in a tab that has fallen behind isn't saved over the other's. Its board catches up instead. That goes for giving up and trying again too. If it fell behind because a save had failed, it needs a reload, unless its try has ended meanwhile.
-- **The focus** stays on Next or Previous when one is used, if it's still there. After "Try again", or any other change of puzzle within the page, including Back, it's on the new board's selected cell.
+- **The focus** stays on Next or Previous when one is used, if it's still there. After "Try again", or any other change of puzzle within the page, including Back, it's on the new board's selected cell. It goes to the selected cell too when the button for last try's good cells goes, unless the player has just won or given up, which puts it on the result.
 - **Damaged saves.** The page says when a saved game couldn't be read, until that's dismissed, a move is saved or the puzzle is left. Play goes on from the moves that can be read, or afresh if there are none. It also says when the record of stars couldn't be read. Opening a puzzle puts its best stars and its crown back in that record, whichever try it's on.
 
 ## Limits
