@@ -25,9 +25,9 @@ test "so can giving up, reading the account and trying again" {
   expect tab.is_focused(css("#give-up")) and text_of(tab, "#spent") == "10"
   press_all(tab, "enter tab enter")
   expect tab.is_focused(css("#headline")) and text_of(tab, "#headline") == "You gave up"
-  press_all(tab, "tab tab enter")
+  press_all(tab, "tab tab tab tab enter")
   expect places_of(tab, ".tile[aria-current]") == ["3-0"]
-  press_all(tab, "shift+tab shift+tab enter")
+  press_all(tab, "shift+tab shift+tab shift+tab shift+tab enter")
   expect text_of(tab, "#try") == "Try 2" and tab.is_focused(cell(3, 0))
 }
 

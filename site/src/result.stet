@@ -26,6 +26,7 @@ pub view Result(play: session, id: PuzzleId) {
         <Crown/>"You earned a crown, for three stars on your first try with no warning."
       </p>
     }
+    <Onward id={id}/>
     if play.account is some(account) { <Ledger play={play} account={account}/> }
     if play.game.won_pattern() is some(hidden) { <Keepsake hidden={hidden}/> }
     <label>
@@ -38,7 +39,6 @@ pub view Result(play: session, id: PuzzleId) {
       "Show the target’s cells"
     </label>
     if play.shows_target { <p id="receipt">{receipt(play.game)}</p> }
-    <Onward id={id}/>
     if play.game.is_won {
       <button class="ghost" on.click={await copy_challenge(play.game, id)}>
         <Icon name={icons.link}/>"Copy a challenge for a friend"

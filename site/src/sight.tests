@@ -2,7 +2,7 @@
 // that they don't hide the cells that the page is talking about.
 import json
 import test_tabs { BrowserTab, css, open_tab, wait }
-import ./player { buy, clover_top, give_up, open_clover }
+import ./player { buy, clover_top, give_up, name_row, open_clover, open_spark, spark_top }
 import ./rules/cells { Cell }
 import ./rules/saved { Mark, SavedGame }
 import ./rules/wheel { Color }
@@ -102,4 +102,14 @@ test "on the narrowest phone, a try's standing is clear of the cells and the con
 
     if step == "Give up" { give_up(tab) } else { tab.click(step) }
   }
+}
+
+test "after a win, the ways onward are above the account, and in sight without scrolling" {
+  tab = open_spark()
+  tab.resize(1280, 800)
+  buy(tab, [(3, 0), (2, 1), (1, 1), (0, 2)])
+  name_row(tab, spark_top)
+  expect tab.texts(css(".onward a")) == ["Another Spark", "On to Sprig"]
+  expect_in_sight(tab, "h1, .onward a", 800)
+  expect tab.bounding_box(css(".onward")).y < tab.bounding_box(css(".ledger")).y
 }
