@@ -4,6 +4,7 @@ import test_tabs { BrowserTab, css, open_blank_tab, wait }
 import ./player { buy, open_clover, text_of }
 import ./rules/cells { Cell }
 import ./rules/saved { Mark, SavedGame }
+import ./rules/tries { Retry }
 
 with test_tabs
 
@@ -48,6 +49,19 @@ test "the moves of a damaged save that can be read are kept" {
   expect text_of(tab, "#spent") == "2"
   buy(tab, [(5, 0)])
   expect not says_game_is_damaged(tab) and text_of(tab, "#spent") == "7"
+}
+
+test "a cell that the last try can't have bought is damage, until a move is saved" {
+  // It's off the board, a stone, or there twice.
+  well_bought = [Cell(6, 0), each(Cell(9, 0), Cell(3, 0), Cell(6, 0)), Cell(5, 0)]
+  retry = Retry { number: 2, best_stars: 0, has_crown: false, well_bought }
+  tab = open_clover()
+  tab.store(:local, game_key, json.encode(SavedGame { retry }))
+  expect says_game_is_damaged(tab) and text_of(tab, "#try") == "Try 2"
+  buy(tab, [(6, 0)])
+  expect not says_game_is_damaged(tab)
+  expect json.decode<SavedGame>(tab.stored(:local, game_key) else "").retry?.well_bought
+    == [Cell(6, 0), Cell(5, 0)]
 }
 
 test "a tab that still has the game saves it over damage that it never saw" {

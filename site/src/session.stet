@@ -32,7 +32,7 @@ pub helper session(id: PuzzleId) {
 
   live try_number = @moves.try_number()
   live puzzle = deal(id, try_number: @try_number)
-  pub live game = @moves.resume(@puzzle)
+  pub live game = @moves.mended(@puzzle).resume(@puzzle)
   pub live grade = score.grade(@game)
   pub live account = Account.of(@game)
   live best = Win { id, stars: tries.best_stars(@game), has_crown: tries.has_crown(@game) }

@@ -2,6 +2,7 @@ import ./dealer { deal }
 import ./levels { PuzzleId }
 import ./referee { Referee }
 import ./samples { small_game }
+import ./tries
 
 fn account_on_giving_up(take game: Game) -> Account {
   expect Account.of(game) is none
@@ -40,4 +41,7 @@ test "the account is the one that the referee draws up" (id: PuzzleId, places: P
   }
 
   expect best.all(cell => account.grounds_of(cell).is_empty())
+
+  game.give_up()
+  expect tries.next(game)?.retry?.well_bought == referee.bought.filter(cell => best.has(cell))
 }

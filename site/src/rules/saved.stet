@@ -33,6 +33,22 @@ pub fn SavedGame.has_closed(self, other: SavedGame) -> Bool {
   (@is_won or @has_given_up) and self != other
 }
 
+// Drops any of the last try's cells that it can't have bought, which only damage puts in a save.
+pub fn SavedGame.mended(self, puzzle: Puzzle) -> SavedGame {
+  claim identical(result, SavedGame { ..self, retry: result.retry })
+  claim result.retry?.number == @retry?.number
+  claim result.retry?.best_stars == @retry?.best_stars
+  claim result.retry?.has_crown == @retry?.has_crown
+
+  retry = @retry else return self
+  var well_bought = List<Cell>()
+  for cell in retry.well_bought {
+    if puzzle.prices.sells(cell) and not well_bought.has(cell) { well_bought.push(cell) }
+  }
+
+  SavedGame { ..self, retry: Retry { ..retry, well_bought } }
+}
+
 // The save has this game's moves, and no others.
 pub fn SavedGame.records(self, game: Game) -> Bool {
   @retry == game.retry

@@ -1,5 +1,7 @@
 // What a puzzle keeps from one try to the next.
 import json { Json }
+import ./account { Account }
+import ./cells { Cell }
 import ./crown
 import ./game { Game }
 import ./puzzle { Puzzle }
@@ -9,7 +11,14 @@ import ./score { Stars }
 pub type LaterTry = Int where it >= 2
 
 // A try after the first has its number, and the best of the tries before it.
-pub data Retry { number: LaterTry, best_stars: Stars, has_crown: Bool }
+pub data Retry {
+  number: LaterTry,
+  best_stars: Stars,
+  has_crown: Bool,
+  // These are from the try just before, in the order bought. An older save has none.
+  well_bought: List<Cell> = [],
+}
+
 pub Retry is Json
 
 pub fn best_stars(game: Game) -> Stars {
@@ -29,12 +38,17 @@ pub fn has_crown(game: Game) -> Bool {
 // The save that the next try starts from, once this one has ended.
 pub fn next(game: Game) -> SavedGame? {
   claim (result is none) == not (game.is_won or game.has_given_up)
+  claim if Account.of(game) is some(account) {
+    result?.retry?.well_bought
+      == game.bought().filter(cell => account.kind_of(cell) == :well_bought)
+  }
 
-  if not game.is_over() { return none }
+  account = try Account.of(game)
   retry = Retry {
     number: game.try_number() + 1,
     best_stars: best_stars(game),
     has_crown: has_crown(game),
+    well_bought: game.bought().filter(cell => account.kind_of(cell) == :well_bought),
   }
 
   SavedGame { retry, is_unwarned: true }
