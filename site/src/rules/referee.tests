@@ -18,6 +18,7 @@ pub data Referee {
   has_given_up: Bool = false,
   was_warned: Bool = false,
   earlier_stars: List<Int> = [],
+  well_bought: List<Cell> = [],
 }
 
 // All that it takes from the real code is what was dealt.
@@ -121,7 +122,33 @@ pub fn Referee.earns_crown(self) -> Bool {
 }
 
 pub fn Referee.try_again(edit self, puzzle: Puzzle) {
-  self = Referee { ..Referee(puzzle), earlier_stars: @earlier_stars + [@stars()] }
+  best = @best_set()
+  well_bought = @bought.filter(cell => best.has(cell))
+  self = Referee { ..Referee(puzzle), earlier_stars: @earlier_stars + [@stars()], well_bought }
+}
+
+// Every top row that there is, so this is only for narrow boards.
+pub fn Referee.rows(self) -> List<List<Int>> {
+  List.filled_by(@colors.pow(@top.size), number => {
+    List.filled_by(@top.size, column => number / @colors.pow(column) % @colors)
+  })
+}
+
+pub fn Referee.is_left(self, row: [Int]) -> Bool { @fits(row) and not @fined.has(row) }
+
+// The last try's good cells, but for any that would bring a warning under some row that's left.
+pub fn Referee.offer(self) -> List<Cell> {
+  // Without a fine, warnings don't depend on the row.
+  tops: List<List<Int>> = if @fined.is_empty() { [@top] } else { @rows().filter(row => @is_left(row)) }
+  var taken = List<Cell>()
+  for cell in @well_bought {
+    if @is_covered(cell)
+      and not tops.any(top => Referee { ..self, top, bought: @bought + taken }.follows(cell)) {
+      taken.push(cell)
+    }
+  }
+
+  taken
 }
 
 // There are few of these, so that a game often names the same row again.

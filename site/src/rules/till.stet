@@ -1,9 +1,10 @@
-// The two ways in which the page sells a cell. Neither lets its caller just say that the player has
-// been warned.
+// The ways in which the page sells a cell. None lets its caller just say that the player has been
+// warned.
 import ./cells { Cell }
 import ./game { Game, Sale, Verdict }
 import ./hints { Hint }
 import ./knowledge { is_settled }
+import ./offer { Offer }
 import ./triangle { Triangle, top_row_fixes_the_rest }
 
 // What the page has to say about the player's last move.
@@ -44,4 +45,11 @@ pub fn pay_anyway(edit game: Game, notice: Notice?) -> Sale {
 
   some(:already_follows(warned_of)) = notice else return :not_for_sale
   game.buy(warned_of, is_warned: true)
+}
+
+// Sells the last try's good cells, one by one. The offer has none that would be warned about.
+pub fn take_offer(edit game: Game) -> Sale {
+  offer = Offer.of(game) else return :not_for_sale
+  for cell in offer.cells { _ = uncover(edit game, cell) }
+  :sold
 }
