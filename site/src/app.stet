@@ -13,14 +13,15 @@ import ./rules/game { Game }
 import ./rules/hints
 import ./rules/knowledge { Knowledge }
 import ./rules/levels { PuzzleId }
+import ./rules/offer
 import ./rules/saved { SavedGame }
 import ./rules/till
 import ./rules/triangle { Triangle }
 import ./weave
 
 // No view can reach the hidden triangle before a try ends, and these keep a new rule from passing
-// its colors on. Knowledge and ancestors read only triangles of their own, and the weave draws the
-// level picker and the winner's picture.
+// its colors on. Knowledge, ancestors and the offer read only triangles of their own, and the weave
+// draws the level picker and the winner's picture.
 claim never uses Triangle.at except [
   Game.shown,
   Game.name_top_row,
@@ -30,6 +31,7 @@ claim never uses Triangle.at except [
   Knowledge.settles,
   Knowledge.recipe,
   ancestors.of,
+  offer.colors_under,
   weave.dots,
 ]
 

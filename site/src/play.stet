@@ -9,6 +9,7 @@ import ./inspector { Inspector }
 import ./keys
 import ./notices { Notices }
 import ./purse { Purse }
+import ./rebuy { Rebuy }
 import ./result { Result }
 import ./rules/levels { PuzzleId }
 import ./session { session }
@@ -45,6 +46,8 @@ view Table(play: session, id: PuzzleId) {
       } else {
         <div class="dock"><Controls play={play}/><Notices play={play}/></div>
       }
+      // This comes after the controls, so that none of them moves under the pointer when it goes.
+      if play.offer is some(offer) { <Rebuy offer={offer} on.press={play.take_offer()}/> }
       <Inspector level={id.level} game={play.game} cell={play.selected}/>
     </div>
   </main>

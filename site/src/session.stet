@@ -12,6 +12,7 @@ import ./rules/dealer { deal }
 import ./rules/game { Game, Marks, Sale }
 import ./rules/hints
 import ./rules/levels { PuzzleId }
+import ./rules/offer { Offer }
 import ./rules/progress { Win }
 import ./rules/saved { SavedGame }
 import ./rules/score
@@ -35,6 +36,7 @@ pub helper session(id: PuzzleId) {
   pub live game = @moves.mended(@puzzle).resume(@puzzle)
   pub live grade = score.grade(@game)
   pub live account = Account.of(@game)
+  pub live offer = Offer.of(@game)
   live best = Win { id, stars: tries.best_stars(@game), has_crown: tries.has_crown(@game) }
 
   // The record can have more, if the save was once lost.
@@ -47,6 +49,7 @@ pub helper session(id: PuzzleId) {
   pub var notice: Notice? = none
   pub var shows_target = false
   var is_line_chosen = false
+  var had_offer = false
   pub var history = undo.History<Marks>.new()
 
   // The cells that the page is talking about.
@@ -81,6 +84,21 @@ pub helper session(id: PuzzleId) {
     _ = await toasts.show_with_button(message, "OK", kind: :warning, duration: 0s)
   }
 
+  // The offer's button can go by its own press, by another move, or by a move in another tab.
+  task refocus_after_the_offer {
+    restart on @offer
+
+    if @had_offer and @offer is none { focus_the_board() }
+    @had_offer = @offer is not none
+  }
+
+  // On a phone the offer is above the board, where the focus alone can scroll it out of sight.
+  fn focus_the_board() {
+    Window.focus(tile_id(@selected))
+    if @offer is not none { Window.scroll_into_view("rebuy") }
+    Window.scroll_into_view(tile_id(@selected))
+  }
+
   pub fn select(cell: Cell) {
     if cell != @selected { (@notice, @is_line_chosen) = (none, false) }
     @selected = cell
@@ -99,6 +117,8 @@ pub helper session(id: PuzzleId) {
 
   // Only the warning's own button gets past it, so pressing Uncover twice buys nothing.
   pub fn buy_anyway() { sell(it => till.pay_anyway(edit it, @notice)) }
+
+  pub fn take_offer() { sell(it => till.take_offer(edit it)) }
 
   fn sell(move: fn(edit Game) -> Sale) {
     sale = make_move(move) else return
@@ -163,6 +183,9 @@ pub helper session(id: PuzzleId) {
 
   fn show_result() {
     forget_last_moves()
+
+    // The result gets the focus, even if the offer's button has just gone.
+    @had_offer = false
     Window.focus("headline")
     Window.scroll_into_view("board")
   }
@@ -170,8 +193,7 @@ pub helper session(id: PuzzleId) {
   pub fn try_again() {
     if save(tries.next(@game) else return) { catch_up() }
     @selected = @cheapest
-    Window.focus(tile_id(@selected))
-    Window.scroll_into_view(tile_id(@selected))
+    focus_the_board()
   }
 
   pub fn ask_for_hint() {

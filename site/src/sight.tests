@@ -4,6 +4,8 @@ import json
 import test_tabs { BrowserTab, css, open_tab, wait }
 import ./player { buy, clover_top, give_up, name_row, open_clover, open_spark, spark_top }
 import ./rules/cells { Cell }
+import ./rules/dealer { deal }
+import ./rules/levels { Level, PuzzleId }
 import ./rules/saved { Mark, SavedGame }
 import ./rules/wheel { Color }
 
@@ -112,4 +114,18 @@ test "after a win, the ways onward are above the account, and in sight without s
   expect tab.texts(css(".onward a")) == ["Another Spark", "On to Sprig"]
   expect_in_sight(tab, "h1, .onward a", 800)
   expect tab.bounding_box(css(".onward")).y < tab.bounding_box(css(".ledger")).y
+}
+
+test "a new try starts with its offer and its selected cell in sight" {
+  set_time_limit(2m)
+  (level, width, height) =
+    each((Level.rose, 320, 568), (Level.beacon, 360, 640), (Level.spark, 1280, 560))
+  id = PuzzleId { level, number: 1 }
+  tab = open_tab("/?puzzle={id.text()}")
+  tab.resize(width, height)
+  ended = SavedGame { bought: deal(id).target_cells, has_given_up: true }
+  tab.store(:local, "game:{id.text()}", json.encode(ended))
+  tab.click("Try again")
+  expect tab.count(css("#rebuy")) == 1
+  expect_in_sight(tab, "#rebuy, .cursor", height)
 }
