@@ -24,3 +24,9 @@ test "the help explains tries, the crown and the account, with the board's own s
     expect text_of(tab, "#afterward li:has({shape})").starts_with(kind)
   }
 }
+
+test "the help mentions the button for last try's good cells" {
+  tab = open_clover()
+  tab.click("How to play")
+  expect text_of(tab, "#about-rebuy").starts_with("From the second try, Buy last try’s good cells")
+}

@@ -14,6 +14,7 @@ type Digit = Int where 0 <= it <= 4
 type Move =
   | buy(place: u8, pays_anyway: Bool)
   | buy_target
+  | take_offer
   | pencil(place: u8, color: Digit?)
   | erase_all
   | undo
@@ -77,6 +78,11 @@ fn expect_to_show(tab: BrowserTab, referee: Referee) {
   }
 
   expect text_of(tab, "#sum") == if referee.is_over() { account_sum(referee) } else { "" }
+  offered = referee.offer()
+  price = offered.sum(place => referee.prices[place])
+  expect tab.texts(css("#rebuy"))
+      .flat_map(text => text.words().list().filter_map(word => word.to_int()))
+    == if offered.is_empty() { List<Int>() } else { [offered.size, price] }
   expect tab.count(css("#crown")) == Int(referee.earns_crown())
   expect (text_of(tab, "#try"), tab.count(css("#best .earned")))
     == match referee.earlier_stars.max() {
@@ -104,6 +110,11 @@ fn play(id: PuzzleId, moves: [Move]) -> Referee {
     match move {
       :buy(place, pays_anyway) => buy(tab, edit expected, all[Int(place) % all.size], pays_anyway)
       :buy_target => for place in puzzle.target_cells { buy(tab, edit expected, place, false) }
+      :take_offer => {
+        tab.click(css("#rebuy"))
+        for place in expected.referee.offer() { expect expected.referee.buy(place, false) == :sold }
+        expected.earlier.clear()
+      }
       :pencil(place, color) =>
         pencil(tab, edit expected, all[Int(place) % all.size], color.map(digit => Int(digit)))
       :erase_all => if not expected.referee.is_over() and not expected.referee.marks.is_empty() {
@@ -206,4 +217,15 @@ test "each of several tries, in either tab, shows no more than its own moves hav
 
   // The third try spends 15 + 15 + 3 + 5 + 7, which is within a quarter of the target of 38.
   expect referee.earlier_stars == [3, 0, 2]
+}
+
+test "last try's good cells are bought as the referee says, among other moves" {
+  set_time_limit(2m)
+  level = each(Level.spark, Level.clover)
+  referee = play(PuzzleId { level, number: 3 }, [
+    :buy_target, :guess(:right), :try_again, :buy(0, true), :guess(:alternating), :change_tabs,
+    :pencil(9, 1), :take_offer, :undo, :buy_target, :guess(:right), :try_again, :reload,
+    :take_offer, :buy_target, :guess(:right),
+  ])
+  expect referee.stars() == 3
 }

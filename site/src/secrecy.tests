@@ -1,6 +1,10 @@
 // Until a row is named, nothing on the page may depend on whether it's the right one.
+import json
 import test_tabs { BrowserTab, css, open_tab }
-import ./player { buy, cell, pencil_top, text_of }
+import ./player { buy, cell, name_row, pencil_top, spark_target, text_of }
+import ./rules/cells { Cell }
+import ./rules/saved { SavedGame }
+import ./rules/tries { Retry }
 
 with test_tabs
 
@@ -67,4 +71,17 @@ test "the twins do have those top rows" {
   pencil_top(tab, row)
   tab.click("Guess the top row")
   expect text_of(tab, "#headline") == "A lucky guess"
+}
+
+// In Spark 1, the target's first three cells and a fine for 0100 leave one row in try 2, whose row
+// is 1011, and two in try 3.
+test "the offer is the same whether or not its first cells will make the player certain" {
+  (number, left, rest) = each((2, "1", ""), (3, "2", "Buy last try’s 1 good cell for 10 coins"))
+  well_bought = spark_target.map(((row, column)) => Cell(row, column))
+  retry = Retry { number, best_stars: 0, has_crown: false, well_bought }
+  tab = open_tab("/?puzzle=spark-1")
+  tab.store(:local, "game:spark-1", json.encode(SavedGame { retry }))
+  name_row(tab, [0, 1, 0, 0])
+  tab.click("Buy last try’s 3 good cells for 17 coins")
+  expect text_of(tab, ".purse dd") == "30|27|{left}" and text_of(tab, "#rebuy") == rest
 }
