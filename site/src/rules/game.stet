@@ -157,6 +157,13 @@ pub spec fn Game.is_only_warned_since(self, before: Game) -> Bool {
   identical(self, Game { ..before, is_unwarned: false })
 }
 
+// Cells may have been uncovered, and lost their marks. Nothing else has changed.
+pub spec fn Game.has_only_bought_since(self, before: Game) -> Bool {
+  identical(self, Game { ..before, knowledge: @knowledge, marks: @marks }) and every cell: Cell {
+    @bought().has(cell) or @marks.get(cell) == before.marks.get(cell)
+  }
+}
+
 // A mark has to be one of the puzzle's colors, on one of its covered cells.
 spec fn Game.takes_mark(self, cell: Cell, color: Color) -> Bool {
   not @is_over() and cell.fits(@width()) and not @bought().has(cell) and color < @wheel().size

@@ -139,11 +139,16 @@ pub fn Referee.is_left(self, row: [Int]) -> Bool { @fits(row) and not @fined.has
 // The last try's good cells, but for any that would bring a warning under some row that's left.
 pub fn Referee.offer(self) -> List<Cell> {
   // With too few fines to rule out all but one color of a cell, warnings don't depend on the row.
-  tops: List<List<Int>> = if @fined.size < @colors - 1 { [@top] } else { @rows().filter(row => @is_left(row)) }
+  tops: List<List<Int>> = if @fined.size < @colors - 1 {
+    [@top]
+  } else {
+    @rows().filter(row => @is_left(row))
+  }
+
   var taken = List<Cell>()
   for cell in @well_bought {
     if @is_covered(cell)
-      and not tops.any(top => Referee { ..self, top, bought: @bought + taken }.follows(cell)) {
+        and not tops.any(top => Referee { ..self, top, bought: @bought + taken }.follows(cell)) {
       taken.push(cell)
     }
   }

@@ -1,6 +1,7 @@
 // The ways in which the page sells a cell. None lets its caller just say that the player has been
 // warned.
 import ./cells { Cell }
+import ./fines { each_fine_takes_off_one, the_last_row_is_the_true_one }
 import ./game { Game, Sale, Verdict }
 import ./hints { Hint }
 import ./knowledge { is_settled }
@@ -49,7 +50,27 @@ pub fn pay_anyway(edit game: Game, notice: Notice?) -> Sale {
 
 // Sells the last try's good cells, one by one. The offer has none that would be warned about.
 pub fn take_offer(edit game: Game) -> Sale {
+  spec before = old game
+  claim if Offer.of(before) is some(offer) {
+    result == :sold
+      and game.bought() == before.bought() + offer.cells
+      and game.spent() == before.spent() + offer.price
+  } else {
+    result == :not_for_sale and identical(game, before)
+  }
+
+  claim game.has_only_bought_since(before)
+
   offer = Offer.of(game) else return :not_for_sale
-  for cell in offer.cells { _ = uncover(edit game, cell) }
+  for done, cell in offer.cells {
+    invariant game.has_only_bought_since(before)
+    invariant game.bought() == before.bought() + offer.cells[..done]
+
+    proof each_fine_takes_off_one(game.wrong_answers, game.puzzle.hidden, game.bought())
+    proof the_last_row_is_the_true_one(game)
+    prove game.can_buy(cell) and not game.follows(cell)
+    _ = uncover(edit game, cell)
+  }
+
   :sold
 }

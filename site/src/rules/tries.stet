@@ -5,7 +5,7 @@ import ./cells { Cell }
 import ./crown
 import ./game { Game }
 import ./puzzle { Puzzle }
-import ./saved { SavedGame }
+import ./saved { Mark, SavedGame }
 import ./score { Stars }
 
 pub type LaterTry = Int where it >= 2
@@ -43,6 +43,14 @@ pub fn next(game: Game) -> SavedGame? {
       == game.bought().filter(cell => account.kind_of(cell) == :well_bought)
   }
 
+  claim if result is some(save) {
+    save.retry is some(retry)
+      and identical(save, SavedGame { retry, is_unwarned: true })
+      and retry.number == game.try_number() + 1
+      and retry.best_stars == best_stars(game)
+      and retry.has_crown == has_crown(game)
+  }
+
   account = try Account.of(game)
   retry = Retry {
     number: game.try_number() + 1,
@@ -66,4 +74,11 @@ pub proof fn the_next_try_keeps_only_the_best(ended: Game, puzzle: Puzzle) {
       and not game.has_used_hints
       and not game.is_over()
   }
+
+  save = next(ended) else return
+  game = save.resume(puzzle)
+  prove save.records(game)
+  prove save.marks.is_empty()
+  prove every cell, color in game.marks { save.marks.has(Mark { cell, color }) }
+  prove game.marks.is_empty()
 }
