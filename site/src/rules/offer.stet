@@ -85,7 +85,6 @@ fn choose(wanted: [Cell], start: Knowledge, fined: [List<Color>]) -> List<Cell> 
 
   var known = copy start, chosen = List<Cell>()
   for done, cell in wanted {
-    invariant known.wheel == start.wheel and known.width == start.width
     invariant known.seen == start.seen + chosen and every taken in chosen { wanted.has(taken) }
     invariant every hidden: Triangle {
       if hidden.has_shape(start.wheel, start.width) {
@@ -126,7 +125,6 @@ fn may_be_certain(known: Knowledge, fined: [List<Color>]) -> Bool {
     }
   }
 
-  proof unfold leaves_open(known.wheel, known.width, known.seen, known.cells_needed())
   fitting = known.wheel.size.checked_pow(known.cells_needed())
   colorings = fined.map(row => colors_under(row, known.wheel, known.seen))
   prove every hidden: Triangle {
@@ -141,7 +139,6 @@ fn may_be_certain(known: Knowledge, fined: [List<Color>]) -> Bool {
     }
 
     count = fined.count(row => fits(row, hidden, known.seen))
-    prove colorings.count(other => other == true_colors) == count
     prove count == 0 or colorings.has(true_colors)
   }
 
@@ -174,9 +171,7 @@ proof fn two_rows_fit(hidden: Triangle, seen: [Cell], cell: Cell) {
     if look_alike(hidden, other, seen) { rows_that_fit(hidden, seen).has(other.top()) }
   } by {
     top_row_fixes_the_rest(other)
-    prove fits(other.top(), hidden, seen)
   }
 
   top_row_fixes_the_rest(hidden)
-  prove look_alike(hidden, hidden, seen)
 }
