@@ -11,7 +11,7 @@ It's written in Stet, whose pages are experimental. It has been tried only in Ch
 
 ## Open questions
 
-- **Should "Buy last try's good cells" sell a cell that already follows?** The ticket has it take every one that's still covered, but the spec sells no such cell without a warning, and a press has to charge what the button showed. So the button leaves that cell out of its count and its price, and Uncover still sells it after the warning. After a fine it can also stop short, and need a second press, as "Playing" says.
+- **Should the button for last try's good cells sell a cell that already follows?** The ticket has it take every one that's still covered, but the spec sells no such cell without a warning, and a press has to charge what the button showed. So the button leaves that cell out of its count and its price, and Uncover still sells it after the warning. After a fine it can also stop short, and need a second press, as "Playing" says.
 
 ## Playing
 
@@ -32,13 +32,13 @@ Select a cell, by a click or the arrow keys. Then uncover it for its price (U), 
 - **Puzzles.** There are nine levels, each with its own numbered puzzles. An address such as `?puzzle=clover-3` gives everyone the same one, at their own latest try. Games are kept in the browser. Within a try purchases are final, and Undo covers the pencil marks since the last purchase.
 - **Tabs.** Two tabs share a game. A move in a tab that has fallen behind isn't saved over the other's. Its board catches up instead. That goes for giving up and trying again too. If it fell behind because a save had failed, it needs a reload, unless its try has ended meanwhile.
 - **The focus** stays on Next or Previous when one is used, if it's still there. After "Try again", or any other change of puzzle within the page, including Back, it's on the new board's selected cell. It goes to the selected cell too when the button for last try's good cells goes, unless the player has just won or given up, which puts it on the result.
-- **Damaged saves.** The page says when a saved game couldn't be read, until that's dismissed, a move is saved or the puzzle is left. Play goes on from the moves that can be read, or afresh if there are none. It also says when the record of stars couldn't be read. Opening a puzzle puts its best stars and its crown back in that record, whichever try it's on.
+- **Damaged saves.** The page says when a saved game couldn't be read, until that's dismissed, a move is saved or the puzzle is left. Play goes on from the moves that can be read, or afresh if there are none, and without any of last try's good cells that can't have been bought. It also says when the record of stars couldn't be read. Opening a puzzle puts its best stars and its crown back in that record, whichever try it's on.
 
 ## Limits
 
 - **Prices can tie,** and only the target's own cells are sure to work by sums of two. A player who breaks ties at random gets a cheapest set that needs longer sums in about 15% of Mosaic games, and under 5% at any other level. A hint explains those, but costs the third star.
 - **Games are in the browser's plain storage.** A browser that's killed can lose its last minute of moves. If two tabs save within a few milliseconds, one move may be lost, since that storage has no lock. If it's full, the page says so, and unsaved moves and warnings go when the puzzle is left. Damage that turns a save into another possible game isn't noticed.
-- **A puzzle's tries are known only from its save.** If that's deleted or can't be read, the puzzle is back on try 1, even one that was given up, though the record keeps its stars and crown. A tab that's still running the page from before there were tries takes any save for an unfinished or won try 1.
+- **A puzzle's tries are known only from its save.** If that's deleted or can't be read, the puzzle is back on try 1, even one that was given up, though the record keeps its stars and crown. A tab that's still running the page from before there were tries takes any save for an unfinished or won try 1. One from before the button for last try's good cells calls a newer save damaged, and drops their list if it moves.
 - **The answer can be looked up.** The puzzle is dealt in the browser, and a private window starts it again from try 1.
 
 ## The rules that it keeps
@@ -56,6 +56,7 @@ These are proved, for the code in site/src/rules, at every width and with each n
 - **Stars** are as "Playing" says, with fines counted in the price. A win is a lucky guess exactly when more than one row was left, and three stars take cells that determine the row by themselves. Recording a win loses no star or crown, and counts each puzzle once.
 - **The crown** is earned exactly by three stars on try 1 with no warning noted, and every warning is noted.
 - **Tries.** No try is both given up and won, and no move changes one that has ended. Giving up keeps the best stars and the crown. So does the next try, which is offered exactly when this one has ended, has the next number, and starts with no purchases, fines, marks or hints. A puzzle that's given another top row keeps its prices, stones and target.
+- **Last try's good cells.** The next try's save lists the cells that the account called well bought, in the order bought. An offer has at least one cell, and only covered ones from that list. Taking it buys just those cells, each once and in the offer's order, and charges exactly its price. None of them follows when it's sold, and nothing else changes but that they lose their marks, so there's no warning and no hint. Two games that differ only in the colors of covered cells have the same offer. With no fines, a cell is left out only if it's uncovered or follows once the offer is taken. That the offer keeps the list's order, and leaves out no more than it must after a fine, is only tested.
 - **Nothing is taken back.** No move undoes a purchase, a fine, a hint, a warning, a win or giving up, and a game that's saved and resumed has all of those as they were, with its marks, its try's number and the best of its earlier tries.
 - **Flags.** A sum is flagged only if the colors on show don't add up, and then one of its marks is wrong. A cell that doesn't add up with the two just above it is always flagged.
 - **Hints.** One gives a color, or calls a mark wrong, only where that follows from the cells that were bought or just one row is left, and the reason that it gives for a color is true. It advises buying only a cheapest cell that doesn't follow, and never to a player who is certain. It says "You have it" only to a player who has the right row, and is certain. Asking for one before the try ends always marks the game as having used hints.
@@ -70,6 +71,7 @@ These are only tested:
 - That an id keeps its puzzle. Every detail of 315 deals is pinned, and so are the top rows of 14 later tries.
 - That a later try's row has more than one color, and tells nothing of the next's. The tests count pairs of rows over 3,920 tries of one Spark, and over as many Sparks.
 - The best set's order at a tie, and the cells that a needless one follows from, against the referee at every level.
+- The offer's order, and where it stops after a fine, against a referee that tries every row that's left, on boards three or four wide.
 - That the crown is said to be within reach exactly when it can still be earned. In Spark puzzles, the tests try every set of further purchases.
 - That the cells still needed are enough, the ancestors, that a broken leap does get flagged, and that hints lead to a win.
 - That every move is saved and erases no other tab's, the JSON and the storage that it goes through, and what becomes of a damaged save. Opening a puzzle puts back its stars and its crown, if they were lost. A tab that's behind can't move in an ended try, or end or restart a newer one, and an old save can't earn a crown.
@@ -88,9 +90,9 @@ Whole games are played at every level against a plain referee that has its own a
 | rules/sums, leaps, ancestors, echo | The patterns in a triangle |
 | rules/prices, puzzle, bargains, levels, dealer | Prices, the target, the proof that it's the cheapest, and the numbered puzzles |
 | rules/game, till, clashes, hints, score, saved, progress | Playing, and what's kept |
-| rules/account, tries, crown | The best set and the account, what one try hands to the next, and the crown |
+| rules/account, tries, offer, crown | The best set and the account, what one try hands to the next, which of its good cells a press would buy, and the crown |
 | rules/plain.tests, referee.tests | The tests' own arithmetic and model of a game. Keep them apart from the code that they judge |
 | session, journey, keys, focus | The page's state, and what changes it |
-| The rest | Views, most with a style sheet and page tests of the same name. The account's is ledger |
+| The rest | Views, most with a style sheet and page tests of the same name. The account's is ledger, and the offer's is rebuy |
 
 It uses Stet's look, dialog, toasts, tooltips, shortcuts, icons and extra/undo. It leaves out extra/zoomable, since the widest board fits a phone, and extra/data_table, since the level picker is a grid of pictures with nothing to sort, and the account is three short lists in a fixed order, whose lines are buttons. The warning isn't a dialog, because that would cover the cells that it points to.
