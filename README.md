@@ -46,20 +46,28 @@ Select a cell, by a click or the arrow keys. Then uncover it for its price (U), 
 These are proved, for the code in site/src/rules, at every width and with each number of colors:
 
 - **The sums are exact.** In every triangle, each cell is the sum of the two above it, wrapped. Every leap is a true sum too.
-- **The count of rows left is exact,** and a player is certain exactly when one row is left.
-- **The warning is never missed, and never false.** A cell that's for sale is held back with a warning exactly when every triangle that fits the uncovered cells gives it the same color, or just one row is left. So nobody is warned about a cell on which two rows that are left differ. Where the cells alone give its color, those that the warning points to were bought, and their multiples add up to it. A warning charges nothing, and changes nothing but the note that there was one. A sale charges that cell's price, once. Getting past a warning takes the notice that names that cell.
+- **The count of rows left is exact,** and a player is certain exactly when one row is left. The count includes rows that are all one color, though those are never dealt.
+- **The warning.** A cell that's for sale is held back exactly when its color follows from the uncovered cells, or the player is certain. So a warning is never false. But a cell whose color is known only through fines is sold without one while two or more rows are left.
+  - Where the uncovered cells give the color, the warning points to some of them, whose multiples add up to it.
+  - A warning is noted for the crown, and changes nothing else. Paying anyway buys only the cell that was warned about.
 - **The target is real, and can't be beaten.** It's the total price of a set of different cells, all for sale, that only one top row fits. No such set costs less.
-- **The account adds up.** There is one exactly when the try has ended. Its best set is for sale, determines the top row and costs exactly the target, and target + needless + fines − missed = spent. Each cell's kind is as "Playing" says, given that set. Which of the cheapest sets it is, is only tested.
-- **Prices.** A cell costs more than any cell in a lower row, and a fine more than any cell.
+- **The account adds up.** There is one exactly when the try has ended, and target + needless + fines − missed = spent. Its best set is for sale, determines the top row and costs exactly the target. Cells are called well bought, needless or missed by that set, as "Playing" says.
+- **Prices.** A sale charges that cell's price, once. A cell costs more than any cell in a lower row, and a fine more than any cell.
 - **Marks.** Until the try is won or given up, a cell that wasn't bought shows its pencil mark, or nothing. A game starts with no marks, and only penciling writes one, in just the cell and the color that it's given.
 - **Answers.** Naming a row wins exactly when it's the hidden one, and the try wasn't given up. It's fined exactly when it's wrong, fits every uncovered cell, and hasn't been fined before. So a row that contradicts a cell is free, and a player who is certain can't be fined.
-- **Stars** are as "Playing" says, with fines counted in the price. A win is a lucky guess exactly when more than one row was left, and three stars take cells that determine the row by themselves. Recording a win loses no star or crown, and counts each puzzle once.
+- **Stars.** A win gets one, two or three as "Playing" says, with fines counted in the price. It's a lucky guess exactly when more than one row was left. Three stars take cells that determine the row by themselves. Recording a win loses no star or crown, and counts each puzzle once.
 - **The crown** is earned exactly by three stars on try 1 with no warning noted, and every warning is noted.
-- **Tries.** No try is both given up and won, and no move changes one that has ended. Giving up keeps the best stars and the crown. So does the next try, which is offered exactly when this one has ended, has the next number, and starts with no purchases, fines, marks or hints. A puzzle that's given another top row keeps its prices, stones and target.
-- **Last try's good cells.** The next try's save lists the cells that the account called well bought, in the order bought. An offer has at least one cell, and only covered ones from that list. Taking it buys just those cells, each once and in the offer's order, and charges exactly its price. None of them follows when it's sold, and nothing else changes but that they lose their marks, so there's no warning and no hint. Two games that differ only in the colors of covered cells have the same offer. With no fines, a cell is left out only if it's uncovered or follows once the offer is taken. That the offer keeps the list's order, and leaves out no more than it must after a fine, is only tested.
-- **Nothing is taken back.** No move undoes a purchase, a fine, a hint, a warning, a win or giving up, and a game that's saved and resumed has all of those as they were, with its marks, its try's number and the best of its earlier tries.
+- **Tries.** No try is both given up and won, and no move changes one that has ended. The next try is offered exactly when this one has ended. It has the next number, and starts with no purchases, fines, marks or hints. Giving up and trying again both keep the best stars and the crown.
+- **Last try's good cells.** The next try's save lists the cells that were well bought, in the order bought. That the list reaches the button unchanged is only tested. Given the list:
+  - The button offers only covered cells from it, and at least one. With no fines, it leaves one out only if it would follow after the press.
+  - A press buys just the offered cells, once each, for exactly the price offered. None of them follows when it's sold. They lose their marks, and nothing else changes, so there's no warning and no hint.
+  - The offer doesn't depend on the color of any covered cell.
+- **Nothing is taken back.** Within a try, no move undoes a purchase, a fine, a hint, a warning, a win or giving up. A game that's saved and resumed has all of those as they were, with its marks, its try's number and the best of its earlier tries.
 - **Flags.** A sum is flagged only if the colors on show don't add up, and then one of its marks is wrong. A cell that doesn't add up with the two just above it is always flagged.
-- **Hints.** One gives a color, or calls a mark wrong, only where that follows from the cells that were bought or just one row is left, and the reason that it gives for a color is true. It advises buying only a cheapest cell that doesn't follow, and never to a player who is certain. It says "You have it" only to a player who has the right row, and is certain. Asking for one before the try ends always marks the game as having used hints.
+- **Hints.** Asking for one before the try ends always counts as using hints.
+  - A hint gives a color, or calls a mark wrong, only where that follows from the uncovered cells or the player is certain. Its reason for a color is true.
+  - It advises buying only a cheapest cell that doesn't follow, and never to a player who is certain.
+  - It says "You have it" only to a player who has the right row, and is certain.
 
 The compiler also checks that no view can reach the hidden triangle until the try has ended, that a triangle's cells are read only by the functions that app.stet lists, and that the page sells cells only through rules/till, or by resuming a saved game. No view can try a move on a copy of the game, since package.stet lets only session.stet and the rules name a row, give up, buy, ask for a hint or resume a save.
 
@@ -69,10 +77,11 @@ These are only tested:
 
 - That a puzzle's target cells lead to the top row by sums of two cells, and need a leap if there are stones. The dealer checks that as it runs, and draws until it's so. The tests work each deal back with arithmetic of their own. It would panic after 200 draws. A run over every id, which isn't among the tests, found none that takes more than 89.
 - That an id keeps its puzzle. Every detail of 315 deals is pinned, and so are the top rows of 14 later tries.
-- That a later try's row has more than one color, and tells nothing of the next's. The tests count pairs of rows over 3,920 tries of one Spark, and over as many Sparks.
-- The best set's order at a tie, and the cells that a needless one follows from, against the referee at every level.
-- The offer's order, and where it stops after a fine, against a referee that tries every row that's left, on boards three or four wide.
+- That a later try is dealt with the first one's prices, stones and target, and that its row has more than one color, and tells nothing of the next's. The tests count pairs of rows over 3,920 tries of one Spark, and over as many Sparks.
+- Which cheapest set is the best set where prices tie, and the cells that a needless one follows from, against the referee at every level.
+- That the button keeps the order of last try's good cells, and stops no earlier than it must after a fine, against a referee that tries every row that's left, on boards three or four wide.
 - That the crown is said to be within reach exactly when it can still be earned. In Spark puzzles, the tests try every set of further purchases.
+- The level picker's totals of wins and crowns, and its best stars.
 - That the cells still needed are enough, the ancestors, that a broken leap does get flagged, and that hints lead to a win.
 - That every move is saved and erases no other tab's, the JSON and the storage that it goes through, and what becomes of a damaged save. Opening a puzzle puts back its stars and its crown, if they were lost. A tab that's behind can't move in an ended try, or end or restart a newer one, and an old save can't earn a crown.
 - That the page shows nothing of whether an unnamed row is the right one. The tests compare its text and its elements' attributes for two rows that fit, and for the same moves in two puzzles that differ only in their top rows.
