@@ -39,3 +39,44 @@ These look deliberate. I saw each one, and each could hurt a player.
 - **A win that can't be saved reopens a try whose answer has been seen,** which giving up is kept from doing. With storage full, uncover 4.1 in Spark 1 and guess 1 1 1 0. Make room, and reload. It's try 1 again, with the same row, and I earned its crown. An unsaved warning is forgotten in the same way.
 - **A tab whose save once failed can lose a whole game, even once there's room.** Uncover 4.1 with storage full, make room, and uncover A in a second tab. The first tab plays on to "Perfect", and saves none of its moves. Its notice says that changes couldn't be saved, but not that it needs a reload. After one, the try is unfinished with 12 spent and "Crown out of reach", though the record has three stars and the crown.
 - **The button can leave out a good cell that's still covered.** This is README.md's open question. In Spark 1, uncover 3.1 and 4.1, give up, try again and uncover 3.2. The button offers just 3.1 for 6 coins, though 4.1 would tell the player as much for 3.
+
+## 2027-01-09, a second review, of commit 2269b3e
+
+I looked where the first review didn't, and found three more small bugs, again in what the page shows or where the focus goes. I found no wrong answer. The code hasn't changed since the first review, and I didn't try its bugs again.
+
+### What I tried
+
+All of it was on the built page, in Chromium.
+
+- 237 games at all nine levels, each begun with random moves and finished by hints, against a referee of my own. In some 10,700 steps it checked each hint's cell, color and arithmetic, the red flags, the lit ancestors, the selected cell's sums, the cells still needed, Undo, the last row of the winner's picture and the picker's count of wins. Nothing differed. These games had no fines.
+- Games saved by builds of three earlier commits, which all opened as they should. A tab still running the page from before there were tries didn't save over a newer game.
+- Storage that's blocked, the record of stars after a failed save, and Back from another page after a second tab had played on.
+- 1,000 fines in one try with 10,000 wins on record. A move took a quarter of a second, with the processor slowed four times.
+- The copied challenge, and double clicks or taps whose second half lands on a different button, which did no harm.
+- Where the focus goes after the buttons that play a move, high-contrast themes, large text, windows as small as 320 by 200, and touch screens.
+
+### Bugs, worst first
+
+Each starts with nothing saved. "2.1" is row 2, cell 1.
+
+1. **In a light high-contrast theme, the board doesn't show which cell is selected.**
+   - Input: emulate `forced-colors: active` with `prefers-color-scheme: light`, as a light contrast theme in Windows gives. Open Spark 1, and press Up three times.
+   - Right: B stands out, as it does in a dark contrast theme. Uncover buys the selected cell for good, and its ring is also the board's only sign of the keyboard's focus.
+   - Seen: the ring is white on white, so B looks just like C, which also costs 10. The panel beside the board says "Top cell B", but the letters above the board are #eeeaf7 on white, and can hardly be read.
+2. **The buttons in a warning or a hint lose the keyboard's focus.**
+   - Input: in Spark 1, uncover A and B, select 2.1 and press U. Tab to "Keep my coins", and press Enter.
+   - Right: the focus is somewhere useful, such as on the selected cell. The owner has called it a fault when "nothing has the focus" after Next, and asked for it to be on that cell when the button for last try's good cells goes.
+   - Seen: nothing has the focus, and Tab starts again from the header. It's the same after "Pay 9 coins anyway" and "Pencil it in for me". Uncover, Undo and "Erase all" also drop the focus when their press disables them, though Tab then goes on from there. An arrow key brings it back to the board, but moves the selection.
+3. **On a touch screen 320 pixels wide, the page can be wider than the screen.**
+   - Input: emulate a phone of 320 by 568 with touch, and open Beacon 2.
+   - Right: the page fits, as Beacon 1 does. The last two tickets ask for 320 pixels.
+   - Seen: it's 330 wide. "How to play" runs off the right edge, and the feet of Uncover, Hint and "Name row" are cut off. All can still be pressed. Thicket 2, Mosaic 2 and Clover 2 are 2 to 7 pixels too wide. With a mouse, they all fit.
+
+### For the owner to decide
+
+These look deliberate. I saw each one, and each could hurt a player.
+
+- **A friend's link takes your place in that level.** Uncover a cell in Rose 3, and open `?puzzle=rose-500`. From then on the picker's Rose leads to Rose 500. Rose 3 is still saved, but nothing lists unfinished games, so you have to remember its number, and type its address or press Previous 497 times.
+- **After one failed save, a tab can stop recording wins in every puzzle.** The first review saw this for one game, but it reaches the record of stars too. Open Sprig 1, fill the storage, and pick Spark. Make room, dismiss the notice, and just open Clover 1 in a second tab. In the first, win Spark 1 with 4.1, 3.2, 2.2 and C. No notice comes, and the picker shows three stars and a crown. Press "Another Spark" and reload: it shows no stars and no win. They come back only when Spark 1 is opened again, and nothing says to do that.
+- **A hint that gives no move away still costs the third star and the crown.** In Spark 1, uncover 4.1, 3.2, 2.2 and C, pencil in 1 1 1 0, and press H, which is near U and N. It says "You have it", and the win gets two stars. Nothing asks first, and the crown can't be earned on a later try.
+- **A copied challenge doesn't say that the win was a guess.** Name 1 1 1 0 in Spark 1 with nothing uncovered. The friend is told "I found the top row of Spark 1 for 0 coins. The target is 27."
