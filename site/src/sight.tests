@@ -1,8 +1,8 @@
-// In a narrow window the controls and their notices lie over the foot of the page. These check
-// that they don't hide the cells that the page is talking about.
+// In a small window the controls and their notices lie over the foot of the page. These check
+// that they're in sight, and don't hide the cells that the page is talking about.
 import json
 import test_tabs { BrowserTab, css, open_tab, wait }
-import ./player { buy, clover_top, give_up, name_row, open_clover, open_spark, spark_top }
+import ./player { buy, clover_top, give_up, name_row, open_clover, open_spark, spark_top, text_of }
 import ./rules/cells { Cell }
 import ./rules/dealer { deal }
 import ./rules/levels { Level, PuzzleId }
@@ -11,9 +11,15 @@ import ./rules/wheel { Color }
 
 with test_tabs
 
+fn expect_in_window(tab: BrowserTab, selector: Str, window_height: Int) {
+  for part in tab.bounding_boxes(css(selector)) {
+    expect part.y >= 0.0 and part.y + part.height <= F64(window_height)
+  }
+}
+
 fn expect_in_sight(tab: BrowserTab, selector: Str, window_height: Int) {
+  expect_in_window(tab, selector, window_height)
   for cell in tab.bounding_boxes(css(selector)) {
-    expect cell.y >= 0.0 and cell.y + cell.height <= F64(window_height)
     if tab.count(css(".dock")) > 0 { expect not cell.overlaps(tab.bounding_box(css(".dock"))) }
   }
 }
@@ -128,4 +134,43 @@ test "a new try starts with its offer and its selected cell in sight" {
   tab.click("Try again")
   expect tab.count(css("#rebuy")) == 1
   expect_in_sight(tab, "#rebuy, .cursor", height)
+}
+
+const selected_cell = ".tile[aria-current]"
+
+// A test's click scrolls to its button, and a key doesn't.
+fn press_all(tab: BrowserTab, keys: Str) {
+  for key in keys.split(' ') { tab.press(key) }
+}
+
+test "on a large phone held sideways, the warning and its cell are in sight" {
+  set_time_limit(2m)
+  (width, height) = each((915, 412), (896, 414), (932, 430), (1024, 500))
+  tab = open_spark()
+  tab.resize(width, height)
+  buy(tab, [(0, 0), (0, 1), (1, 0)])
+  expect text_of(tab, ".choices button") == "Keep my coins|Pay 9 coins anyway"
+  expect_in_window(tab, ".notice", height)
+  expect_in_sight(tab, selected_cell, height)
+  expect text_of(tab, "#spent") == "22"
+}
+
+test "so is a hint" {
+  tab = open_spark()
+  tab.resize(915, 412)
+  buy(tab, [(0, 0), (0, 1)])
+  tab.click("Hint")
+  expect text_of(tab, ".notice button") == "Pencil it in for me"
+  expect_in_window(tab, ".notice", 412)
+}
+
+test "so is the cost of a wrong guess, before it's made and after" {
+  tab = open_spark()
+  tab.resize(915, 412)
+  press_all(tab, "up up up left 0 right 1 right 0 right 0")
+  expect tab.has_text(css("#risk"), "A wrong guess costs 13 coins")
+  expect_in_window(tab, "button.name, #risk", 412)
+  tab.click("Guess the top row")
+  expect tab.has_text(css(".notice"), "The guess cost 13 coins")
+  expect_in_window(tab, ".notice", 412)
 }
