@@ -174,3 +174,56 @@ test "so is the cost of a wrong guess, before it's made and after" {
   expect tab.has_text(css(".notice"), "The guess cost 13 coins")
   expect_in_window(tab, ".notice", 412)
 }
+
+// Whatever is showing of the notice, the Guess button and its cost is wholly in the window.
+fn expect_notices_in_sight(tab: BrowserTab, window_height: Int) {
+  expect tab.count(css("#risk")) == Int(tab.is_visible("Guess the top row"))
+  expect_in_window(tab, ".notice, #risk, button.name", window_height)
+  expect not tab.overflows_horizontally(css("html"))
+}
+
+// Presses a key with the page scrolled to its top, and again at its foot.
+fn expect_notice_from(tab: BrowserTab, key: Str, words: [Str], window_height: Int) {
+  for at, distance in [-5000.0, 5000.0] {
+    tab.scroll_by(css("button.name"), 0.0, distance)
+    expect_notices_in_sight(tab, window_height)
+    tab.press(key)
+    expect tab.has_text(css(".notice"), words[at])
+    expect_notices_in_sight(tab, window_height)
+    expect_in_sight(tab, selected_cell, window_height)
+  }
+}
+
+// These are the smallest windows, and those on each side of where the layout changes.
+test "in any window, however it's scrolled, a notice and the selected cell come into sight" {
+  set_time_limit(2m)
+  (width, height) = each(
+    (320, 568),
+    (568, 320),
+    (740, 385),
+    (895, 700),
+    (896, 320),
+    (915, 412),
+    (1280, 639),
+    (896, 640),
+  )
+
+  // Spark has the largest cells, and a full top row adds the cost of a guess to every notice.
+  tab = open_spark()
+  tab.resize(width, height)
+  buy(tab, [(0, 0), (0, 1)])
+  press_all(tab, "right 0 right 0 down left left")
+  expect_notice_from(tab, "u", ["You don’t need to pay", "You don’t need to pay"], height)
+  expect_notice_from(tab, "h", ["You can work", "You can work"], height)
+  press_all(tab, "down down")
+  expect_notice_from(tab, "n", ["The guess cost 13 coins", "There’s no second fee"], height)
+
+  // Rose has the smallest cells, and the second of these hints is as long as they come.
+  bought = [(0, 1), (1, 2), (2, 0), (2, 4), (0, 7), (2, 6), (5, 4), (1, 3), (4, 1), (0, 5)]
+  saved = SavedGame { bought: bought.map(((row, column)) => Cell(row, column)) }
+  tab.store(:local, "game:rose-1", json.encode(saved))
+  tab.visit("/?puzzle=rose-1")
+  tab.press("h")
+  tab.click("Pencil it in for me")
+  expect_notice_from(tab, "h", ["No sum of two", "No sum of two"], height)
+}
