@@ -47,11 +47,15 @@ dialog { background: var(--panel); color: var(--ink) }
 .panel { padding: 1rem; border: 1px solid var(--cover); border-radius: 14px; background: var(--panel) }
 .equation { color: var(--ink); white-space: nowrap }
 
-@media (width < 56rem) {
-  .panel { padding: 0.6rem 0.8rem }
+:root { scroll-padding-block: 0.5rem }
 
-  /* The controls lie over the foot of the window, so whatever is scrolled to has to clear them. */
-  :root { --dock-room: 11.5rem; --notice-room: 19rem; scroll-padding-top: 0.5rem }
-  :root:has(.dock) { scroll-padding-bottom: var(--dock-room) }
-  :root:has(.notice) { scroll-padding-bottom: var(--notice-room) }
+@media (width < 56rem) or (height < 40rem) {
+  .panel { padding: 0.6rem 0.8rem }
+}
+
+/* The controls lie over the foot of the window, so whatever is scrolled to has to clear them. With
+   a notice their height varies, and sight.stet measures it. */
+@media (width < 56rem) {
+  :root:has(.dock) { scroll-padding-bottom: 11.5rem }
+  :root:has(.notice) { scroll-padding-bottom: calc(var(--dock-height) + 0.5rem) }
 }

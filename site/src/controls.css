@@ -31,7 +31,7 @@ button { min-height: 2.75rem }
   .pencil :global(svg) { display: none }
 }
 
-@media (width < 56rem) {
+@media (width < 56rem) or (height < 40rem) {
   .controls { gap: 0.45rem }
   .moves { flex-wrap: nowrap; gap: 0.35rem }
   .moves button { gap: 0.25rem; padding-inline: 0.55rem; font-size: 0.9rem }

@@ -16,7 +16,13 @@
 .choices { display: flex; flex-wrap: wrap; gap: 0.5rem }
 #risk { margin: 0.6rem 0 0; color: var(--soft-ink); font-size: 0.875rem; text-align: center }
 
-@media (width < 56rem) {
+@media (width < 56rem) or (height < 40rem) {
   #risk { margin: 0 0 0.5rem }
   .notice { margin-block: 0 0.6rem; padding: 0.6rem 0.8rem; font-size: 0.875rem }
+}
+
+/* A small phone on its side has to leave room for a cell above all this. */
+@media (height < 25rem) {
+  #risk { margin-bottom: 0.25rem }
+  .notice { gap: 0.25rem; margin-bottom: 0.3rem; padding-block: 0.3rem }
 }

@@ -12,11 +12,12 @@ pub view Notices(play: session) {
       some(:already_follows(cell)) => <Warning play={play} cell={cell}/>
       some(:answered(verdict)) => <Refusal game={play.game} verdict={verdict}/>
       some(:hint(hint)) => <div class="notice"><Advice play={play} hint={hint}/></div>
-      none => if play.game.is_guessing() {
-        <p id="risk">
-          "You can’t be sure yet. A wrong guess costs {words.coins(play.game.puzzle.prices.wrong_answer_fee())}."
-        </p>
-      }
+      none => {}
+    }
+    if play.game.is_guessing() {
+      <p id="risk">
+        "You can’t be sure yet. A wrong guess costs {words.coins(play.game.puzzle.prices.wrong_answer_fee())}."
+      </p>
     }
   </div>
 }

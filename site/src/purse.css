@@ -14,7 +14,7 @@ dd { margin: 0; font-size: 1.6rem; font-weight: 600; line-height: 1.2; font-vari
 
 p { margin: 0; color: var(--soft-ink); font-size: 0.875rem }
 
-@media (width < 56rem) {
+@media (width < 56rem) or (height < 40rem) {
   .purse { gap: 0.35rem }
   dl { gap: 0 0.6rem }
   dl > div { display: flex; align-items: baseline; gap: 0.3rem }

@@ -19,6 +19,7 @@ import ./rules/score
 import ./rules/till { Notice }
 import ./rules/tries
 import ./rules/wheel { Color }
+import ./sight
 
 pub helper session(id: PuzzleId) {
   live save_key = "game:{id.text()}"
@@ -205,12 +206,12 @@ pub helper session(id: PuzzleId) {
 
   pub fn show_target(is_shown: Bool) { (@is_line_chosen, @shows_target) = (false, is_shown) }
 
-  // In a narrow window a notice opens over the board, so its cells are scrolled clear of it. The
-  // selected one goes last, in case they don't all fit.
+  // If the cells don't all fit, the selected one is shown, or else the one that an answer
+  // contradicts.
   fn give_notice(take given: Notice) {
     @notice = given
-    for cell in @spotlit { Window.scroll_into_view(tile_id(cell)) }
-    if @notice is not some(:answered(_)) { Window.scroll_into_view(tile_id(@selected)) }
+    is_answer = @notice is some(:answered(_))
+    sight.show(if is_answer { [@selected] + @spotlit } else { @spotlit + [@selected] })
   }
 
   // Makes a move and saves it. If the saved game has gone on without this tab, the player chose
