@@ -1,11 +1,7 @@
-import test_tabs { BrowserTab, css, open_tab }
-import ./player { cell, digits_in, open_clover, places_of, text_of }
+import test_tabs { css, open_tab }
+import ./player { cell, digits_in, open_clover, places_of, press_all, text_of }
 
 with test_tabs
-
-fn press_all(tab: BrowserTab, keys: Str) {
-  for key in keys.split(' ') { tab.press(key) }
-}
 
 // Spark 1 is 1110 001 01 1.
 test "a whole game can be played from the keyboard" {

@@ -23,6 +23,10 @@ pub fn buy(tab: BrowserTab, places: [(Int, Int)]) {
   }
 }
 
+pub fn press_all(tab: BrowserTab, keys: Str) {
+  for key in keys.split(' ') { tab.press(key) }
+}
+
 pub fn text_of(tab: BrowserTab, selector: Str) -> Text { tab.texts(css(selector)).join("|") }
 
 // The cells that match a selector, as "row-column" in reading order.

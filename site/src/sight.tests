@@ -2,7 +2,9 @@
 // that they're in sight, and don't hide the cells that the page is talking about.
 import json
 import test_tabs { BrowserTab, css, open_tab, wait }
-import ./player { buy, clover_top, give_up, name_row, open_clover, open_spark, spark_top, text_of }
+import ./player {
+  buy, clover_top, give_up, name_row, open_clover, open_spark, press_all, spark_top, text_of,
+}
 import ./rules/cells { Cell }
 import ./rules/dealer { deal }
 import ./rules/levels { Level, PuzzleId }
@@ -137,11 +139,6 @@ test "a new try starts with its offer and its selected cell in sight" {
 }
 
 const selected_cell = ".tile[aria-current]"
-
-// A test's click scrolls to its button, and a key doesn't.
-fn press_all(tab: BrowserTab, keys: Str) {
-  for key in keys.split(' ') { tab.press(key) }
-}
 
 test "on a large phone held sideways, the warning and its cell are in sight" {
   set_time_limit(2m)
