@@ -30,7 +30,8 @@ Select a cell, by a click or the arrow keys. Then uncover it for its price (U), 
   - It tells nothing of a covered cell's color. After a fine, those colors can decide whether its first cells make the player certain, so it stops where they would under any row that's left. If they didn't, it then offers the rest.
 - **The crown** is for three stars on try 1 with no warning, even one that was declined. During try 1 the page says whether it's within reach, which it is until a warning, a hint, a fine or a needless cell. "Crown out of reach" shows at once, and names no cell or reason. The level picker counts crowns. A game that was saved before there were crowns is try 1, and can't earn one. Nor can a puzzle whose save couldn't be read, since that may have had a warning or an earlier try in it.
 - **Puzzles.** There are nine levels, each with its own numbered puzzles. An address such as `?puzzle=clover-3` gives everyone the same one, at their own latest try. Games are kept in the browser. Within a try purchases are final, and Undo covers the pencil marks since the last purchase.
-- **Tabs.** Two tabs share a game. A move in a tab that has fallen behind isn't saved over the other's. Its board catches up instead. That goes for giving up and trying again too. If it fell behind because a save had failed, it needs a reload, unless its try has ended meanwhile.
+- **Tabs.** Two tabs share a game. A move in a tab that has fallen behind isn't saved over the other's. Its board catches up instead. That goes for giving up and trying again too.
+- **Failed saves.** For as long as a move or a win isn't saved, the page says so. Play goes on, and once there's room the next move saves it all, with no reload. If another tab saves that game first, this one catches up, and drops its unsaved moves. Its wins still go in the record, beside the other tab's.
 - **Notices.** A warning, a hint or the word on an answer is in sight as soon as a move brings it, with its buttons, in windows down to 320 by 568 or 568 by 320. So is the selected cell, where both fit, unless it has to give way to a cell that an answer contradicts. The cost of a wrong guess is in sight whenever the Guess button is. In a narrow or a short window the controls stay at its foot, and notices open above them.
 - **The focus** stays on Next or Previous when one is used, if it's still there. After "Try again", or any other change of puzzle within the page, including Back, it's on the new board's selected cell. It goes to the selected cell too when the button for last try's good cells goes, unless the player has just won or given up, which puts it on the result.
 - **Damaged saves.** The page says when a saved game couldn't be read, until that's dismissed, a move is saved or the puzzle is left. Play goes on from the moves that can be read, or afresh if there are none, and without any of last try's good cells that can't have been bought. It also says when the record of stars couldn't be read. Opening a puzzle puts its best stars and its crown back in that record, whichever try it's on.
@@ -38,7 +39,7 @@ Select a cell, by a click or the arrow keys. Then uncover it for its price (U), 
 ## Limits
 
 - **Prices can tie,** and only the target's own cells are sure to work by sums of two. A player who breaks ties at random gets a cheapest set that needs longer sums in about 15% of Mosaic games, and under 5% at any other level. A hint explains those, but costs the third star.
-- **Games are in the browser's plain storage.** A browser that's killed can lose its last minute of moves. If two tabs save within a few milliseconds, one move may be lost, since that storage has no lock. If it's full, the page says so, and unsaved moves and warnings go when the puzzle is left. Damage that turns a save into another possible game isn't noticed.
+- **Games are in the browser's plain storage.** A browser that's killed can lose its last minute of moves. If two tabs save within a few milliseconds, one move may be lost, since that storage has no lock. If it's full, unsaved moves and warnings go when the puzzle is left, and unsaved wins when the tab is closed or reloaded. Damage that turns a save into another possible game isn't noticed.
 - **A puzzle's tries are known only from its save.** If that's deleted or can't be read, the puzzle is back on try 1, even one that was given up, though the record keeps its stars and crown. A tab that's still running the page from before there were tries takes any save for an unfinished or won try 1. One from before the button for last try's good cells calls a newer save damaged, and drops their list if it moves.
 - **The answer can be looked up.** The puzzle is dealt in the browser, and a private window starts it again from try 1.
 
@@ -84,7 +85,7 @@ These are only tested:
 - That the crown is said to be within reach exactly when it can still be earned. In Spark puzzles, the tests try every set of further purchases.
 - The level picker's totals of wins and crowns, and its best stars.
 - That the cells still needed are enough, the ancestors, that a broken leap does get flagged, and that hints lead to a win.
-- That every move is saved and erases no other tab's, the JSON and the storage that it goes through, and what becomes of a damaged save. Opening a puzzle puts back its stars and its crown, if they were lost. A tab that's behind can't move in an ended try, or end or restart a newer one, and an old save can't earn a crown.
+- That every move and win is saved, or said not to be, and erases no other tab's, also as storage fills and empties. So are the JSON and the storage that it goes through, and what becomes of a damaged save. Opening a puzzle puts back its stars and its crown, if they were lost. A tab that's behind can't move in an ended try, or end or restart a newer one, and an old save can't earn a crown.
 - That the page shows nothing of whether an unnamed row is the right one. The tests compare its text and its elements' attributes for two rows that fit, and for the same moves in two puzzles that differ only in their top rows.
 - All that the page draws and does. That includes where the focus goes, that only the warning's own button pays anyway, that giving up has to be confirmed, that Undo brings back only earlier marks, and that a notice and the cells which it points to are in sight, in windows down to 320 by 568 and 568 by 320.
 
@@ -102,7 +103,7 @@ Whole games are played at every level against a plain referee that has its own a
 | rules/game, till, clashes, hints, score, saved, progress | Playing, and what's kept |
 | rules/account, tries, offer, crown | The best set and the account, what one try hands to the next, which of its good cells a press would buy, and the crown |
 | rules/plain.tests, referee.tests | The tests' own arithmetic and model of a game. Keep them apart from the code that they judge |
-| session, journey, keys, focus, sight | The page's state, and what changes it |
+| session, journey, keeper, keys, focus, sight | The page's state, and what changes it |
 | The rest | Views, most with a style sheet and page tests of the same name. The account's is ledger, and the offer's is rebuy |
 
 It uses Stet's look, dialog, toasts, tooltips, shortcuts, icons and extra/undo. It leaves out extra/zoomable, since the widest board fits a phone, and extra/data_table, since the level picker is a grid of pictures with nothing to sort, and the account is three short lists in a fixed order, whose lines are buttons. The warning isn't a dialog, because that would cover the cells that it points to.

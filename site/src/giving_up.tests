@@ -1,4 +1,4 @@
-import test_tabs { css }
+import test_tabs { css, open_tab }
 import ./player {
   buy, clover_top, confirm_button, digits_in, give_up, open_clover, pencil_top, text_of, win_clover,
 }
@@ -58,14 +58,15 @@ test "a try isn't given up unless that's saved, or a reload would let it be won"
 }
 
 test "giving up in a tab whose save once failed doesn't erase a win from another tab" {
-  (first, second) = (open_clover(), open_clover())
+  (first, second) = (open_clover(), open_tab("/?puzzle=clover-1", browser: "other"))
   first.set_storage_full(true)
   buy(first, [(6, 0)])
   first.set_storage_full(false)
   win_clover(second)
+  first.store(:local, "game:clover-1", second.stored(:local, "game:clover-1"), is_heard: false)
   give_up(first)
-  second.reload()
-  expect text_of(second, "#headline") == "Perfect"
+  first.reload()
+  expect text_of(first, "#headline") == "Perfect"
 }
 
 test "nor can that tab win a try that another has given up, and it catches up" {

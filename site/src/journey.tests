@@ -80,9 +80,12 @@ test "a win whose stars couldn't be saved gets them when it's next opened" {
   tab.visit("/?puzzle=clover-1")
   tab.set_storage_full(false)
 
-  // Until it's reloaded, the first tab can't save its progress over this one's.
   _ = open_tab("/?puzzle=spark-1")
+
+  // This leaves storage as if there had been room for the game, but not for its stars.
+  record = tab.stored(:local, "progress")
   win_clover(tab)
+  tab.store(:local, "progress", record, is_heard: false)
   tab.reload()
   expect text_of(tab, "#headline") == "Perfect"
   tab.click("Clover 1")

@@ -19,7 +19,13 @@ pub view Notices(play: session) {
         "You can’t be sure yet. A wrong guess costs {words.coins(play.game.puzzle.prices.wrong_answer_fee())}."
       </p>
     }
+    if play.is_unsaved { <Unsaved/> }
   </div>
+}
+
+// The notice that a save has failed comes only once, and can be dismissed. This stays.
+pub view Unsaved() {
+  <p id="unsaved">"Your play couldn’t be saved on this device."</p>
 }
 
 view Warning(play: session, cell: Cell) {

@@ -6,6 +6,7 @@ import widgets/toasts
 import ./journey { address_of }
 import ./keepsake { Keepsake }
 import ./ledger { Ledger }
+import ./notices { Unsaved }
 import ./rules/crown
 import ./rules/game { Game }
 import ./rules/levels { PuzzleId }
@@ -21,6 +22,7 @@ pub view Result(play: session, id: PuzzleId) {
       <StarRow stars={play.grade?.stars else 0}/>
     </div>
     <p id="verdict">{verdict(play.game, play.grade)}</p>
+    if play.is_unsaved { <Unsaved/> }
     if crown.is_earned(play.game) {
       <p id="crown">
         <Crown/>"You earned a crown, for three stars on your first try with no warning."

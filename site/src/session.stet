@@ -6,6 +6,7 @@ import widgets/dialog
 import widgets/toasts
 import ./geometry { tile_id }
 import ./journey
+import ./keeper { keeper }
 import ./rules/account { Account }
 import ./rules/cells { Cell }
 import ./rules/dealer { deal }
@@ -23,14 +24,14 @@ import ./sight
 
 pub helper session(id: PuzzleId) {
   live save_key = "game:{id.text()}"
-  live saved = storage.slot(@save_key, SavedGame {}, on.outside_change: catch_up())
+  live slot = storage.slot(@save_key, SavedGame {}, on.outside_change: catch_up())
+  live saved = keeper(@slot, @save_key, on.overtaken: catch_up())
 
   // The game goes on from whatever can be read. This second look also fails on a misspelled name.
   live strictly_read = storage.slot(@save_key, SavedGame {}, from_text: read_strictly)
 
   // A save that can't be read may have had a warning in it, so it doesn't count as a new game.
-  live is_new = @saved.found is none and not @saved.is_unreadable
-  live moves = if @is_new { SavedGame { is_unwarned: true } } else { @saved.value }
+  live moves = if @saved.is_new { SavedGame { is_unwarned: true } } else { @saved.value }
 
   live try_number = @moves.try_number()
   live puzzle = deal(id, try_number: @try_number)
@@ -44,6 +45,8 @@ pub helper session(id: PuzzleId) {
   live recorded = journey.progress.win_of(id) else @best
   pub live best_stars = max(@best.stars, @recorded.stars)
   pub live has_crown = @best.has_crown or @recorded.has_crown
+
+  pub live is_unsaved = @saved.has_failed or journey.has_unsaved_wins
 
   live cheapest = @puzzle.prices.cheapest_first()[0]
   pub var selected = @cheapest
@@ -224,20 +227,13 @@ pub helper session(id: PuzzleId) {
 
   fn save(after: SavedGame) -> Bool {
     before = copy @saved.value
-
-    // After a failed save the slot stops following other tabs, though the second look doesn't. Play
-    // may go on unsaved, but not in a try that has ended.
-    if @saved.has_failed {
-      @strictly_read.read_again()
-      if @strictly_read.value.has_closed(before) { @saved.set(@strictly_read.value) }
-    }
-
     was_current = @saved.change(newest => {
       is_current = newest == before
       if is_current { newest = copy after }
       is_current
     })
 
+    if journey.has_unsaved_wins { journey.save_wins() }
     if was_current { return true }
     catch_up()
     toasts.show("This game had gone on in another tab, so that move wasn’t made.")

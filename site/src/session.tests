@@ -1,4 +1,4 @@
-import test_tabs { css }
+import test_tabs { css, open_tab }
 import ./player {
   buy, cell, clover_top, digits_in, open_clover, pencil, pencil_top, text_of, win_clover,
 }
@@ -57,14 +57,15 @@ test "the game can be played when nothing can be saved" {
 }
 
 test "a tab whose save once failed doesn't erase a win from another tab" {
-  (first, second) = (open_clover(), open_clover())
+  (first, second) = (open_clover(), open_tab("/?puzzle=clover-1", browser: "other"))
   first.set_storage_full(true)
   buy(first, [(6, 0)])
   first.set_storage_full(false)
   win_clover(second)
+  first.store(:local, "game:clover-1", second.stored(:local, "game:clover-1"), is_heard: false)
   pencil(first, 0, 0, 2)
-  second.reload()
-  expect text_of(second, "#spent") == "85" and text_of(second, "#headline") == "Perfect"
+  first.reload()
+  expect text_of(first, "#spent") == "85" and text_of(first, "#headline") == "Perfect"
 }
 
 test "a tab that missed a purchase doesn't take it back" {

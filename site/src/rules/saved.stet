@@ -27,12 +27,6 @@ pub SavedGame is Json
 
 pub fn SavedGame.try_number(self) -> Int { @retry?.number else 1 }
 
-// This save has ended the try that the other is on, and the other doesn't know.
-pub fn SavedGame.has_closed(self, other: SavedGame) -> Bool {
-  if @try_number() != other.try_number() { return @try_number() > other.try_number() }
-  (@is_won or @has_given_up) and self != other
-}
-
 // Drops any of the last try's cells that it can't have bought, which only damage puts in a save.
 pub fn SavedGame.mended(self, puzzle: Puzzle) -> SavedGame {
   claim identical(result, SavedGame { ..self, retry: result.retry })
