@@ -1,4 +1,4 @@
-import test_tabs { BrowserTab, becomes_true, css, open_blank_tab, open_tab }
+import test_tabs { BrowserTab, becomes_true, css, open_blank_tab, open_tab, wait }
 import ./player {
   buy, cell, digits_in, give_up, name_row, open_clover, open_spark, pencil, spark_top, text_of,
 }
@@ -159,4 +159,33 @@ test "no control moves when it goes, so a double click does no more than a click
   tab.double_click(css(button))
   expect tab.bounding_box(css(".controls")) == before
   expect text_of(tab, "#spent") == "9" and tab.count(css(".mark, .notice")) == 0
+}
+
+// After this fine, the offer stops short of C, the last of the four good cells.
+fn reach_an_offer_that_stops_short(tab: BrowserTab) {
+  tab.visit("/?puzzle=spark-1")
+  buy(tab, [(3, 0), (2, 1), (1, 1), (0, 2)])
+  give_up(tab)
+  tab.click("Try again")
+  tab.click(css(button))
+  give_up(tab)
+  tab.click("Try again")
+  name_row(tab, [0, 1, 0, 0])
+  expect text_of(tab, "#spent") == "13" and offer(tab) == "Buy last try’s 3 good cells for 17 coins"
+}
+
+test "a double tap buys only what the button showed at first, and a later tap buys the rest" {
+  set_time_limit(2m)
+  tab = open_blank_tab()
+  tab.add_touch_screen()
+  tab.resize(each(320, 390), 700)
+  reach_an_offer_that_stops_short(tab)
+  tab.tap(css(button))
+  wait(150ms)
+  tab.tap(css(button))
+  expect text_of(tab, ".purse dd") == "30|27|2" and tab.count(css("#cell-0-2 .face")) == 0
+  expect offer(tab) == "Buy last try’s 1 good cell for 10 coins"
+  wait(1s)
+  tab.tap(css(button))
+  expect text_of(tab, ".purse dd") == "40|27|1"
 }
