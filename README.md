@@ -28,6 +28,7 @@ Select a cell, by a click or the arrow keys. Then uncover it for its price (U), 
 - **Buying last try's good cells.** From the second try, one button uncovers the cells that were well bought in the try just before and are still covered, in the order bought then, at their usual prices. It says how many cells and coins that is, charges exactly that, and shows only while it has a cell to uncover. These are ordinary purchases, and no hint. A try that was begun before there was such a button has none.
   - It never sells a cell that Uncover would warn about. So it leaves out one that follows from the uncovered cells and those that it takes first, and has none for a player who is certain.
   - It tells nothing of a covered cell's color. After a fine, those colors can decide whether its first cells make the player certain, so it stops where they would under any row that's left. If they didn't, it then offers the rest.
+  - A press within half a second of the last one does nothing, so a double tap buys only what the button showed at first.
 - **The crown** is for three stars on try 1 with no warning, even one that was declined. During try 1 the page says whether it's within reach, which it is until a warning, a hint, a fine or a needless cell. "Crown out of reach" shows at once, and names no cell or reason. The level picker counts crowns. A game that was saved before there were crowns is try 1, and can't earn one. Nor can a puzzle whose save couldn't be read, since that may have had a warning or an earlier try in it.
 - **Puzzles.** There are nine levels, each with its own numbered puzzles. An address such as `?puzzle=clover-3` gives everyone the same one, at their own latest try. Games are kept in the browser. Within a try purchases are final, and Undo covers the pencil marks since the last purchase.
 - **Tabs.** Two tabs share a game. A move in a tab that has fallen behind isn't saved over the other's. Its board catches up instead. That goes for giving up and trying again too.
@@ -87,7 +88,7 @@ These are only tested:
 - That the cells still needed are enough, the ancestors, that a broken leap does get flagged, and that hints lead to a win.
 - That every move and win is saved, or said not to be, and erases no other tab's, also as storage fills and empties. So are the JSON and the storage that it goes through, and what becomes of a damaged save. Opening a puzzle puts back its stars and its crown, if they were lost. A tab that's behind can't move in an ended try, or end or restart a newer one, and an old save can't earn a crown.
 - That the page shows nothing of whether an unnamed row is the right one. The tests compare its text and its elements' attributes for two rows that fit, and for the same moves in two puzzles that differ only in their top rows.
-- All that the page draws and does. That includes where the focus goes, that only the warning's own button pays anyway, that giving up has to be confirmed, that Undo brings back only earlier marks, and that a notice and the cells which it points to are in sight, in windows down to 320 by 568 and 568 by 320.
+- All that the page draws and does. That includes where the focus goes, that only the warning's own button pays anyway, that a double press charges no more than a single one, that giving up has to be confirmed, that Undo brings back only earlier marks, and that a notice and the cells which it points to are in sight, in windows down to 320 by 568 and 568 by 320.
 
 Whole games are played at every level against a plain referee that has its own arithmetic, both on the rules and on the page, in two tabs. Small games are also judged against a list of every row that's left.
 
