@@ -1,7 +1,7 @@
-// Where the focus goes when the puzzle changes. The whole screen is drawn afresh then.
+// Where the focus goes when its control goes or is disabled, or the whole puzzle changes.
 import json
 import test_tabs { BrowserTab, css, open_tab }
-import ./player { text_of, win_clover }
+import ./player { buy, cell, open_spark, text_of, win_clover }
 import ./rules/cells
 import ./rules/saved { SavedGame }
 
@@ -102,4 +102,37 @@ test "opening an arrow in another tab doesn't claim the focus for it" {
   tab.press_in(css(next_arrow), "ctrl+enter")
   expect text_of(tab, "#level") == "Spark 1"
   expect tab.is_focused(go(tab, :another))
+}
+
+fn open_spark_in_chromium() -> BrowserTab {
+  tab = open_spark()
+  _ = tab.bounding_box(css("#level"))
+  tab
+}
+
+test "either answer to the warning leaves the focus on its cell" {
+  (answer, spent) = each(("Keep my coins", "22"), ("Pay 9 coins anyway", "31"))
+  tab = open_spark_in_chromium()
+  buy(tab, [(0, 0), (0, 1)])
+  tab.click(cell(1, 0))
+  tab.press("u")
+  tab.press_in(answer, "enter")
+  expect tab.is_focused(cell(1, 0)) and text_of(tab, "#spent") == spent
+}
+
+test "so does Uncover, once it's disabled" {
+  tab = open_spark_in_chromium()
+  tab.press_in(css("#buy"), "enter")
+  expect tab.is_focused(cell(3, 0)) and text_of(tab, "#spent") == "3"
+}
+
+test "Back withdraws the question about giving up, and puts the focus on the board" {
+  tab = open_spark_in_chromium()
+  tab.click(css(next_arrow))
+  tab.click("Give up")
+  tab.back()
+  expect text_of(tab, "#level") == "Spark 1" and tab.is_focused(cell(3, 0))
+  expect tab.count(css("#headline, dialog")) == 0
+  tab.forward()
+  expect text_of(tab, "#level") == "Spark 2" and tab.count(css("#headline")) == 0
 }
