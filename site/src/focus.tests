@@ -1,9 +1,10 @@
 // Where the focus goes when its control goes or is disabled, or the whole puzzle changes.
 import json
 import test_tabs { BrowserTab, css, open_tab }
-import ./player { buy, cell, open_spark, text_of, win_clover }
-import ./rules/cells
+import ./player { buy, cell, open_spark, press_all, text_of, win_clover }
+import ./rules/cells { Cell }
 import ./rules/saved { SavedGame }
+import ./rules/tries { Retry }
 
 with test_tabs
 
@@ -135,4 +136,75 @@ test "Back withdraws the question about giving up, and puts the focus on the boa
   expect tab.count(css("#headline, dialog")) == 0
   tab.forward()
   expect text_of(tab, "#level") == "Spark 2" and tab.count(css("#headline")) == 0
+}
+
+type Scene = warning | hint | last_mark | result | damage | question
+
+const game_key = "game:spark-1"
+
+// The offer lasts into the next try, since it would take the focus to the board by going.
+fn game_on_try(number: Int, has_given_up: Bool) -> Text {
+  retry = Retry { number, best_stars: 0, has_crown: false, well_bought: [Cell(0, 3)] }
+  json.encode(SavedGame { retry, bought: [Cell(3, 0), Cell(2, 0)], has_given_up })
+}
+
+// Sets the scene on try 2, and gives the controls that are to be tried in it.
+fn set_scene(tab: BrowserTab, scene: Scene) -> List<Text> {
+  tab.store(:local, game_key, if scene == :damage { "" } else { game_on_try(2, scene == :result) })
+  tab.reload()
+  match scene {
+    :warning => press_all(tab, "up right u")
+    :hint => tab.press("h")
+    :last_mark => press_all(tab, "up up 1")
+    :question => tab.click("Give up")
+    :result | :damage => {}
+  }
+
+  match scene {
+    :warning => [".choices button:first-child", ".choices .ghost"]
+    :hint => [".notice > button"]
+    :last_mark => ["#buy", "#rebuy", ".pencil.color-0", ".name"]
+      + ["Erase", "Undo", "Erase all"].map(label => "button[aria-label='{label}']")
+    :result => ["#try-again", "#headline", "#line-3-0", ".result input"]
+    :damage => [".toast button:first-of-type"]
+    :question => [".confirm button:not(.danger)"]
+  }
+}
+
+type Cause = own_press | uncover_key | undo_key | other_tab_gives_up | other_tab_tries_again
+
+test "whatever removes or disables the control that has the focus, the selected cell gets it" {
+  set_time_limit(2m)
+  (scene, cause) = (each(Scene.all), each(Cause.all))
+  tab = open_spark_in_chromium()
+  for at, control in set_scene(tab, scene) {
+    if at > 0 { _ = set_scene(tab, scene) }
+    selection = tab.attribute(css(selected_cell), "id")
+    tab.focus(css(control))
+    match cause {
+      :own_press => tab.press("enter")
+      :uncover_key => tab.press("u")
+      :undo_key => tab.press("ctrl+z")
+      :other_tab_gives_up => tab.store(:local, game_key, game_on_try(2, true))
+      :other_tab_tries_again => tab.store(:local, game_key, game_on_try(3, false))
+    }
+
+    // A dialog that closes gives the focus back to the button that opened it, if it can.
+    holder = if tab.count(css("{control}:not(:disabled)")) > 0 {
+      control
+    } else if scene == :question and tab.count(css("#give-up")) > 0 {
+      "#give-up"
+    } else {
+      selected_cell
+    }
+
+    expect tab.is_focused(css(holder)) and tab.attribute(css(selected_cell), "id") == selection
+  }
+}
+
+test "a click on the page's words takes the focus from a button, and gives it to no cell" {
+  tab = open_spark_in_chromium()
+  tab.focus(css("#buy"))
+  tab.click(css("h1"))
+  expect not tab.is_focused(css("#buy")) and not tab.is_focused(css(selected_cell))
 }
