@@ -34,7 +34,7 @@ Select a cell, by a click or the arrow keys. Then uncover it for its price (U), 
 - **Tabs.** Two tabs share a game. A move in a tab that has fallen behind isn't saved over the other's. Its board catches up instead. That goes for giving up and trying again too.
 - **Failed saves.** For as long as a move or a win isn't saved, the page says so. Play goes on, and once there's room the next move saves it all, with no reload. If another tab saves that game first, this one catches up, and drops its unsaved moves. Its wins still go in the record, beside the other tab's.
 - **Notices.** A warning, a hint or the word on an answer is in sight as soon as a move brings it, with its buttons, in windows down to 320 by 568 or 568 by 320. So is the selected cell, where both fit, unless it has to give way to a cell that an answer contradicts. The cost of a wrong guess is in sight whenever the Guess button is. In a narrow or a short window the controls stay at its foot, and notices open above them.
-- **The focus** stays on Next or Previous when one is used, if it's still there. After "Try again", or any other change of puzzle within the page, including Back, it's on the new board's selected cell. It goes to the selected cell too when the button for last try's good cells goes, unless the player has just won or given up, which puts it on the result.
+- **The focus** stays on Next or Previous when one is used, if it's still there. After "Try again", or any other change of puzzle within the page, including Back, it's on the new board's selected cell. It goes to the selected cell too when the button for last try's good cells goes, unless the player has just won or given up, which puts it on the result. A dialog that closes gives it back to the button that opened it. Whenever else the control that has it goes or is disabled, it goes to the selected cell, and the selection stays where the move left it.
 - **Damaged saves.** The page says when a saved game couldn't be read, until that's dismissed, a move is saved or the puzzle is left. Play goes on from the moves that can be read, or afresh if there are none, and without any of last try's good cells that can't have been bought. It also says when the record of stars couldn't be read. Opening a puzzle puts its best stars and its crown back in that record, whichever try it's on.
 
 ## Limits
