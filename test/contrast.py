@@ -100,7 +100,7 @@ def too_faint(tab, selector, style, least, behind=".page"):
         darker, lighter = sorted([luminance(color), background])
         contrast = (lighter + 0.05) / (darker + 0.05)
         if contrast < least:
-            faults.append(f"{selector} has a contrast of {contrast:.1f}, and needs {least}")
+            faults.append(f"{color} in {selector} has a contrast of {contrast:.1f}, and needs {least}")
     return faults
 
 
@@ -111,7 +111,22 @@ def the_ring_and_the_letters_can_be_seen(tab, scheme, forced_colors):
     return too_faint(tab, ".cursor", "stroke", 3) + too_faint(tab, ".letter", "fill", 4.5)
 
 
-CHECKS = [the_ring_and_the_letters_can_be_seen]
+def all_that_is_drawn_on_the_bare_page_can_be_seen(tab, scheme, forced_colors):
+    """A contrast theme changes the page's color, but none of an SVG's. Cells bring their own ground."""
+    words = ".board text:not(.tile *, .clash *)"
+    lines = ".board :is(polygon, polyline, path, circle, rect, line):not(.tile *, .clash circle, defs *)"
+    tab.open("clover-1", scheme, forced_colors)
+    tab.wait_for(".weight")
+    tab.wait_for(".arc")
+    faults = too_faint(tab, words, "fill", 4.5) + too_faint(tab, lines, "stroke", 3)
+
+    # This brings a warning, whose cells glow.
+    tab.press("u ArrowUp u ArrowLeft u")
+    tab.wait_for(".spotlight")
+    return faults + too_faint(tab, lines, "stroke", 3)
+
+
+CHECKS = [the_ring_and_the_letters_can_be_seen, all_that_is_drawn_on_the_bare_page_can_be_seen]
 THEMES = [("light", "active"), ("dark", "active"), ("light", "none")]
 
 
