@@ -4,6 +4,7 @@ A puzzle for people who like number patterns. A triangle of colors is hidden, an
 
     stet run --watch    # serves it at http://127.0.0.1:8080
     stet test           # runs the tests, a few of which need Chromium
+    stet test --scripts # also checks the colors in contrast themes, which needs Python
     stet prove          # proves the claims
     stet release        # writes the site to site/dist
 
@@ -35,6 +36,7 @@ Select a cell, by a click or the arrow keys. Then uncover it for its price (U), 
 - **Failed saves.** For as long as a move or a win isn't saved, the page says so. Play goes on, and once there's room the next move saves it all, with no reload. If another tab saves that game first, this one catches up, and drops its unsaved moves. Its wins still go in the record, beside the other tab's.
 - **Notices.** A warning, a hint or the word on an answer is in sight as soon as a move brings it, with its buttons, in windows down to 320 by 568 or 568 by 320. So is the selected cell, where both fit, unless it has to give way to a cell that an answer contradicts. The cost of a wrong guess is in sight whenever the Guess button is. In a narrow or a short window the controls stay at its foot, and notices open above them.
 - **The focus** stays on Next or Previous when one is used, if it's still there. After "Try again", or any other change of puzzle within the page, including Back, it's on the new board's selected cell. It goes to the selected cell too when the button for last try's good cells goes, unless the player has just won or given up, which puts it on the result. A dialog that closes gives it back to the button that opened it. Whenever else the control that has it goes or is disabled, it goes to the selected cell, and the selection stays where the move left it.
+- **Contrast themes.** In a light or a dark one, the selected cell's ring has a contrast of at least 3 to 1 with the page, and the letters over the top row 4.5 to 1.
 - **Damaged saves.** The page says when a saved game couldn't be read, until that's dismissed, a move is saved or the puzzle is left. Play goes on from the moves that can be read, or afresh if there are none, and without any of last try's good cells that can't have been bought. It also says when the record of stars couldn't be read. Opening a puzzle puts its best stars and its crown back in that record, whichever try it's on.
 
 ## Limits
@@ -89,6 +91,7 @@ These are only tested:
 - That every move and win is saved, or said not to be, and erases no other tab's, also as storage fills and empties. So are the JSON and the storage that it goes through, and what becomes of a damaged save. Opening a puzzle puts back its stars and its crown, if they were lost. A tab that's behind can't move in an ended try, or end or restart a newer one, and an old save can't earn a crown.
 - That the page shows nothing of whether an unnamed row is the right one. The tests compare its text and its elements' attributes for two rows that fit, and for the same moves in two puzzles that differ only in their top rows.
 - All that the page draws and does. That includes where the focus goes, that only the warning's own button pays anyway, that a double press charges no more than a single one, that giving up has to be confirmed, that Undo brings back only earlier marks, and that a notice and the cells which it points to are in sight, in windows down to 320 by 568 and 568 by 320.
+- The contrast of the ring, the letters and all else that the board draws on the bare page, in Chromium's emulation of a light and a dark contrast theme.
 
 Whole games are played at every level against a plain referee that has its own arithmetic, both on the rules and on the page, in two tabs. Small games are also judged against a list of every row that's left.
 

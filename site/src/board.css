@@ -72,3 +72,10 @@ polygon { stroke-linejoin: round }
 @media (prefers-reduced-motion: reduce) {
   .face { animation: none }
 }
+
+/* A contrast theme changes the page's color, but leaves an SVG's as they are. */
+@media (forced-colors: active) {
+  .letter, .row-number { fill: CanvasText }
+  .cursor { stroke: CanvasText; stroke-width: 3.5; filter: drop-shadow(0 0 1px Canvas) }
+  .spotlight { stroke: LinkText; stroke-dasharray: 6 5 }
+}

@@ -7,3 +7,10 @@
 @media (width < 36rem) or ((width < 56rem) and (height < 50rem)) {
   .weight { font-size: 17px }
 }
+
+/* A curve crosses both the page and the cells, so it has a halo of the opposite color. */
+@media (forced-colors: active) {
+  .weight { fill: CanvasText }
+  .arc :is(path, circle) { stroke: CanvasText }
+  .arc { filter: drop-shadow(0 0 1px Canvas) drop-shadow(0 0 1px Canvas) }
+}
