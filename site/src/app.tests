@@ -1,4 +1,4 @@
-import test_tabs { css, open_tab }
+import test_tabs { css, open_blank_tab, open_tab }
 import ./player { buy, cell, confirm_button, digits_in, name_row, open_clover, pencil_top, text_of }
 import ./rules/levels { Level }
 
@@ -27,6 +27,21 @@ test "nothing spills off a phone, at any level, with the longest words showing" 
     tab.resize(width, 568)
     for part in ["html", ".controls"] { expect not tab.overflows_horizontally(css(part)) }
     expect tab.bounding_box(css("h1")).height <= tab.bounding_box(css("header")).height
+  }
+}
+
+test "nor on a touch screen, whose buttons are larger, with both arrows showing" {
+  set_time_limit(2m)
+  tab = open_blank_tab()
+  tab.add_touch_screen()
+  tab.resize(320, 568)
+  for level in Level.all {
+    for number in [2, 999_999] {
+      tab.visit("/?puzzle={level.name}-{number}")
+      expect not tab.overflows_horizontally(css("header"))
+      help = tab.bounding_box("How to play")
+      expect help.x + help.width <= 320.0
+    }
   }
 }
 
