@@ -20,3 +20,9 @@ nav { display: flex; align-items: center; gap: 0.15rem }
   h1 { flex: 1; font-size: 1.05rem; line-height: 1.1 }
   #level { flex-shrink: 1; line-height: 1.1; white-space: normal }
 }
+
+/* A touch screen's arrows are wider, and the narrowest has just enough room for both. */
+@media (width < 22rem) {
+  header { padding-inline-end: 0.25rem }
+  #level { padding-inline: 0.4rem }
+}
