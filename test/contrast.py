@@ -126,7 +126,18 @@ def all_that_is_drawn_on_the_bare_page_can_be_seen(tab, scheme, forced_colors):
     return faults + too_faint(tab, lines, "stroke", 3)
 
 
-CHECKS = [the_ring_and_the_letters_can_be_seen, all_that_is_drawn_on_the_bare_page_can_be_seen]
+def the_notice_of_a_failed_save_can_be_dismissed(tab, scheme, forced_colors):
+    tab.open("spark-1", scheme, forced_colors)
+    tab.run("Storage.prototype.setItem = () => { throw new DOMException('', 'QuotaExceededError') }")
+    tab.press("u")
+    return too_faint(tab, "#notices button", "color", 4.5, behind="#notices button")
+
+
+CHECKS = [
+    the_ring_and_the_letters_can_be_seen,
+    all_that_is_drawn_on_the_bare_page_can_be_seen,
+    the_notice_of_a_failed_save_can_be_dismissed,
+]
 THEMES = [("light", "active"), ("dark", "active"), ("light", "none")]
 
 
