@@ -37,6 +37,9 @@ dialog { background: var(--panel); color: var(--ink) }
 :where(button, .button):where(:not(.ghost, .primary, .link, .plain)) { background: var(--cover) }
 :where(button, .button):where(:not(.ghost, .primary, .link, .plain):not(:disabled):hover) { background: var(--cover-edge) }
 
+/* Stet's own notices are light, so their dark words would be lost on those buttons. */
+#notices button { padding-inline: 0.5rem; color: var(--ink) }
+
 /* Each color also carries its digit, so nobody has to tell them apart by hue. */
 .color-0 { --color: #6f8bff }
 .color-1 { --color: #ffc24b }
