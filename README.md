@@ -2,17 +2,13 @@
 
 A puzzle for people who like number patterns. A triangle of colors is hidden, and each cell is the sum of the two above it, wrapping round after two, three or five colors. Uncover a few cells, pencil in what follows, and name the top row for as few coins as you can.
 
-    stet run --watch    # serves it at http://127.0.0.1:8080
-    stet test           # runs the tests, a few of which need Chromium
-    stet test --scripts # also checks the colors in contrast themes, which needs Python
-    stet prove          # proves the claims
-    stet release        # writes the site to site/dist
+    stet run --watch     # serves it at http://127.0.0.1:8080
+    stet test            # runs the tests, a few of which need Chromium
+    stet test --scripts  # also runs test/contrast.py, which checks the colors
+    stet prove           # proves the claims
+    stet release         # writes the site to site/dist
 
 It's written in Stet, whose pages are experimental. It has been tried only in Chromium.
-
-## Open questions
-
-- **Should the button for last try's good cells sell a cell that already follows?** The ticket has it take every one that's still covered, but the spec sells no such cell without a warning, and a press has to charge what the button showed. So the button leaves that cell out of its count and its price, and Uncover still sells it after the warning. After a fine it can also stop short, and need a second press, as "Playing" says.
 
 ## Playing
 
@@ -27,8 +23,8 @@ Select a cell, by a click or the arrow keys. Then uncover it for its price (U), 
 - **The account** is shown once a try has ended, and never before. "Another…" and "On to…" are above it. It compares your cells with the *best set*, which is found by going through the cells for sale from the cheapest up, and keeping each that doesn't follow from those kept. At one price yours come first, in the order bought, and then the rest from left to right. A cell of yours is *well bought* if it's in that set, and otherwise *needless*. The rest of the set are *missed*. Target + needless + fines − missed = spent. Each kind has its own sign on the board. Choosing a cell's line selects it, and for a needless one lights the cells of the best set that it follows from. Where prices tie, the best set can differ from the cells that "Show the target's cells" lights.
 - **Trying again** is offered once a try has ended, any number of times. The next try has the same prices, stones and target, and none of the last one's moves. Its top row is never all one color, and depends only on the puzzle and the try's number, so a row may come up again. From the second try the page shows that number and your best stars, and a copied challenge names the try. Only a win has a challenge to copy. A puzzle keeps its best stars, and counts as won once.
 - **Buying last try's good cells.** From the second try, one button uncovers the cells that were well bought in the try just before and are still covered, in the order bought then, at their usual prices. It says how many cells and coins that is, charges exactly that, and shows only while it has a cell to uncover. These are ordinary purchases, and no hint. A try that was begun before there was such a button has none.
-  - It never sells a cell that Uncover would warn about. So it leaves out one that follows from the uncovered cells and those that it takes first, and has none for a player who is certain.
-  - It tells nothing of a covered cell's color. After a fine, those colors can decide whether its first cells make the player certain, so it stops where they would under any row that's left. If they didn't, it then offers the rest.
+  - It never sells a cell that Uncover would warn about. So it leaves out one that follows from the uncovered cells and those that it takes first, and has none for a player who is certain. A cell that's left out isn't in its count or its price, and Uncover still sells it after the warning.
+  - It tells nothing of a covered cell's color. After a fine, those colors can decide whether its first cells make the player certain, so it stops where they would under any row that's left. If they didn't, it then offers the rest, for a second press.
   - A press within half a second of the last one does nothing, so a double tap buys only what the button showed at first.
 - **The crown** is for three stars on try 1 with no warning, even one that was declined. During try 1 the page says whether it's within reach, which it is until a warning, a hint, a fine or a needless cell. "Crown out of reach" shows at once, and names no cell or reason. The level picker counts crowns. A game that was saved before there were crowns is try 1, and can't earn one. Nor can a puzzle whose save couldn't be read, since that may have had a warning or an earlier try in it.
 - **Puzzles.** There are nine levels, each with its own numbered puzzles. An address such as `?puzzle=clover-3` gives everyone the same one, at their own latest try. Games are kept in the browser. Within a try purchases are final, and Undo covers the pencil marks since the last purchase.
@@ -44,6 +40,12 @@ Select a cell, by a click or the arrow keys. Then uncover it for its price (U), 
 - **Prices can tie,** and only the target's own cells are sure to work by sums of two. A player who breaks ties at random gets a cheapest set that needs longer sums in about 15% of Mosaic games, and under 5% at any other level. A hint explains those, but costs the third star.
 - **Games are in the browser's plain storage.** A browser that's killed can lose its last minute of moves. If two tabs save within a few milliseconds, one move may be lost, since that storage has no lock. If it's full, unsaved moves and warnings go when the puzzle is left, and unsaved wins when the tab is closed or reloaded. Damage that turns a save into another possible game isn't noticed.
 - **A puzzle's tries are known only from its save.** If that's deleted or can't be read, the puzzle is back on try 1, even one that was given up, though the record keeps its stars and crown. A tab that's still running the page from before there were tries takes any save for an unfinished or won try 1. One from before the button for last try's good cells calls a newer save damaged, and drops their list if it moves.
+- **A row of one color** is counted as left, and is fined if it's named, though it's never dealt.
+- **Fines can settle a cell,** and it's still sold with no warning while two or more rows are left.
+- **A win that can't be saved** reopens its try after a reload, with the same row and its crown still to be earned, though the answer has been seen.
+- **A friend's link takes your place in that level,** and nothing lists the unfinished game that you left, though it's still saved at its own address.
+- **Any hint costs the third star and the crown,** with no question first, even one that only says "You have it".
+- **A copied challenge** doesn't say that the win was a guess.
 - **The answer can be looked up.** The puzzle is dealt in the browser, and a private window starts it again from try 1.
 
 ## The rules that it keeps
