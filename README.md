@@ -90,10 +90,10 @@ These are only tested:
 - That the crown is said to be within reach exactly when it can still be earned. In Spark puzzles, the tests try every set of further purchases.
 - The level picker's totals of wins and crowns, and its best stars.
 - That the cells still needed are enough, the ancestors, that a broken leap does get flagged, and that hints lead to a win.
-- That every move and win is saved, or said not to be, and erases no other tab's, also as storage fills and empties. So are the JSON and the storage that it goes through, and what becomes of a damaged save. Opening a puzzle puts back its stars and its crown, if they were lost. A tab that's behind can't move in an ended try, or end or restart a newer one, and an old save can't earn a crown.
+- That every move and win is saved, or said not to be, and erases no other tab's, also as storage fills and empties. The tests also cover the JSON and the storage that it goes through, and what becomes of a damaged save. Opening a puzzle puts back its stars and its crown, if they were lost. A tab that's behind can't move in an ended try, or end or restart a newer one, and an old save can't earn a crown.
 - That the page shows nothing of whether an unnamed row is the right one. The tests compare its text and its elements' attributes for two rows that fit, and for the same moves in two puzzles that differ only in their top rows.
-- All that the page draws and does. That includes where the focus goes, that only the warning's own button pays anyway, that a double press charges no more than a single one, that giving up has to be confirmed, that Undo brings back only earlier marks, and that a notice and the cells which it points to are in sight, in windows down to 320 by 568 and 568 by 320.
-- The contrast of the ring, the letters and all else that the board draws on the bare page, in Chromium's emulation of a light and a dark contrast theme.
+- All that the page draws and does. That includes where the focus goes, that only the warning's own button pays anyway, that a double press charges no more than a single one, that giving up has to be confirmed, that Undo brings back only earlier marks, and that a notice and the selected cell are in sight in windows down to 320 by 568 and 568 by 320, with the cells that it points to where there's room.
+- The contrast of the ring, the letters, the row numbers, the glow and the marks for ancestors and leaps, in Chromium's emulation of a light and a dark contrast theme.
 
 Whole games are played at every level against a plain referee that has its own arithmetic, both on the rules and on the page, in two tabs. Small games are also judged against a list of every row that's left.
 
