@@ -46,6 +46,7 @@ Select a cell, by a click or the arrow keys. Then uncover it for its price (U), 
 - **A friend's link takes your place in that level,** and nothing lists the unfinished game that you left, though it's still saved at its own address.
 - **Any hint costs the third star and the crown,** with no question first, even one that only says "You have it".
 - **A copied challenge** doesn't say that the win was a guess.
+- **A toast, or the notice of a failed save, can cover the controls** in a small window, until it goes.
 - **The answer can be looked up.** The puzzle is dealt in the browser, and a private window starts it again from try 1.
 
 ## The rules that it keeps
