@@ -1,5 +1,8 @@
 import test_tabs { css, open_blank_tab, open_tab }
-import ./player { buy, cell, confirm_button, digits_in, name_row, open_clover, pencil_top, text_of }
+import ./player {
+  buy, cell, confirm_button, digits_in, move_to_chromium, name_row, open_clover, pencil_top,
+  text_of,
+}
 import ./rules/levels { Level }
 
 with test_tabs
@@ -80,9 +83,7 @@ test "the warning leaves Uncover where it was, so a double click can't pay" {
 
 test "keys still work once Uncover has been clicked, and so disabled" {
   tab = open_clover()
-
-  // Measuring moves the test to Chromium, whose handling of the focus is what's in question.
-  _ = tab.bounding_box(css("#buy"))
+  move_to_chromium(tab)
   tab.click(css("#buy"))
   tab.press("up")
   tab.press("1")

@@ -1,5 +1,5 @@
 import test_tabs { css, open_tab }
-import ./player { buy, cell, digits_in, open_clover, text_of, win_clover }
+import ./player { buy, cell, digits_in, open_clover, selected_cell, text_of, win_clover }
 
 with test_tabs
 
@@ -14,15 +14,15 @@ test "the board starts with prices and stones, and no colors" {
 
 test "a click selects a cell, and buys nothing" {
   tab = open_clover()
-  expect tab.attribute(css(".tile[aria-current]"), "id") == "cell-6-0"
+  expect tab.attribute(css(selected_cell), "id") == "cell-6-0"
   tab.double_click(cell(1, 2))
-  expect tab.attribute(css(".tile[aria-current]"), "id") == "cell-1-2"
+  expect tab.attribute(css(selected_cell), "id") == "cell-1-2"
   expect text_of(tab, "#spent") == "0"
 }
 
 test "play starts on the cheapest cell, even where the point is stone" {
   tab = open_tab("/?puzzle=beacon-1")
-  expect tab.name_of(css(".tile[aria-current]")) == "Row 9, cell 3: 7 coins"
+  expect tab.name_of(css(selected_cell)) == "Row 9, cell 3: 7 coins"
 }
 
 test "the letters and the row numbers match the cells' names" {

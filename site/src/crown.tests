@@ -1,11 +1,10 @@
 import test_tabs { BrowserTab, css, open_blank_tab }
 import ./player {
-  buy, give_up, name_row, open_spark, spark_record, spark_top, text_of, win_spark_at_target,
+  buy, give_up, name_row, open_spark, record_key, spark_key, spark_record, spark_top, text_of,
+  win_spark_at_target,
 }
 
 with test_tabs
-
-const game_key = "game:spark-1"
 
 fn crowns_in_picker(tab: BrowserTab) -> Text {
   tab.click(css("#level"))
@@ -45,14 +44,14 @@ test "a win from before there were crowns keeps its stars, and has an account bu
   tab = open_blank_tab()
   tab.store(
     :local,
-    game_key,
+    spark_key,
     `{"bought":[{"row":3,"column":0},{"row":2,"column":1},{"row":1,"column":1},{"row":0,"column":2}],`
       + `"marks":[{"cell":{"row":0,"column":0},"color":1},{"cell":{"row":0,"column":1},"color":1},`
       + `{"cell":{"row":0,"column":3},"color":0}],"wrong_answers":[],"has_used_hints":false,"is_won":true}`,
   )
   tab.store(
     :local,
-    "progress",
+    record_key,
     `{"opened":[],"wins":[{"id":{"level":"spark","number":1},"stars":3}]}`,
   )
   tab.visit("/?puzzle=spark-1")
@@ -64,7 +63,7 @@ test "nor can a game that was begun then earn one, or a game whose save was unre
   tab = open_blank_tab()
   tab.store(
     :local,
-    game_key,
+    spark_key,
     each(
       `{"bought":[{"row":3,"column":0}],"marks":[],"wrong_answers":[],"has_used_hints":false,"is_won":false}`,
       `{"bought":[],"marks":[],"wrong_answers":[],"has_used_hints":false,"is_won":false}`,
@@ -116,7 +115,7 @@ test "a crown outlasts later tries, and the loss of the record" {
   win_spark_at_target(tab)
   for _ in 0..2 {
     tab.click("Try again")
-    tab.store(:local, "progress", none)
+    tab.store(:local, record_key, none)
     tab.reload()
     expect crowns_in_picker(tab) == "1 crown" and spark_record(tab) == (3, "1 won")
     expect tab.count(css("#best .crown")) == 1
@@ -129,7 +128,7 @@ test "the picker counts a level's crowns, and not its wins" {
   tab = open_spark()
   tab.store(
     :local,
-    "progress",
+    record_key,
     `{"wins":[{"id":{"level":"spark","number":2},"stars":3,"has_crown":true},`
       + `{"id":{"level":"spark","number":3},"stars":3}]}`,
   )

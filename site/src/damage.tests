@@ -1,14 +1,12 @@
 // What the page says when something that it saved can't be read.
 import json
 import test_tabs { BrowserTab, css, open_blank_tab, wait }
-import ./player { buy, open_clover, text_of }
+import ./player { buy, clover_key, open_clover, record_key, text_of }
 import ./rules/cells { Cell }
 import ./rules/saved { Mark, SavedGame }
 import ./rules/tries { Retry }
 
 with test_tabs
-
-const game_key = "game:clover-1"
 
 fn says_game_is_damaged(tab: BrowserTab) -> Bool {
   text_of(tab, ".toast").contains("saved game couldn’t be read")
@@ -18,7 +16,7 @@ test "a save that's cut short is said to be unreadable, until there's a new one"
   tab = open_clover()
   expect not says_game_is_damaged(tab)
   buy(tab, [(6, 0)])
-  tab.store(:local, game_key, tab.stored(:local, game_key)?.first_bytes(20), is_heard: false)
+  tab.store(:local, clover_key, tab.stored(:local, clover_key)?.first_bytes(20), is_heard: false)
   tab.reload()
   expect says_game_is_damaged(tab) and text_of(tab, "#spent") == "0"
   buy(tab, [(6, 0)])
@@ -28,7 +26,7 @@ test "a save that's cut short is said to be unreadable, until there's a new one"
 
 test "the word of damage waits to be read, but doesn't follow the player to another puzzle" {
   tab = open_clover()
-  tab.store(:local, game_key, "")
+  tab.store(:local, clover_key, "")
   wait(1m)
   expect tab.has_text(css(".toast"), "couldn’t be read, so this puzzle starts afresh.")
   tab.click("Next puzzle")
@@ -39,7 +37,7 @@ test "the moves of a damaged save that can be read are kept" {
   tab = open_clover()
   tab.store(
     :local,
-    game_key,
+    clover_key,
     each(
       `{"bought": [{"row": 6, "column": 0}, {"row": 9, "column": 0}]}`,
       `{"bought": [{"row": 6, "column": 0}], "mxrks": []}`,
@@ -56,18 +54,18 @@ test "a cell that the last try can't have bought is damage, until a move is save
   well_bought = [Cell(6, 0), each(Cell(9, 0), Cell(3, 0), Cell(6, 0)), Cell(5, 0)]
   retry = Retry { number: 2, best_stars: 0, has_crown: false, well_bought }
   tab = open_clover()
-  tab.store(:local, game_key, json.encode(SavedGame { retry }))
+  tab.store(:local, clover_key, json.encode(SavedGame { retry }))
   expect says_game_is_damaged(tab) and text_of(tab, "#try") == "Try 2"
   buy(tab, [(6, 0)])
   expect not says_game_is_damaged(tab)
-  expect json.decode<SavedGame>(tab.stored(:local, game_key) else "").retry?.well_bought
+  expect json.decode<SavedGame>(tab.stored(:local, clover_key) else "").retry?.well_bought
     == [Cell(6, 0), Cell(5, 0)]
 }
 
 test "a tab that still has the game saves it over damage that it never saw" {
   tab = open_clover()
   buy(tab, [(6, 0)])
-  tab.store(:local, game_key, `{"bou`, is_heard: false)
+  tab.store(:local, clover_key, `{"bou`, is_heard: false)
   buy(tab, [(5, 0)])
   expect tab.count(css(".toast")) == 0
   tab.reload()
@@ -97,9 +95,9 @@ test "damage to any byte of a save is reported, and a whole save never is" {
   damage = each(Damage.all)
   tab = open_clover()
   for at in 0..whole.size {
-    tab.store(:local, game_key, damaged(whole, damage, at))
+    tab.store(:local, clover_key, damaged(whole, damage, at))
     expect says_game_is_damaged(tab)
-    tab.store(:local, game_key, whole)
+    tab.store(:local, clover_key, whole)
     expect not says_game_is_damaged(tab)
   }
 }
@@ -107,8 +105,8 @@ test "damage to any byte of a save is reported, and a whole save never is" {
 test "a damaged record of stars is reported, whichever puzzle is opened" {
   tab = open_blank_tab()
   won = SavedGame { bought: List.filled_by(7, column => Cell(0, column)), is_won: true }
-  tab.store(:local, game_key, json.encode(won))
-  tab.store(:local, "progress", `{"opened": [], "wi`)
+  tab.store(:local, clover_key, json.encode(won))
+  tab.store(:local, record_key, `{"opened": [], "wi`)
   tab.visit(each("/", "/?puzzle=clover-1"))
   expect text_of(tab, ".toast").contains("record of stars couldn’t be read")
   expect not says_game_is_damaged(tab)

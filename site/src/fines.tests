@@ -1,7 +1,7 @@
 // A row that was fined is ruled out. Most of these play Spark 1, which is 1110 001 01 1. Its target
 // is 27, and a fine is 13.
 import test_tabs { BrowserTab, css, open_blank_tab, open_tab }
-import ./player { buy, digits_in, pencil_top, text_of }
+import ./player { buy, digits_in, open_spark, pencil_top, record_key, spark_key, text_of }
 
 with test_tabs
 
@@ -14,7 +14,7 @@ fn guess(tab: BrowserTab, row: [Int]) {
 
 // These cost 18, and both 1110 and 0001 fit them.
 fn open_with_three_cells() -> BrowserTab {
-  tab = open_tab("/?puzzle=spark-1")
+  tab = open_spark()
   buy(tab, [(1, 0), (2, 0), (3, 0)])
   tab
 }
@@ -102,7 +102,7 @@ test "a fined row is taken off the count only while it fits" {
     ([0, 1, 0, 0], 2, "To be sure of the top row, you need 1 more cell."),
     ([0, 0, 0, 1], 1, enough),
   )
-  tab = open_tab("/?puzzle=spark-1")
+  tab = open_spark()
   buy(tab, [(2, 0), (3, 0)])
   expect text_of(tab, ".purse dd") == "9|27|4"
   guess(tab, row)
@@ -134,25 +134,17 @@ test "with three colors it takes two different fines, which a reload keeps" {
 test "a win that was saved as a lucky guess is judged again, and loses no stars" {
   (recorded, best) = each((1, 2), (3, 3))
   tab = open_blank_tab()
-  tab.store(
-    :local,
-    "game:spark-1",
-    """
-      \{"bought": [\{"row": 1, "column": 0}, \{"row": 2, "column": 0}, \{"row": 3, "column": 0}],
-       "marks": [\{"cell": \{"row": 0, "column": 0}, "color": 1},
-                 \{"cell": \{"row": 0, "column": 1}, "color": 1},
-                 \{"cell": \{"row": 0, "column": 2}, "color": 1},
-                 \{"cell": \{"row": 0, "column": 3}, "color": 0}],
-       "wrong_answers": [[0, 0, 0, 1]], "has_used_hints": false, "is_won": true}
-      """,
-  )
-  tab.store(
-    :local,
-    "progress",
-    """
-      \{"opened": [], "wins": [\{"id": \{"level": "spark", "number": 1}, "stars": {recorded}}]}
-      """,
-  )
+  tab.store(:local, spark_key, """
+    \{"bought": [\{"row": 1, "column": 0}, \{"row": 2, "column": 0}, \{"row": 3, "column": 0}],
+     "marks": [\{"cell": \{"row": 0, "column": 0}, "color": 1},
+               \{"cell": \{"row": 0, "column": 1}, "color": 1},
+               \{"cell": \{"row": 0, "column": 2}, "color": 1},
+               \{"cell": \{"row": 0, "column": 3}, "color": 0}],
+     "wrong_answers": [[0, 0, 0, 1]], "has_used_hints": false, "is_won": true}
+    """)
+  tab.store(:local, record_key, """
+    \{"opened": [], "wins": [\{"id": \{"level": "spark", "number": 1}, "stars": {recorded}}]}
+    """)
   tab.visit("/?puzzle=spark-1")
   expect text_of(tab, "#headline") == "Very close" and tab.count(css(".result .earned")) == 2
   tab.click("Spark 1")

@@ -1,24 +1,23 @@
 // Where the focus goes when its control goes or is disabled, or the whole puzzle changes.
 import json
 import test_tabs { BrowserTab, css, open_tab }
-import ./player { buy, cell, open_spark, press_all, text_of, win_clover }
+import ./player {
+  buy, cell, move_to_chromium, open_clover, open_spark, press_all, selected_cell, spark_key,
+  text_of, win_clover,
+}
 import ./rules/cells { Cell }
 import ./rules/saved { SavedGame }
 import ./rules/tries { Retry }
 
 with test_tabs
 
-const selected_cell = ".tile[aria-current]"
-
 // An arrow that has the focus shows its tip, so its name alone would match both.
 const next_arrow = "a[aria-label='Next puzzle']"
 const previous_arrow = "a[aria-label='Previous puzzle']"
 
 test "Enter on Next can be pressed again, and the picker leads to the new board" {
-  tab = open_tab("/?puzzle=spark-1")
-
-  // Measuring moves the test to Chromium, whose handling of the focus is what's in question.
-  _ = tab.bounding_box(css("#level"))
+  tab = open_spark()
+  move_to_chromium(tab)
   for key in ["tab", "tab", "enter", "enter"] { tab.press(key) }
   expect text_of(tab, "#level") == "Spark 3" and tab.is_focused(css(next_arrow))
 
@@ -29,7 +28,7 @@ test "Enter on Next can be pressed again, and the picker leads to the new board"
 }
 
 test "going on from a win puts the focus on the new board" {
-  tab = open_tab("/?puzzle=clover-1")
+  tab = open_clover()
   win_clover(tab)
   tab.press_in(each("Another Clover", "On to Mosaic"), "enter")
   expect tab.is_focused(css(selected_cell))
@@ -90,16 +89,16 @@ test "loading a page moves the focus nowhere" {
 }
 
 test "choosing the level that's already open doesn't lose the focus" {
-  tab = open_tab("/?puzzle=clover-1")
-  _ = tab.bounding_box(css("#level"))
+  tab = open_clover()
+  move_to_chromium(tab)
   tab.press_in(css("#level"), "enter")
   tab.press_in(css("#level-clover"), "enter")
   expect tab.is_focused(css("#level"))
 }
 
 test "opening an arrow in another tab doesn't claim the focus for it" {
-  tab = open_tab("/?puzzle=spark-1")
-  _ = tab.bounding_box(css("#level"))
+  tab = open_spark()
+  move_to_chromium(tab)
   tab.press_in(css(next_arrow), "ctrl+enter")
   expect text_of(tab, "#level") == "Spark 1"
   expect tab.is_focused(go(tab, :another))
@@ -107,7 +106,7 @@ test "opening an arrow in another tab doesn't claim the focus for it" {
 
 fn open_spark_in_chromium() -> BrowserTab {
   tab = open_spark()
-  _ = tab.bounding_box(css("#level"))
+  move_to_chromium(tab)
   tab
 }
 
@@ -140,8 +139,6 @@ test "Back withdraws the question about giving up, and puts the focus on the boa
 
 type Scene = warning | hint | last_mark | result | damage | question
 
-const game_key = "game:spark-1"
-
 // The offer lasts into the next try, since it would take the focus to the board by going.
 fn game_on_try(number: Int, has_given_up: Bool) -> Text {
   retry = Retry { number, best_stars: 0, has_crown: false, well_bought: [Cell(0, 3)] }
@@ -150,7 +147,7 @@ fn game_on_try(number: Int, has_given_up: Bool) -> Text {
 
 // Sets the scene on try 2, and gives the controls that are to be tried in it.
 fn set_scene(tab: BrowserTab, scene: Scene) -> List<Text> {
-  tab.store(:local, game_key, if scene == :damage { "" } else { game_on_try(2, scene == :result) })
+  tab.store(:local, spark_key, if scene == :damage { "" } else { game_on_try(2, scene == :result) })
   tab.reload()
   match scene {
     :warning => press_all(tab, "up right u")
@@ -185,8 +182,8 @@ test "whatever removes or disables the control that has the focus, the selected 
       :own_press => tab.press("enter")
       :uncover_key => tab.press("u")
       :undo_key => tab.press("ctrl+z")
-      :other_tab_gives_up => tab.store(:local, game_key, game_on_try(2, true))
-      :other_tab_tries_again => tab.store(:local, game_key, game_on_try(3, false))
+      :other_tab_gives_up => tab.store(:local, spark_key, game_on_try(2, true))
+      :other_tab_tries_again => tab.store(:local, spark_key, game_on_try(3, false))
     }
 
     // A dialog that closes gives the focus back to the button that opened it, if it can.

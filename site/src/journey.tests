@@ -1,5 +1,8 @@
 import test_tabs { css, open_blank_tab, open_tab }
-import ./player { buy, clover_target, clover_top, open_clover, pencil_top, text_of, win_clover }
+import ./player {
+  buy, clover_target, clover_top, open_clover, open_spark, pencil_top, record_key, text_of,
+  win_clover,
+}
 
 with test_tabs
 
@@ -53,7 +56,7 @@ test "the picker shows each level's best stars and its wins" {
 }
 
 test "the picker keeps the stars that were earned, and counts a puzzle's win once" {
-  tab = open_tab("/?puzzle=spark-1")
+  tab = open_spark()
   buy(tab, List.filled_by(4, column => (0, column)))
   tab.click("Name the top row")
   tab.press("n")
@@ -80,12 +83,12 @@ test "a win whose stars couldn't be saved gets them when it's next opened" {
   tab.visit("/?puzzle=clover-1")
   tab.set_storage_full(false)
 
-  _ = open_tab("/?puzzle=spark-1")
+  _ = open_spark()
 
   // This leaves storage as if there had been room for the game, but not for its stars.
-  record = tab.stored(:local, "progress")
+  record = tab.stored(:local, record_key)
   win_clover(tab)
-  tab.store(:local, "progress", record, is_heard: false)
+  tab.store(:local, record_key, record, is_heard: false)
   tab.reload()
   expect text_of(tab, "#headline") == "Perfect"
   tab.click("Clover 1")
@@ -101,7 +104,7 @@ test "any won game that's opened is in the record, whatever had become of that" 
   pencil_top(tab, clover_top)
   tab.press("n")
   tab.click("Next puzzle")
-  tab.store(:local, "progress", remains)
+  tab.store(:local, record_key, remains)
 
   for _ in 0..2 {
     tab.visit("/?puzzle=clover-1")

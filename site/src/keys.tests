@@ -1,5 +1,8 @@
 import test_tabs { css, open_tab }
-import ./player { cell, digits_in, open_clover, places_of, press_all, text_of }
+import ./player {
+  cell, digits_in, move_to_chromium, open_clover, open_spark, places_of, press_all, selected_cell,
+  text_of,
+}
 
 with test_tabs
 
@@ -14,15 +17,13 @@ test "a whole game can be played from the keyboard" {
 
 test "so can giving up, reading the account and trying again" {
   tab = open_tab("/")
-
-  // Measuring moves the test to Chromium, whose handling of the focus is what's in question.
-  _ = tab.bounding_box(css("#give-up"))
+  move_to_chromium(tab)
   press_all(tab, "up up up u tab enter u escape")
   expect tab.is_focused(css("#give-up")) and text_of(tab, "#spent") == "10"
   press_all(tab, "enter tab enter")
   expect tab.is_focused(css("#headline")) and text_of(tab, "#headline") == "You gave up"
   press_all(tab, "tab tab tab tab enter")
-  expect places_of(tab, ".tile[aria-current]") == ["3-0"]
+  expect places_of(tab, selected_cell) == ["3-0"]
   press_all(tab, "shift+tab shift+tab shift+tab shift+tab enter")
   expect text_of(tab, "#try") == "Try 2" and tab.is_focused(cell(3, 0))
 }
@@ -76,10 +77,10 @@ table Key | text: Str {
 
 test "whatever keys are pressed, a cell that has the focus is the selected one" (keys: [Key; 6]) {
   set_time_limit(2m)
-  tab = open_tab("/?puzzle=spark-1")
+  tab = open_spark()
   tab.press("up")
   for key in keys {
     tab.press(key.text)
-    expect tab.is_focused(css(".tile[aria-current]")) or tab.count(css("#headline")) == 1
+    expect tab.is_focused(css(selected_cell)) or tab.count(css("#headline")) == 1
   }
 }

@@ -1,6 +1,7 @@
 import test_tabs { BrowserTab, css }
 import ./player {
-  buy, cell, give_up, name_row, open_clover, open_spark, places_of, spark_top, text_of,
+  buy, cell, give_up, name_row, open_clover, open_spark, places_of, selected_cell, spark_top,
+  text_of,
 }
 
 with test_tabs
@@ -52,7 +53,7 @@ test "choosing a line selects its cell, and lights just what a needless one foll
   for (place, lit) in choices {
     line = css("#line-{place}")
     if key is some(pressed) { tab.press_in(line, pressed) } else { tab.click(line) }
-    expect places_of(tab, ".tile[aria-current]") == [place] and places_of(tab, ".spotlight") == lit
+    expect places_of(tab, selected_cell) == [place] and places_of(tab, ".spotlight") == lit
     expect tab.count(css(".dimmed")) == 0
     expect lit.is_empty() or tab.count(css(".ancestor, .lineage")) == 0
   }

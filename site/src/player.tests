@@ -14,7 +14,24 @@ pub const clover_target = [(6, 0), (5, 0), (2, 0), (2, 2), (1, 4), (1, 1), (0, 3
 
 pub fn open_clover() -> BrowserTab { open_tab("/?puzzle=clover-1") }
 
+// Measuring anything does this. It's for tests of what a real browser does with the focus or the
+// pointer.
+pub fn move_to_chromium(tab: BrowserTab) { _ = tab.bounding_box(css("#level")) }
+
+// Where the two puzzles' games, and the record of stars, are in storage.
+pub const clover_key = "game:clover-1"
+pub const spark_key = "game:spark-1"
+pub const record_key = "progress"
+
+// Gives the tab what one in another browser has saved, without its hearing of that. So it's behind,
+// as a tab that was frozen would be.
+pub fn fall_behind(tab: BrowserTab, ahead: BrowserTab, key: Str) {
+  tab.store(:local, key, ahead.stored(:local, key), is_heard: false)
+}
+
 pub fn cell(row: Int, column: Int) -> Text { css("#cell-{row}-{column}") }
+
+pub const selected_cell = ".tile[aria-current]"
 
 pub fn buy(tab: BrowserTab, places: [(Int, Int)]) {
   for (row, column) in places {

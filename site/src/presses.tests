@@ -1,7 +1,7 @@
 // The second half of a double press comes before anyone can read what the first has changed.
 import json
 import test_tabs { BrowserTab, css, open_blank_tab, wait }
-import ./player { buy, cell, give_up, pencil_top, text_of }
+import ./player { buy, cell, give_up, move_to_chromium, pencil_top, spark_key, text_of }
 import ./rules/cells { Cell }
 import ./rules/saved { SavedGame }
 import ./rules/tries { Retry }
@@ -25,7 +25,7 @@ fn open_fined_try() -> BrowserTab {
   well_bought = [Cell(3, 0), Cell(2, 1), Cell(1, 1), Cell(0, 2)]
   retry = Retry { number: 3, best_stars: 0, has_crown: false, well_bought }
   tab = open_blank_tab()
-  tab.store(:local, "game:spark-1", json.encode(SavedGame { retry, wrong_answers: [[0, 1, 0, 0]] }))
+  tab.store(:local, spark_key, json.encode(SavedGame { retry, wrong_answers: [[0, 1, 0, 0]] }))
   tab.visit("/?puzzle=spark-1")
   tab
 }
@@ -70,9 +70,8 @@ test "two presses in one place, 0.3 seconds apart, charge just what the first wa
   tab = open_fined_try()
   tab.resize(width, height)
 
-  // Measuring moves the test to Chromium, where the second click lands on whatever is there by
-  // then.
-  _ = tab.bounding_box(css("#level"))
+  // In Chromium, the second click lands on whatever is under the pointer by then.
+  move_to_chromium(tab)
   button = each(Button.all)
   (target, price) = prepare(tab, button)
   before = if button == :try_again { 0 } else { spent(tab) }

@@ -1,13 +1,12 @@
 import test_tabs { BrowserTab, becomes_true, css, open_blank_tab, open_tab, wait }
 import ./player {
-  buy, cell, digits_in, give_up, name_row, open_clover, open_spark, pencil, spark_top, text_of,
+  buy, cell, digits_in, fall_behind, give_up, move_to_chromium, name_row, open_clover, open_spark,
+  pencil, selected_cell, spark_key, spark_top, text_of,
 }
 
 with test_tabs
 
-const game_key = "game:spark-1"
 const button = "#rebuy"
-const selected_cell = ".tile[aria-current]"
 
 fn offer(tab: BrowserTab) -> Text { text_of(tab, button) }
 
@@ -81,11 +80,11 @@ test "on the narrowest phone it covers no cell, and works by keyboard" {
 
 test "pressed in two tabs, it's paid for once" {
   (first, second) = (reach_try_2(), open_tab("/?puzzle=spark-1", browser: "frozen"))
-  second.store(:local, game_key, first.stored(:local, game_key))
+  second.store(:local, spark_key, first.stored(:local, spark_key))
   first.click(css(button))
-  second.store(:local, game_key, first.stored(:local, game_key), is_heard: false)
+  fall_behind(second, first, spark_key)
   second.click(css(button))
-  expect second.stored(:local, game_key) == first.stored(:local, game_key)
+  expect second.stored(:local, spark_key) == first.stored(:local, spark_key)
   for tab in [first, second] {
     expect digits_in(tab, ".face") == ".... ... 0. 1" and text_of(tab, "#spent") == "9"
     expect offer(tab) == "" and tab.is_focused(css(selected_cell))
@@ -94,9 +93,9 @@ test "pressed in two tabs, it's paid for once" {
 
 test "a press on an offer that's out of date charges nothing, and shows the new one" {
   (first, second) = (reach_try_2(), open_tab("/?puzzle=spark-1", browser: "frozen"))
-  second.store(:local, game_key, first.stored(:local, game_key))
+  second.store(:local, spark_key, first.stored(:local, spark_key))
   buy(first, [(3, 0)])
-  second.store(:local, game_key, first.stored(:local, game_key), is_heard: false)
+  fall_behind(second, first, spark_key)
   second.click("Buy last try’s 2 good cells for 9 coins")
   expect text_of(second, "#spent") == "3"
   expect offer(second) == "Buy last try’s 1 good cell for 6 coins"
@@ -106,7 +105,7 @@ test "a try that was begun before there was a button has none, but the next one 
   tab = open_blank_tab()
   tab.store(
     :local,
-    game_key,
+    spark_key,
     `{"retry":{"number":2,"best_stars":2,"has_crown":false},"bought":[{"row":3,"column":0}],`
       + `"marks":[],"wrong_answers":[],"has_used_hints":false,"is_unwarned":true,"is_won":false,`
       + `"has_given_up":false}`,
@@ -137,9 +136,7 @@ test "however it goes in the middle of a try, the focus is on the selected cell"
   tab = reach_try_2()
   buy(tab, [(2, 0)])
   tab.click(cell(3, 0))
-
-  // Measuring moves the test to Chromium, whose handling of the focus is what's in question.
-  _ = tab.bounding_box(css(button))
+  move_to_chromium(tab)
   tab.focus(css(button))
   match each(Exit.all) {
     :key => tab.press("u")

@@ -1,12 +1,10 @@
 import test_tabs { BrowserTab, css, open_tab }
 import ./player {
-  buy, cell, confirm_button, digits_in, give_up, name_row, open_spark, pencil, spark_record,
-  spark_top, text_of, win_spark_at_target,
+  buy, cell, confirm_button, digits_in, fall_behind, give_up, name_row, open_spark, pencil,
+  record_key, spark_key, spark_record, spark_top, text_of, win_spark_at_target,
 }
 
 with test_tabs
-
-const game_key = "game:spark-1"
 
 fn standing(tab: BrowserTab) -> (Text, Int) {
   (text_of(tab, "#try"), tab.count(css("#best .earned")))
@@ -40,7 +38,7 @@ test "a puzzle keeps the best of its tries, counts as won once, and mends a lost
   expect text_of(tab, "#bought p") == "None." and text_of(tab, "#sum") == "27 + 0 + 0 − 27 = 0"
   for _ in 0..2 {
     expect spark_record(tab) == (3, "1 won") and standing(tab) == ("Try 3", 3)
-    tab.store(:local, "progress", none)
+    tab.store(:local, record_key, none)
     tab.reload()
   }
 }
@@ -92,7 +90,7 @@ test "five tries have the same prices and different rows, and are the same in an
 test "the best stars on show include any that only the record still has" {
   tab = open_spark()
   win_spark_at_target(tab)
-  tab.store(:local, game_key, none)
+  tab.store(:local, spark_key, none)
   give_up(tab)
   tab.click("Try again")
   expect standing(tab) == ("Try 2", 3)
@@ -103,9 +101,9 @@ test "a tab that's behind can't restart a newer try, and catches up" {
   for tab in [first, second] { give_up(tab) }
   first.click("Try again")
   buy(first, [(3, 0)])
-  second.store(:local, game_key, first.stored(:local, game_key), is_heard: false)
+  fall_behind(second, first, spark_key)
   second.click("Try again")
-  expect second.stored(:local, game_key) == first.stored(:local, game_key)
+  expect second.stored(:local, spark_key) == first.stored(:local, spark_key)
   for tab in [first, second] {
     expect text_of(tab, "#try") == "Try 2" and text_of(tab, "#spent") == "3"
   }
@@ -117,12 +115,14 @@ test "nor can it give up a newer try, or move in one, though the two boards look
   if is_giving_up { second.click("Give up") }
   give_up(first)
   first.click("Try again")
-  second.store(:local, game_key, first.stored(:local, game_key), is_heard: is_heard)
-  if not is_heard {
+  if is_heard {
+    second.store(:local, spark_key, first.stored(:local, spark_key))
+  } else {
+    fall_behind(second, first, spark_key)
     second.click(css(if is_giving_up { confirm_button } else { "#buy" }))
   }
 
-  expect second.stored(:local, game_key) == first.stored(:local, game_key)
+  expect second.stored(:local, spark_key) == first.stored(:local, spark_key)
   expect text_of(second, "#try") == "Try 2" and second.count(css(".face, .confirm")) == 0
 }
 

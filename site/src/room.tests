@@ -3,7 +3,8 @@ import json
 import random
 import test_tabs { BrowserTab, css, open_tab }
 import ./player {
-  buy, digits_in, name_row, open_clover, open_spark, pencil, press_all, spark_top, text_of,
+  buy, digits_in, fall_behind, name_row, open_clover, open_spark, pencil, press_all, record_key,
+  spark_key, spark_top, text_of,
 }
 import ./rules/cells
 import ./rules/progress { Progress }
@@ -112,7 +113,7 @@ test "as storage fills and empties, every win in either tab is in the record, or
     }
 
     if not is_full { recorded.append(replace(edit unsaved[mover], [])) }
-    record = json.decode<Progress>(tab.stored(:local, "progress") else "")
+    record = json.decode<Progress>(tab.stored(:local, record_key) else "")
     expect record.wins.map(win => Int(win.id.number)) == recorded
     if not is_full or not unsaved[mover].is_empty() { expect_to_say(tab, is_full) }
   }
@@ -130,11 +131,11 @@ test "a tab that missed the other's move catches up at its next, and erases noth
   tab.set_storage_full(each(false, true))
   other = open_tab("/?puzzle=spark-1", browser: "other")
   buy(other, [(0, 0)])
-  newest = other.stored(:local, "game:spark-1")
-  tab.store(:local, "game:spark-1", newest, is_heard: false)
+  newest = other.stored(:local, spark_key)
+  fall_behind(tab, other, spark_key)
   buy(tab, [(2, 1)])
   expect board_and_spent(tab) == board_and_spent(other)
-  expect tab.stored(:local, "game:spark-1") == newest
+  expect tab.stored(:local, spark_key) == newest
   tab.set_storage_full(false)
   buy(tab, [(2, 1)])
   tab.reload()
@@ -147,8 +148,8 @@ test "unsaved moves outlast the loss of the save, or a move in another puzzle" {
   tab.set_storage_full(true)
   pencil(tab, 0, 0, 1)
   tab.set_storage_full(false)
-  (key, text) =
-    each(("game:spark-1", none), ("game:spark-1", some(`{"bou`)), ("game:spark-10", some("\{}")))
+  (key, text): (Text, Text?) =
+    each((spark_key, none), (spark_key, some(`{"bou`)), ("game:spark-10", some("\{}")))
   tab.store(:local, key, text, is_heard: each(true, false))
   pencil(tab, 0, 1, 0)
   tab.click("Undo")

@@ -2,14 +2,12 @@
 // tabs move at once. These try every move in such a tab, after every kind of move in another.
 import json
 import test_tabs { BrowserTab, css, open_blank_tab }
-import ./player { buy, cell, confirm_button, pencil, pencil_top, text_of }
+import ./player { buy, cell, clover_key, confirm_button, fall_behind, pencil, pencil_top, text_of }
 import ./rules/cells { Cell }
 import ./rules/saved { Mark, SavedGame }
 import ./rules/wheel { Color }
 
 with test_tabs
-
-const game_key = "game:clover-1"
 
 type Move = uncover | pay_anyway | pencil | erase | erase_all | undo | hint | guess | win | give_up
 
@@ -43,7 +41,7 @@ fn open_midgame(browser: Str) -> BrowserTab {
   row: List<Color> = [2, 0, 0, 2, 2, 2, 2]
   marks = List.filled_by(7, column => Mark { cell: Cell(0, column), color: row[column] })
   tab = open_blank_tab(browser: browser)
-  tab.store(:local, game_key, json.encode(SavedGame { bought: [Cell(6, 0), Cell(5, 0)], marks }))
+  tab.store(:local, clover_key, json.encode(SavedGame { bought: [Cell(6, 0), Cell(5, 0)], marks }))
   tab.visit("/?puzzle=clover-1")
   tab
 }
@@ -58,11 +56,11 @@ test "a move on a board that's out of date erases nothing, and brings the board 
   (tab, other) = (open_midgame("tab"), open_midgame("other"))
   button = prepare(tab, late)
   other.click(prepare(other, missed))
-  newest = other.stored(:local, game_key)
-  tab.store(:local, game_key, newest, is_heard: false)
+  newest = other.stored(:local, clover_key)
+  fall_behind(tab, other, clover_key)
   tab.click(button)
 
-  expect tab.stored(:local, game_key) == newest
+  expect tab.stored(:local, clover_key) == newest
   expect game_on_show(tab) == game_on_show(other)
   expect tab.count(css(".notice")) == 0 and (missed is :win | :give_up or tab.is_disabled("Undo"))
   expect tab.has_text(css(".toast"), "that move wasn’t made")

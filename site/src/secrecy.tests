@@ -1,7 +1,7 @@
 // Until a row is named, nothing on the page may depend on whether it's the right one.
 import json
 import test_tabs { BrowserTab, css, open_tab }
-import ./player { buy, cell, name_row, pencil_top, spark_target, text_of }
+import ./player { buy, cell, name_row, open_spark, pencil_top, spark_key, spark_target, text_of }
 import ./rules/cells { Cell }
 import ./rules/saved { SavedGame }
 import ./rules/tries { Retry }
@@ -27,7 +27,7 @@ fn drawing_of(tab: BrowserTab, path: Str, except: Str) -> List<Text> {
 
 test "the page looks and reads the same for the right row as for another that fits" {
   set_time_limit(2m)
-  tab = open_tab("/?puzzle=spark-1")
+  tab = open_spark()
   buy(tab, [(1, 0), (2, 0), (3, 0)])
   pages = [[0, 0, 0, 1], [1, 1, 1, 0]].map(row => {
     pencil_top(tab, row)
@@ -79,8 +79,8 @@ test "the offer is the same whether or not its first cells will make the player 
   (number, left, rest) = each((2, "1", ""), (3, "2", "Buy last try’s 1 good cell for 10 coins"))
   well_bought = spark_target.map(((row, column)) => Cell(row, column))
   retry = Retry { number, best_stars: 0, has_crown: false, well_bought }
-  tab = open_tab("/?puzzle=spark-1")
-  tab.store(:local, "game:spark-1", json.encode(SavedGame { retry }))
+  tab = open_spark()
+  tab.store(:local, spark_key, json.encode(SavedGame { retry }))
   name_row(tab, [0, 1, 0, 0])
   tab.click("Buy last try’s 3 good cells for 17 coins")
   expect text_of(tab, ".purse dd") == "30|27|{left}" and text_of(tab, "#rebuy") == rest

@@ -1,6 +1,7 @@
 import test_tabs { css, open_tab }
 import ./player {
-  buy, cell, clover_top, digits_in, open_clover, pencil, pencil_top, text_of, win_clover,
+  buy, cell, clover_key, clover_top, digits_in, fall_behind, open_clover, pencil, pencil_top,
+  text_of, win_clover,
 }
 
 with test_tabs
@@ -43,7 +44,7 @@ test "two tabs share one game, and neither can undo or resell the other's moves"
 
 test "a save that can't be read starts the puzzle afresh" {
   tab = open_clover()
-  tab.store(:local, "game:clover-1", `{"bought": [{"row": -1}]}`)
+  tab.store(:local, clover_key, `{"bought": [{"row": -1}]}`)
   tab.reload()
   buy(tab, [(6, 0)])
   expect text_of(tab, "#spent") == "2"
@@ -62,7 +63,7 @@ test "a tab whose save once failed doesn't erase a win from another tab" {
   buy(first, [(6, 0)])
   first.set_storage_full(false)
   win_clover(second)
-  first.store(:local, "game:clover-1", second.stored(:local, "game:clover-1"), is_heard: false)
+  fall_behind(first, second, clover_key)
   pencil(first, 0, 0, 2)
   first.reload()
   expect text_of(first, "#spent") == "85" and text_of(first, "#headline") == "Perfect"
@@ -70,7 +71,7 @@ test "a tab whose save once failed doesn't erase a win from another tab" {
 
 test "a tab that missed a purchase doesn't take it back" {
   tab = open_clover()
-  tab.store(:local, "game:clover-1", `{"bought": [{"row": 0, "column": 0}]}`, is_heard: false)
+  tab.store(:local, clover_key, `{"bought": [{"row": 0, "column": 0}]}`, is_heard: false)
   pencil(tab, 0, 1, 2)
   tab.reload()
   expect text_of(tab, "#spent") == "20"

@@ -3,7 +3,8 @@
 import json
 import test_tabs { BrowserTab, css, open_tab, wait }
 import ./player {
-  buy, clover_top, give_up, name_row, open_clover, open_spark, press_all, spark_top, text_of,
+  buy, clover_key, clover_top, give_up, name_row, open_clover, open_spark, press_all, selected_cell,
+  spark_top, text_of,
 }
 import ./rules/cells { Cell }
 import ./rules/dealer { deal }
@@ -43,7 +44,7 @@ test "in a window that's half a laptop's screen, the arrows don't go under the c
 // Puts Clover 1 in this state, as another tab would.
 fn set_game(tab: BrowserTab, bought: List<Cell>, top: List<Color> = []) {
   marks = List.filled_by(top.size, column => Mark { cell: Cell(0, column), color: top[column] })
-  tab.store(:local, "game:clover-1", json.encode(SavedGame { bought, marks }))
+  tab.store(:local, clover_key, json.encode(SavedGame { bought, marks }))
 }
 
 test "in any window, what a move points to is in sight" {
@@ -137,8 +138,6 @@ test "a new try starts with its offer and its selected cell in sight" {
   expect tab.count(css("#rebuy")) == 1
   expect_in_sight(tab, "#rebuy, .cursor", height)
 }
-
-const selected_cell = ".tile[aria-current]"
 
 test "on a large phone held sideways, the warning and its cell are in sight" {
   set_time_limit(2m)

@@ -2,17 +2,15 @@ import ./plain { plain_cells }
 import ./prices { Prices }
 import ./puzzle { Puzzle }
 import ./referee { Referee }
-import ./samples { pencil_top }
+import ./samples { left_edge, pencil_top }
 import ./till
 import ./tries { Retry }
 
+// Four wide, the rows cost 10, 7, 4 and 1.
 fn second_try(wheel: Wheel, top: [Color], well_bought: [Cell]) -> Game {
   retry = Retry { number: 2, best_stars: 0, has_crown: false, well_bought }
   Game(Puzzle(Triangle(wheel, top), Prices(top.size)), retry: retry)
 }
-
-// With two colors, the rows cost 10, 7, 4 and 1.
-const left_edge = [Cell(3, 0), Cell(2, 0), Cell(1, 0), Cell(0, 0)]
 
 test "a cell is left out if it's uncovered, or follows from those and the ones taken first" {
   var game = second_try(:two, [1, 0, 1, 1], left_edge)
