@@ -94,13 +94,6 @@ test "whatever costs the third star puts the crown out of reach, but a free refu
   expect text_of(tab, "#reach") == "Crown out of reach"
 }
 
-test "a give-up that couldn't be saved leaves the crown within reach" {
-  tab = open_spark()
-  tab.set_storage_full(true)
-  give_up(tab)
-  expect text_of(tab, "#reach") == "Crown within reach"
-}
-
 test "three stars on a later try earn no crown" {
   tab = open_spark()
   give_up(tab)

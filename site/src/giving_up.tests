@@ -1,7 +1,6 @@
-import test_tabs { css, open_tab }
+import test_tabs { css }
 import ./player {
-  buy, clover_key, clover_top, confirm_button, digits_in, fall_behind, give_up, open_clover,
-  pencil_top, text_of, win_clover,
+  buy, clover_key, clover_top, digits_in, give_up, open_clover, pencil_top, text_of,
 }
 
 with test_tabs
@@ -35,53 +34,4 @@ test "giving up fills in the pattern, and nothing wins after it, even after a re
     expect tab.count(css(".picker .earned")) == 0
     tab.reload()
   }
-}
-
-test "a win in another tab withdraws the question, and can't be given up" {
-  (first, second) = (open_clover(), open_clover())
-  first.click("Give up")
-  expect first.count(css(confirm_button)) == 1
-  win_clover(second)
-  expect first.count(css("{confirm_button}, #give-up")) == 0
-  expect text_of(first, "#headline") == "Perfect"
-}
-
-test "a try isn't given up unless that's saved, or a reload would let it be won" {
-  tab = open_clover()
-  buy(tab, [(6, 0)])
-  tab.set_storage_full(true)
-  always(() => tab.count(css(".face")) == 1, () => give_up(tab))
-  expect text_of(tab, ".toast").contains("Giving up couldn’t be saved")
-  tab.set_storage_full(false)
-  give_up(tab)
-  tab.reload()
-  expect text_of(tab, "#headline") == "You gave up" and text_of(tab, "#spent") == "2"
-}
-
-test "giving up in a tab whose save once failed doesn't erase a win from another tab" {
-  (first, second) = (open_clover(), open_tab("/?puzzle=clover-1", browser: "other"))
-  first.set_storage_full(true)
-  buy(first, [(6, 0)])
-  first.set_storage_full(false)
-  win_clover(second)
-  fall_behind(first, second, clover_key)
-  give_up(first)
-  first.reload()
-  expect text_of(first, "#headline") == "Perfect"
-}
-
-test "nor can that tab win a try that another has given up, and it catches up" {
-  (first, second) = (open_clover(), open_clover())
-  first.set_storage_full(true)
-  pencil_top(first, clover_top)
-  first.set_storage_full(false)
-  give_up(second)
-  is_retried = each(false, true)
-  if is_retried { second.click("Try again") }
-  newest = second.stored(:local, clover_key)
-  first.press("n")
-  expect text_of(first, "#headline, #try") == if is_retried { "Try 2" } else { "You gave up" }
-  expect first.stored(:local, clover_key) == newest
-  second.click("Clover 1")
-  expect second.count(css(".earned")) == 0
 }

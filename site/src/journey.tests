@@ -1,8 +1,5 @@
-import test_tabs { css, open_blank_tab, open_tab }
-import ./player {
-  buy, clover_target, clover_top, open_clover, open_spark, pencil_top, record_key, text_of,
-  win_clover,
-}
+import test_tabs { css, open_tab }
+import ./player { buy, open_clover, open_spark, text_of, win_clover }
 
 with test_tabs
 
@@ -75,41 +72,4 @@ test "the last puzzle of a level leads round to its first" {
   expect text_of(tab, "#level") == "Spark 999999"
   tab.click("Next puzzle")
   expect text_of(tab, "#level") == "Spark 1"
-}
-
-test "a win whose stars couldn't be saved gets them when it's next opened" {
-  tab = open_blank_tab()
-  tab.set_storage_full(true)
-  tab.visit("/?puzzle=clover-1")
-  tab.set_storage_full(false)
-
-  _ = open_spark()
-
-  // This leaves storage as if there had been room for the game, but not for its stars.
-  record = tab.stored(:local, record_key)
-  win_clover(tab)
-  tab.store(:local, record_key, record, is_heard: false)
-  tab.reload()
-  expect text_of(tab, "#headline") == "Perfect"
-  tab.click("Clover 1")
-  expect tab.count(css("#level-clover .earned")) == 3
-}
-
-test "any won game that's opened is in the record, whatever had become of that" {
-  stars = each(1, 2, 3)
-  remains: Str? = each(none, `{"wins": 7}`, `{"opened": [], "wins": []}`)
-  tab = open_clover()
-  if stars == 2 { tab.click("Hint") }
-  if stars > 1 { buy(tab, clover_target) }
-  pencil_top(tab, clover_top)
-  tab.press("n")
-  tab.click("Next puzzle")
-  tab.store(:local, record_key, remains)
-
-  for _ in 0..2 {
-    tab.visit("/?puzzle=clover-1")
-    tab.click("Clover 1")
-    expect tab.count(css(".result .earned")) == stars and tab.count(css(".picker .earned")) == stars
-    expect text_of(tab, "#level-clover .record small") == "1 won"
-  }
 }

@@ -133,3 +133,8 @@ pub fn spark_record(tab: BrowserTab) -> (Int, Text) {
   tab.click("Close")
   record
 }
+
+// The try's number, and the best stars that are shown beside it.
+pub fn standing(tab: BrowserTab) -> (Text, Int) {
+  (text_of(tab, "#try"), tab.count(css("#best .earned")))
+}

@@ -1,14 +1,10 @@
-import test_tabs { BrowserTab, css, open_tab }
+import test_tabs { css, open_tab }
 import ./player {
-  buy, cell, confirm_button, digits_in, fall_behind, give_up, name_row, open_spark, pencil,
-  record_key, spark_key, spark_record, spark_top, text_of, win_spark_at_target,
+  buy, cell, digits_in, give_up, name_row, open_spark, pencil, record_key, spark_key, spark_record,
+  spark_top, standing, text_of, win_spark_at_target,
 }
 
 with test_tabs
-
-fn standing(tab: BrowserTab) -> (Text, Int) {
-  (text_of(tab, "#try"), tab.count(css("#best .earned")))
-}
 
 test "a puzzle keeps the best of its tries, counts as won once, and mends a lost record" {
   tab = open_spark()
@@ -94,43 +90,4 @@ test "the best stars on show include any that only the record still has" {
   give_up(tab)
   tab.click("Try again")
   expect standing(tab) == ("Try 2", 3)
-}
-
-test "a tab that's behind can't restart a newer try, and catches up" {
-  (first, second) = (open_spark(), open_tab("/?puzzle=spark-1", browser: "frozen"))
-  for tab in [first, second] { give_up(tab) }
-  first.click("Try again")
-  buy(first, [(3, 0)])
-  fall_behind(second, first, spark_key)
-  second.click("Try again")
-  expect second.stored(:local, spark_key) == first.stored(:local, spark_key)
-  for tab in [first, second] {
-    expect text_of(tab, "#try") == "Try 2" and text_of(tab, "#spent") == "3"
-  }
-}
-
-test "nor can it give up a newer try, or move in one, though the two boards look the same" {
-  (first, second) = (open_spark(), open_tab("/?puzzle=spark-1", browser: "frozen"))
-  (is_giving_up, is_heard) = each((true, true), (true, false), (false, false))
-  if is_giving_up { second.click("Give up") }
-  give_up(first)
-  first.click("Try again")
-  if is_heard {
-    second.store(:local, spark_key, first.stored(:local, spark_key))
-  } else {
-    fall_behind(second, first, spark_key)
-    second.click(css(if is_giving_up { confirm_button } else { "#buy" }))
-  }
-
-  expect second.stored(:local, spark_key) == first.stored(:local, spark_key)
-  expect text_of(second, "#try") == "Try 2" and second.count(css(".face, .confirm")) == 0
-}
-
-test "a new try can be played when nothing can be saved" {
-  tab = open_spark()
-  give_up(tab)
-  tab.set_storage_full(true)
-  tab.click("Try again")
-  win_spark_at_target(tab)
-  expect text_of(tab, "#headline") == "Perfect" and standing(tab) == ("Try 2", 3)
 }

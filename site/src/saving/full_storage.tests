@@ -1,13 +1,14 @@
-// What becomes of a tab's play after the browser's storage has been too full to save it.
+// What becomes of a tab's play when the browser's storage is too full to save it, and afterward.
 import json
 import random
-import test_tabs { BrowserTab, css, open_tab }
-import ./player {
-  buy, digits_in, fall_behind, name_row, open_clover, open_spark, pencil, press_all, record_key,
-  spark_key, spark_top, text_of,
+import test_tabs { BrowserTab, css, open_blank_tab, open_tab }
+import ../player {
+  buy, clover_key, clover_top, digits_in, fall_behind, give_up, name_row, open_clover, open_spark,
+  pencil, pencil_top, press_all, record_key, spark_key, spark_top, standing, text_of, win_clover,
+  win_spark_at_target,
 }
-import ./rules/cells
-import ./rules/progress { Progress }
+import ../rules/cells
+import ../rules/progress { Progress }
 
 with test_tabs
 
@@ -156,4 +157,97 @@ test "unsaved moves outlast the loss of the save, or a move in another puzzle" {
   expect tab.is_enabled("Undo") and not says_it_is_unsaved(tab)
   tab.reload()
   expect text_of(tab, ".mark, #spent") == "1|3"
+}
+
+test "the game can be played when nothing can be saved" {
+  tab = open_clover()
+  tab.set_storage_full(true)
+  win_clover(tab)
+  expect text_of(tab, "#headline") == "Perfect"
+}
+
+test "a tab whose save once failed doesn't erase a win from another tab" {
+  (first, second) = (open_clover(), open_tab("/?puzzle=clover-1", browser: "other"))
+  first.set_storage_full(true)
+  buy(first, [(6, 0)])
+  first.set_storage_full(false)
+  win_clover(second)
+  fall_behind(first, second, clover_key)
+  pencil(first, 0, 0, 2)
+  first.reload()
+  expect text_of(first, "#spent") == "85" and text_of(first, "#headline") == "Perfect"
+}
+
+test "a try isn't given up unless that's saved, or a reload would let it be won" {
+  tab = open_clover()
+  buy(tab, [(6, 0)])
+  tab.set_storage_full(true)
+  always(() => tab.count(css(".face")) == 1, () => give_up(tab))
+  expect text_of(tab, ".toast").contains("Giving up couldn’t be saved")
+  tab.set_storage_full(false)
+  give_up(tab)
+  tab.reload()
+  expect text_of(tab, "#headline") == "You gave up" and text_of(tab, "#spent") == "2"
+}
+
+test "giving up in a tab whose save once failed doesn't erase a win from another tab" {
+  (first, second) = (open_clover(), open_tab("/?puzzle=clover-1", browser: "other"))
+  first.set_storage_full(true)
+  buy(first, [(6, 0)])
+  first.set_storage_full(false)
+  win_clover(second)
+  fall_behind(first, second, clover_key)
+  give_up(first)
+  first.reload()
+  expect text_of(first, "#headline") == "Perfect"
+}
+
+test "nor can that tab win a try that another has given up, and it catches up" {
+  (first, second) = (open_clover(), open_clover())
+  first.set_storage_full(true)
+  pencil_top(first, clover_top)
+  first.set_storage_full(false)
+  give_up(second)
+  is_retried = each(false, true)
+  if is_retried { second.click("Try again") }
+  newest = second.stored(:local, clover_key)
+  first.press("n")
+  expect text_of(first, "#headline, #try") == if is_retried { "Try 2" } else { "You gave up" }
+  expect first.stored(:local, clover_key) == newest
+  second.click("Clover 1")
+  expect second.count(css(".earned")) == 0
+}
+
+test "a give-up that couldn't be saved leaves the crown within reach" {
+  tab = open_spark()
+  tab.set_storage_full(true)
+  give_up(tab)
+  expect text_of(tab, "#reach") == "Crown within reach"
+}
+
+test "a new try can be played when nothing can be saved" {
+  tab = open_spark()
+  give_up(tab)
+  tab.set_storage_full(true)
+  tab.click("Try again")
+  win_spark_at_target(tab)
+  expect text_of(tab, "#headline") == "Perfect" and standing(tab) == ("Try 2", 3)
+}
+
+test "a win whose stars couldn't be saved gets them when it's next opened" {
+  tab = open_blank_tab()
+  tab.set_storage_full(true)
+  tab.visit("/?puzzle=clover-1")
+  tab.set_storage_full(false)
+
+  _ = open_spark()
+
+  // This leaves storage as if there had been room for the game, but not for its stars.
+  record = tab.stored(:local, record_key)
+  win_clover(tab)
+  tab.store(:local, record_key, record, is_heard: false)
+  tab.reload()
+  expect text_of(tab, "#headline") == "Perfect"
+  tab.click("Clover 1")
+  expect tab.count(css("#level-clover .earned")) == 3
 }

@@ -1,10 +1,10 @@
 // What the page says when something that it saved can't be read.
 import json
 import test_tabs { BrowserTab, css, open_blank_tab, wait }
-import ./player { buy, clover_key, open_clover, record_key, text_of }
-import ./rules/cells { Cell }
-import ./rules/saved { Mark, SavedGame }
-import ./rules/tries { Retry }
+import ../player { buy, clover_key, open_clover, record_key, text_of }
+import ../rules/cells { Cell }
+import ../rules/saved { Mark, SavedGame }
+import ../rules/tries { Retry }
 
 with test_tabs
 
@@ -112,4 +112,12 @@ test "a damaged record of stars is reported, whichever puzzle is opened" {
   expect not says_game_is_damaged(tab)
   tab.reload()
   expect text_of(tab, ".toast") == ""
+}
+
+test "a save that can't be read starts the puzzle afresh" {
+  tab = open_clover()
+  tab.store(:local, clover_key, `{"bought": [{"row": -1}]}`)
+  tab.reload()
+  buy(tab, [(6, 0)])
+  expect text_of(tab, "#spent") == "2"
 }
