@@ -84,3 +84,12 @@ test "whatever keys are pressed, a cell that has the focus is the selected one" 
     expect tab.is_focused(css(selected_cell)) or tab.count(css("#headline")) == 1
   }
 }
+
+test "keys still work once Uncover has been clicked, and so disabled" {
+  tab = open_clover()
+  move_to_chromium(tab)
+  tab.click(css("#buy"))
+  tab.press("up")
+  tab.press("1")
+  expect digits_in(tab, ".mark") == "....... ...... ..... .... ... .1 ."
+}

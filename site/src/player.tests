@@ -138,3 +138,17 @@ pub fn spark_record(tab: BrowserTab) -> (Int, Text) {
 pub fn standing(tab: BrowserTab) -> (Text, Int) {
   (text_of(tab, "#try"), tab.count(css("#best .earned")))
 }
+
+pub fn expect_in_window(tab: BrowserTab, selector: Str, window_height: Int) {
+  for part in tab.bounding_boxes(css(selector)) {
+    expect part.y >= 0.0 and part.y + part.height <= F64(window_height)
+  }
+}
+
+// It's in the window, and the dock doesn't lie over it.
+pub fn expect_in_sight(tab: BrowserTab, selector: Str, window_height: Int) {
+  expect_in_window(tab, selector, window_height)
+  for cell in tab.bounding_boxes(css(selector)) {
+    if tab.count(css(".dock")) > 0 { expect not cell.overlaps(tab.bounding_box(css(".dock"))) }
+  }
+}

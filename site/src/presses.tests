@@ -1,7 +1,9 @@
 // The second half of a double press comes before anyone can read what the first has changed.
 import json
 import test_tabs { BrowserTab, css, open_blank_tab, wait }
-import ./player { buy, cell, give_up, move_to_chromium, pencil_top, spark_key, text_of }
+import ./player {
+  buy, cell, give_up, move_to_chromium, open_clover, pencil_top, spark_key, text_of,
+}
 import ./rules/cells { Cell }
 import ./rules/saved { SavedGame }
 import ./rules/tries { Retry }
@@ -87,5 +89,18 @@ test "two presses in one place, 0.3 seconds apart, charge just what the first wa
 
     wait(300ms)
     expect spent(tab) == before + price
+  }
+}
+
+test "the warning leaves Uncover where it was, so a double click can't pay" {
+  tab = open_clover()
+  buy(tab, [(6, 0), (5, 0)])
+  for (width, height) in [(1280, 800), (390, 760)] {
+    tab.resize(width, height)
+    tab.click(cell(5, 1))
+    before = tab.bounding_box(css("#buy"))
+    tab.double_click(css("#buy"))
+    expect tab.bounding_box(css("#buy")) == before and text_of(tab, "#spent") == "7"
+    tab.click("Keep my coins")
   }
 }

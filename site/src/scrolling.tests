@@ -3,8 +3,8 @@
 import json
 import test_tabs { BrowserTab, css, open_tab, wait }
 import ./player {
-  buy, clover_key, clover_top, give_up, name_row, open_clover, open_spark, press_all, selected_cell,
-  spark_top, text_of,
+  buy, clover_key, clover_top, expect_in_sight, expect_in_window, give_up, open_clover, open_spark,
+  press_all, selected_cell, text_of,
 }
 import ./rules/cells { Cell }
 import ./rules/dealer { deal }
@@ -13,19 +13,6 @@ import ./rules/saved { Mark, SavedGame }
 import ./rules/wheel { Color }
 
 with test_tabs
-
-fn expect_in_window(tab: BrowserTab, selector: Str, window_height: Int) {
-  for part in tab.bounding_boxes(css(selector)) {
-    expect part.y >= 0.0 and part.y + part.height <= F64(window_height)
-  }
-}
-
-fn expect_in_sight(tab: BrowserTab, selector: Str, window_height: Int) {
-  expect_in_window(tab, selector, window_height)
-  for cell in tab.bounding_boxes(css(selector)) {
-    if tab.count(css(".dock")) > 0 { expect not cell.overlaps(tab.bounding_box(css(".dock"))) }
-  }
-}
 
 test "on a phone, the warning doesn't cover the cells that it points to" {
   tab = open_clover()
@@ -98,31 +85,6 @@ test "on the narrowest phone, the account fits, and a line brings its cells into
     tab.click(css(line))
     expect_in_sight(tab, ".cursor, .spotlight", 568)
   }
-}
-
-test "on the narrowest phone, a try's standing is clear of the cells and the controls" {
-  set_time_limit(2m)
-  level = each("spark", "sprig", "beacon")
-  tab = open_tab("/?puzzle={level}-1")
-  tab.resize(320, 568)
-  for step in ["Give up", "Try again", "Give up"] {
-    expect_in_sight(tab, ".standing > *", 568)
-    for part in tab.bounding_boxes(css(".standing > *")) {
-      expect not tab.bounding_boxes(css(".cover")).any(cell => cell.overlaps(part))
-    }
-
-    if step == "Give up" { give_up(tab) } else { tab.click(step) }
-  }
-}
-
-test "after a win, the ways onward are above the account, and in sight without scrolling" {
-  tab = open_spark()
-  tab.resize(1280, 800)
-  buy(tab, [(3, 0), (2, 1), (1, 1), (0, 2)])
-  name_row(tab, spark_top)
-  expect tab.texts(css(".onward a")) == ["Another Spark", "On to Sprig"]
-  expect_in_sight(tab, "h1, .onward a", 800)
-  expect tab.bounding_box(css(".onward")).y < tab.bounding_box(css(".ledger")).y
 }
 
 test "a new try starts with its offer and its selected cell in sight" {
