@@ -59,7 +59,7 @@ test "a win from before there were crowns keeps its stars, and has an account bu
   expect_three_stars(tab, false)
 }
 
-test "nor can a game that was begun then earn one, or a game whose save was unreadable" {
+test "a game from before there were crowns can't earn one, nor can one whose save was unreadable" {
   tab = open_blank_tab()
   tab.store(
     :local,

@@ -113,7 +113,7 @@ test "a fined row is taken off the count only while it fits" {
   expect tab.is_visible(if left == 1 { "Name the top row" } else { "Guess the top row" })
 }
 
-test "with three colors it takes two different fines, which a reload keeps" {
+test "with three colors, being certain takes two different fines, which a reload keeps" {
   tab = open_tab("/?puzzle=sprig-1")
   buy(tab, [(4, 0), (3, 0), (2, 0), (1, 1)])
   expect text_of(tab, ".purse dd") == "24|37|3"

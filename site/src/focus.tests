@@ -120,7 +120,7 @@ test "either answer to the warning leaves the focus on its cell" {
   expect tab.is_focused(cell(1, 0)) and text_of(tab, "#spent") == spent
 }
 
-test "so does Uncover, once it's disabled" {
+test "Uncover leaves the focus on its cell, once it's disabled" {
   tab = open_spark_in_chromium()
   tab.press_in(css("#buy"), "enter")
   expect tab.is_focused(cell(3, 0)) and text_of(tab, "#spent") == "3"

@@ -15,7 +15,7 @@ test "a whole game can be played from the keyboard" {
   expect digits_in(tab, ".face") == "1110 001 01 1"
 }
 
-test "so can giving up, reading the account and trying again" {
+test "giving up, reading the account and trying again all work from the keyboard" {
   tab = open_tab("/")
   move_to_chromium(tab)
   press_all(tab, "up up up u tab enter u escape")

@@ -34,7 +34,7 @@ test "nothing spills off a phone, at any level, with the longest words showing" 
   }
 }
 
-test "nor on a touch screen, whose buttons are larger, with both arrows showing" {
+test "the header fits a touch screen, whose buttons are larger, with both arrows showing" {
   set_time_limit(2m)
   tab = open_blank_tab()
   tab.add_touch_screen()
@@ -49,7 +49,7 @@ test "nor on a touch screen, whose buttons are larger, with both arrows showing"
   }
 }
 
-test "nor does a late try's standing, its account, the question before it or the picker" {
+test "a late try's standing, its account and each dialog fit the narrowest phone" {
   tab = open_tab("/?puzzle=rose-1")
   tab.resize(320, 568)
   tab.store(

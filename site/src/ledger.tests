@@ -59,7 +59,7 @@ test "choosing a line selects its cell, and lights just what a needless one foll
   }
 }
 
-test "the lights go out when another cell is selected, or the target's cells are shown" {
+test "a line's lights go out when another cell is selected, or the target's cells are shown" {
   tab = win_with_two_needless_cells()
   tab.click(css("#line-1-0"))
   tab.click(cell(0, 0))
@@ -100,7 +100,7 @@ test "a fine has its own line, and a lucky guess adds up to less than the target
     }
 }
 
-test "giving up has an account too" {
+test "a try that's given up has an account" {
   tab = open_clover()
   buy(tab, [(6, 0), (0, 6), (2, 3)])
   give_up(tab)

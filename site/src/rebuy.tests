@@ -33,7 +33,7 @@ test "one press buys last try's good cells, in that order, and isn't a hint" {
     == "Row 3, cell 1|Row 4, cell 1|Row 2, cell 2|Top cell B"
 }
 
-test "it takes just those still covered, also after a reload, and clears their marks and Undo" {
+test "the offer takes just the covered cells, also after a reload, and clears their marks and Undo" {
   tab = reach_try_2()
   buy(tab, [(3, 0)])
   tab.reload()
@@ -45,7 +45,7 @@ test "it takes just those still covered, also after a reload, and clears their m
   expect text_of(tab, "#spent") == "9" and tab.is_disabled("Undo") and tab.is_focused(cell(0, 0))
 }
 
-test "it goes when the try ends, and remembers only the try just before" {
+test "the offer goes when the try ends, and remembers only the try just before" {
   tab = open_clover()
   buy(tab, [(6, 0), (0, 6), (2, 3)])
   give_up(tab)
@@ -57,7 +57,7 @@ test "it goes when the try ends, and remembers only the try just before" {
   expect text_of(tab, "#try") == "Try 3" and offer(tab) == ""
 }
 
-test "on the narrowest phone it covers no cell, and works by keyboard" {
+test "on the narrowest phone the offer covers no cell, and works by keyboard" {
   set_time_limit(2m)
   tab = open_tab("/?puzzle=rose-1")
   tab.resize(320, 568)
@@ -78,7 +78,7 @@ test "on the narrowest phone it covers no cell, and works by keyboard" {
   expect tab.count(css(".result .earned")) == 3
 }
 
-test "pressed in two tabs, it's paid for once" {
+test "an offer that's pressed in two tabs is paid for once" {
   (first, second) = (reach_try_2(), open_tab("/?puzzle=spark-1", browser: "frozen"))
   second.store(:local, spark_key, first.stored(:local, spark_key))
   first.click(css(button))
@@ -101,7 +101,7 @@ test "a press on an offer that's out of date charges nothing, and shows the new 
   expect offer(second) == "Buy last try’s 1 good cell for 6 coins"
 }
 
-test "a try that was begun before there was a button has none, but the next one has" {
+test "a try that was begun before there were offers has none, but the next one has" {
   tab = open_blank_tab()
   tab.store(
     :local,
@@ -118,7 +118,7 @@ test "a try that was begun before there was a button has none, but the next one 
   expect offer(tab) == "Buy last try’s 1 good cell for 3 coins"
 }
 
-test "it leaves out a cell that would follow, which Uncover still warns about" {
+test "the offer leaves out a cell that would follow, which Uncover still warns about" {
   tab = reach_try_2()
   buy(tab, [(2, 1)])
   before = text_of(tab, "#spent").to_int() else panic("Spent is a number")
@@ -131,7 +131,7 @@ test "it leaves out a cell that would follow, which Uncover still warns about" {
 
 type Exit = key | uncover | other_tab
 
-test "however it goes in the middle of a try, the focus is on the selected cell" {
+test "however the offer goes in the middle of a try, the focus is on the selected cell" {
   set_time_limit(2m)
   tab = reach_try_2()
   buy(tab, [(2, 0)])
@@ -147,7 +147,7 @@ test "however it goes in the middle of a try, the focus is on the selected cell"
   expect becomes_true(1s, () => offer(tab) == "") and tab.is_focused(cell(3, 0))
 }
 
-test "no control moves when it goes, so a double click does no more than a click" {
+test "no control moves when the offer goes, so a double click does no more than a click" {
   set_time_limit(2m)
   tab = reach_try_2()
   (width, height) = each((1280, 800), (390, 760))
@@ -171,7 +171,7 @@ fn reach_an_offer_that_stops_short(tab: BrowserTab) {
   expect text_of(tab, "#spent") == "13" and offer(tab) == "Buy last try’s 3 good cells for 17 coins"
 }
 
-test "a double tap buys only what the button showed at first, and a later tap buys the rest" {
+test "a double tap buys only what the offer showed at first, and a later tap buys the rest" {
   set_time_limit(2m)
   tab = open_blank_tab()
   tab.add_touch_screen()

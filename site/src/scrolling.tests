@@ -113,7 +113,7 @@ test "on a large phone held sideways, the warning and its cell are in sight" {
   expect text_of(tab, "#spent") == "22"
 }
 
-test "so is a hint" {
+test "on a large phone held sideways, a hint is in sight" {
   tab = open_spark()
   tab.resize(915, 412)
   buy(tab, [(0, 0), (0, 1)])
@@ -122,7 +122,7 @@ test "so is a hint" {
   expect_in_window(tab, ".notice", 412)
 }
 
-test "so is the cost of a wrong guess, before it's made and after" {
+test "on a large phone held sideways, the cost of a wrong guess is in sight, before and after" {
   tab = open_spark()
   tab.resize(915, 412)
   press_all(tab, "up up up left 0 right 1 right 0 right 0")

@@ -65,7 +65,7 @@ test "the same moves in twin puzzles draw the same page, though the row is right
   expect pages[0] == pages[1]
 }
 
-test "the twins do have those top rows" {
+test "the twins, Spark 1412 and 2034, have the top rows 1000 and 0111" {
   (number, row) = each((1412, [1, 0, 0, 0]), (2034, [0, 1, 1, 1]))
   tab = open_tab("/?puzzle=spark-{number}")
   pencil_top(tab, row)

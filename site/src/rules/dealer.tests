@@ -59,7 +59,7 @@ test "every deal can be solved at its target with sums of two cells" (
   expect_a_good_deal(level, number)
 }
 
-test "so can each level's first puzzles, and its last" {
+test "each level's first puzzles, and its last, can be solved at their targets with sums of two" {
   level = each(Level.all)
   for number in 1..=20 { expect_a_good_deal(level, number) }
   expect_a_good_deal(level, 999_999)

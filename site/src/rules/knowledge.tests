@@ -23,7 +23,7 @@ test "nothing follows from nothing" {
 
 type Pick = Int where 0 <= it < 10
 
-test "it agrees with trying every top row" (wheel: Wheel, picks: List<Pick>, answer: u8) {
+test "what follows agrees with trying every top row" (wheel: Wheel, picks: List<Pick>, answer: u8) {
   all = cells.all(4)
   seen = picks[..min(picks.size, 5)].map(pick => all[pick])
   knowledge = after_seeing(wheel, 4, seen)

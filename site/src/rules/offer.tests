@@ -12,7 +12,7 @@ fn second_try(wheel: Wheel, top: [Color], well_bought: [Cell]) -> Game {
   Game(Puzzle(Triangle(wheel, top), Prices(top.size)), retry: retry)
 }
 
-test "a cell is left out if it's uncovered, or follows from those and the ones taken first" {
+test "the offer leaves out a cell that's uncovered, or follows from those and the ones taken first" {
   var game = second_try(:two, [1, 0, 1, 1], left_edge)
   expect Offer.of(game) == Offer { cells: left_edge, price: 22 }
   for cell in [Cell(0, 0), Cell(2, 1)] { expect till.uncover(edit game, cell) == :sold }
@@ -22,7 +22,7 @@ test "a cell is left out if it's uncovered, or follows from those and the ones t
 }
 
 // Below the top, 0111 has the same colors as the fined row, and 1011 doesn't.
-test "after a fine it stops where the player might be certain, whether or not they will be" {
+test "after a fine the offer stops where the player might be certain, whether or not they will be" {
   (top, rest): (List<Color>, Offer?) =
     each(([0, 1, 1, 1], none), ([1, 0, 1, 1], some(Offer { cells: [Cell(0, 0)], price: 10 })))
   var game = second_try(:two, top, left_edge)
@@ -33,7 +33,7 @@ test "after a fine it stops where the player might be certain, whether or not th
   expect Offer.of(game) == rest and game.is_certain() == (rest is none)
 }
 
-test "with three colors that takes two fines, which its first cells couldn't tell apart" {
+test "with three colors, the offer stops short only after two fines that its cells can't tell apart" {
   (second_guess, count): (List<Color>, Int) = each(([2, 0], 1), ([0, 0], 2))
   var game = second_try(:three, [0, 1], [Cell(1, 0), Cell(0, 0)])
   for guess in [[1, 1], second_guess] {

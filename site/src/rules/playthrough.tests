@@ -131,7 +131,7 @@ test "a game goes as the referee says" (id: PuzzleId, moves: Moves) {
   _ = play(id, moves)
 }
 
-test "so does one with several fines and reloads, at every level" {
+test "a game with several fines and reloads goes as the referee says, at every level" {
   level = each(Level.all)
   guesses: List<Move> = [:guess(:first_off), :guess(:last_off), :reload, :guess(:first_off)]
   moves = guesses + [:buy_target(3), :guess(:alternating), :reload] + guesses

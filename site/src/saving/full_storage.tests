@@ -125,7 +125,7 @@ test "as storage fills and empties, every win in either tab is in the record, or
   }
 }
 
-test "a tab that missed the other's move catches up at its next, and erases nothing" {
+test "a tab with an unsaved move, that missed another's, catches up at its next and erases nothing" {
   tab = open_spark()
   tab.set_storage_full(true)
   buy(tab, [(3, 0)])
@@ -202,7 +202,7 @@ test "giving up in a tab whose save once failed doesn't erase a win from another
   expect text_of(first, "#headline") == "Perfect"
 }
 
-test "nor can that tab win a try that another has given up, and it catches up" {
+test "a tab whose save once failed can't win a try that another has given up, and catches up" {
   (first, second) = (open_clover(), open_clover())
   first.set_storage_full(true)
   pencil_top(first, clover_top)

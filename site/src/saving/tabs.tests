@@ -116,7 +116,7 @@ test "a tab that's behind can't restart a newer try, and catches up" {
   }
 }
 
-test "nor can it give up a newer try, or move in one, though the two boards look the same" {
+test "a tab that's behind can't give up a newer try, or move in one, though the boards look alike" {
   (first, second) = (open_spark(), open_tab("/?puzzle=spark-1", browser: "frozen"))
   (is_giving_up, is_heard) = each((true, true), (true, false), (false, false))
   if is_giving_up { second.click("Give up") }
