@@ -1,18 +1,10 @@
 import test_tabs { BrowserTab, css, open_blank_tab }
 import ./player {
-  buy, give_up, name_row, open_spark, record_key, spark_key, spark_record, spark_top, text_of,
-  win_spark_at_target,
+  buy, crowns_in_picker, give_up, name_row, open_spark, pencil_top, record_key, spark_key,
+  spark_record, spark_target, spark_top, text_of, win_spark_at_target,
 }
 
 with test_tabs
-
-fn crowns_in_picker(tab: BrowserTab) -> Text {
-  tab.click(css("#level"))
-  crowns = text_of(tab, ".picker .crowns")
-  expect text_of(tab, "#level-spark .crowns") == crowns
-  tab.click("Close")
-  crowns
-}
 
 fn expect_three_stars(tab: BrowserTab, has_crown: Bool) {
   expect tab.count(css(".result .earned")) == 3 and spark_record(tab) == (3, "1 won")
@@ -127,4 +119,17 @@ test "the picker counts a level's crowns, and not its wins" {
   )
   win_spark_at_target(tab)
   expect crowns_in_picker(tab) == "2 crowns" and spark_record(tab) == (3, "3 won")
+}
+
+test "a hint that only says that the player has it still costs the third star and the crown" {
+  tab = open_spark()
+  buy(tab, spark_target)
+  pencil_top(tab, spark_top)
+  expect text_of(tab, "#reach") == "Crown within reach"
+  tab.click("Hint")
+  expect text_of(tab, ".notice") == "You have it. Name the top row."
+  expect text_of(tab, "#reach") == "Crown out of reach"
+  tab.click("Name the top row")
+  expect text_of(tab, "#headline") == "On target" and tab.count(css(".result .earned")) == 2
+  expect tab.count(css("#crown")) == 0 and crowns_in_picker(tab) == ""
 }

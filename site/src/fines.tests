@@ -1,7 +1,9 @@
 // A row that was fined is ruled out. Most of these play Spark 1, which is 1110 001 01 1. Its target
 // is 27, and a fine is 13.
 import test_tabs { BrowserTab, css, open_blank_tab, open_tab }
-import ./player { buy, digits_in, open_spark, pencil_top, record_key, spark_key, text_of }
+import ./player {
+  buy, digits_in, name_row, open_spark, pencil_top, record_key, spark_key, spark_top, text_of,
+}
 
 with test_tabs
 
@@ -150,4 +152,15 @@ test "a win that was saved as a lucky guess is judged again, and loses no stars"
   tab.click("Spark 1")
   expect tab.count(css(".picker .earned")) == best
   expect text_of(tab, "#level-spark .record small") == "1 won"
+}
+
+test "a row of one color is counted as left, and is fined, though it's never dealt" {
+  tab = open_spark()
+  buy(tab, [(0, 0), (0, 1), (0, 2)])
+  expect text_of(tab, ".purse dd") == "32|27|2"
+  guess(tab, [1, 1, 1, 1])
+  expect text_of(tab, ".purse dd") == "45|27|1"
+  name_row(tab, spark_top)
+  expect text_of(tab, "#headline") == "Solved" and tab.count(css(".result .earned")) == 1
+  expect text_of(tab, "#sum") == "27 + 22 + 13 − 17 = 45"
 }

@@ -2,8 +2,8 @@
 import json
 import test_tabs { BrowserTab, css, open_tab }
 import ./player {
-  buy, cell, move_to_chromium, open_clover, open_spark, press_all, selected_cell, spark_key,
-  text_of, win_clover,
+  buy, cell, give_up, move_to_chromium, open_clover, open_spark, places_of, press_all,
+  selected_cell, spark_key, text_of, win_clover,
 }
 import ./rules/cells { Cell }
 import ./rules/saved { SavedGame }
@@ -204,4 +204,18 @@ test "a click on the page's words takes the focus from a button, and gives it to
   tab.focus(css("#buy"))
   tab.click(css("h1"))
   expect not tab.is_focused(css("#buy")) and not tab.is_focused(css(selected_cell))
+}
+
+test "the offer's going takes the focus from a control that's still there, but a purchase doesn't" {
+  tab = open_spark_in_chromium()
+  buy(tab, [(0, 0), (3, 0)])
+  give_up(tab)
+  tab.click("Try again")
+  offer = "Buy last try’s 1 good cell for 3 coins"
+  expect tab.is_visible(offer) and places_of(tab, selected_cell) == ["3-0"]
+  tab.press_in("Hint", "u")
+  expect text_of(tab, "#spent") == "3" and not tab.is_visible(offer) and tab.is_focused(cell(3, 0))
+  tab.click(cell(2, 0))
+  tab.press_in("Hint", "u")
+  expect text_of(tab, "#spent") == "9" and tab.is_focused("Hint")
 }

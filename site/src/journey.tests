@@ -1,5 +1,5 @@
 import test_tabs { css, open_tab }
-import ./player { buy, open_clover, open_spark, text_of, win_clover }
+import ./player { buy, open_clover, open_spark, places_of, text_of, win_clover }
 
 with test_tabs
 
@@ -72,4 +72,15 @@ test "the last puzzle of a level leads round to its first" {
   expect text_of(tab, "#level") == "Spark 999999"
   tab.click("Next puzzle")
   expect text_of(tab, "#level") == "Spark 1"
+}
+
+test "a link takes the player's place in its level, and the game that they left is still saved" {
+  tab = open_tab("/?puzzle=spark-2")
+  buy(tab, [(3, 0)])
+  for puzzle in ["spark-50", "sprig-1"] { tab.visit("/?puzzle={puzzle}") }
+  tab.click("Sprig 1")
+  tab.click(css("#level-spark"))
+  expect text_of(tab, "#level") == "Spark 50"
+  tab.visit("/?puzzle=spark-2")
+  expect places_of(tab, ".tile:has(.face)") == ["3-0"] and text_of(tab, "#spent") == "3"
 }

@@ -112,3 +112,19 @@ test "a try that's given up has an account" {
   ]
   expect text_of(tab, "#sum") == "85 + 36 + 0 − 83 = 38"
 }
+
+test "the target's lights outlast a selection, and they and a line's put each other out" {
+  tab = open_spark()
+  buy(tab, [(0, 0), (3, 0)])
+  give_up(tab)
+  switch = "Show the target’s cells"
+  for step in [switch, cell(0, 3)] {
+    tab.click(step)
+    expect places_of(tab, ".spotlight") == ["0-1", "1-1", "2-0", "3-0"]
+  }
+
+  tab.click(css("#line-0-0"))
+  expect not tab.is_checked(switch) and places_of(tab, ".spotlight") == ["0-1", "1-1", "2-0"]
+  for _ in 0..2 { tab.click(switch) }
+  expect tab.count(css(".spotlight")) == 0
+}

@@ -152,3 +152,12 @@ pub fn expect_in_sight(tab: BrowserTab, selector: Str, window_height: Int) {
     if tab.count(css(".dock")) > 0 { expect not cell.overlaps(tab.bounding_box(css(".dock"))) }
   }
 }
+
+// What the picker says of crowns, when only Spark has any.
+pub fn crowns_in_picker(tab: BrowserTab) -> Text {
+  tab.click(css("#level"))
+  crowns = text_of(tab, ".picker .crowns")
+  expect text_of(tab, "#level-spark .crowns") == crowns
+  tab.click("Close")
+  crowns
+}

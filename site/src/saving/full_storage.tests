@@ -3,9 +3,9 @@ import json
 import random
 import test_tabs { BrowserTab, css, open_blank_tab, open_tab }
 import ../player {
-  buy, clover_key, clover_top, digits_in, fall_behind, give_up, name_row, open_clover, open_spark,
-  pencil, pencil_top, press_all, record_key, spark_key, spark_top, standing, text_of, win_clover,
-  win_spark_at_target,
+  buy, clover_key, clover_top, crowns_in_picker, digits_in, fall_behind, give_up, name_row,
+  open_clover, open_spark, pencil, pencil_top, press_all, record_key, spark_key, spark_record,
+  spark_top, standing, text_of, win_clover, win_spark_at_target,
 }
 import ../rules/cells
 import ../rules/progress { Progress }
@@ -250,4 +250,31 @@ test "a win whose stars couldn't be saved gets them when it's next opened" {
   expect text_of(tab, "#headline") == "Perfect"
   tab.click("Clover 1")
   expect tab.count(css("#level-clover .earned")) == 3
+}
+
+fn win_spark_unsaved_and_make_room() -> BrowserTab {
+  tab = open_spark()
+  tab.set_storage_full(true)
+  win_spark_at_target(tab)
+  expect text_of(tab, "#headline") == "Perfect"
+  expect text_of(tab, ".result #unsaved") == "Your play couldn’t be saved on this device."
+  tab.set_storage_full(false)
+  tab
+}
+
+test "once there's room, trying again saves the win, its crown and its good cells" {
+  tab = win_spark_unsaved_and_make_room()
+  tab.click("Try again")
+  expect tab.count(css("#unsaved")) == 0
+  tab.reload()
+  expect text_of(tab, "#try") == "Try 2"
+  expect tab.is_visible("Buy last try’s 4 good cells for 27 coins")
+  expect spark_record(tab) == (3, "1 won") and crowns_in_picker(tab) == "1 crown"
+}
+
+test "a win that was never saved is gone after a reload, and its crown is still to be earned" {
+  tab = win_spark_unsaved_and_make_room()
+  tab.reload()
+  expect tab.count(css("#try")) == 0 and text_of(tab, "#spent") == "0"
+  expect text_of(tab, "#reach") == "Crown within reach" and spark_record(tab) == (0, "")
 }
