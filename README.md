@@ -111,6 +111,6 @@ Whole games are played at every level against a plain referee that has its own a
 | rules/account, tries, offer, crown | The best set and the account, what one try hands to the next, which of its good cells a press would buy, and the crown |
 | rules/plain.tests, referee.tests | The tests' own arithmetic and model of a game. Keep them apart from the code that they judge |
 | session, journey, keeper, keys, focus, sight | The page's state, and what changes it |
-| The rest | Views, most with a style sheet and page tests of the same name. The account's is ledger, and the offer's is rebuy |
+| The rest | Views, most with a style sheet and page tests of the same name. |
 
 It uses Stet's look, dialog, toasts, tooltips, shortcuts, icons and extra/undo. It leaves out extra/zoomable, since the widest board fits a phone, and extra/data_table, since the level picker is a grid of pictures with nothing to sort, and the account is three short lists in a fixed order, whose lines are buttons. The warning isn't a dialog, because that would cover the cells that it points to.

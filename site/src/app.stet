@@ -25,7 +25,7 @@ import ./weave
 claim never uses Triangle.at except [
   Game.shown,
   Game.name_top_row,
-  Game.fined_that_fit,
+  Game.fined_rows_that_fit,
   hints.ask,
   Knowledge.see,
   Knowledge.settles,

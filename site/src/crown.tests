@@ -13,11 +13,11 @@ fn expect_three_stars(tab: BrowserTab, has_crown: Bool) {
 }
 
 test "any cheapest set earns the crown, unless there was a warning, even a declined one" {
-  is_warned = each(false, true)
+  pays_anyway = each(false, true)
   tab = open_spark()
   buy(tab, [(3, 0), (2, 1)])
   expect text_of(tab, "#reach") == "Crown within reach"
-  if is_warned {
+  if pays_anyway {
     buy(tab, [(2, 0)])
     tab.click("Keep my coins")
   }
@@ -25,11 +25,11 @@ test "any cheapest set earns the crown, unless there was a warning, even a decli
   tab.reload()
   buy(tab, [(1, 1), (0, 2)])
   expect text_of(tab, "#reach")
-    == if is_warned { "Crown out of reach" } else { "Crown within reach" }
+    == if pays_anyway { "Crown out of reach" } else { "Crown within reach" }
   name_row(tab, spark_top)
   expect text_of(tab, "#bought small") == "well bought|well bought|well bought|well bought"
   expect text_of(tab, "#missed p") == "None." and text_of(tab, "#sum") == "27 + 0 + 0 − 0 = 27"
-  expect_three_stars(tab, not is_warned)
+  expect_three_stars(tab, not pays_anyway)
 }
 
 test "a win from before there were crowns keeps its stars, and has an account but no crown" {

@@ -160,7 +160,7 @@ fn set_scene(tab: BrowserTab, scene: Scene) -> List<Text> {
   match scene {
     :warning => [".choices button:first-child", ".choices .ghost"]
     :hint => [".notice > button"]
-    :last_mark => ["#buy", "#rebuy", ".pencil.color-0", ".name"]
+    :last_mark => ["#buy", "#offer", ".pencil.color-0", ".name"]
       + ["Erase", "Undo", "Erase all"].map(label => "button[aria-label='{label}']")
     :result => ["#try-again", "#headline", "#line-3-0", ".result input"]
     :damage => [".toast button:first-of-type"]

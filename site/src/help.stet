@@ -70,7 +70,7 @@ view Afterward() {
       " as often as you like, with the same prices, stones and target. The top row is drawn afresh, so earlier tries tell you nothing about it. "
       "A puzzle keeps its best stars and its crown, and counts as won once."
     </p>
-    <p id="about-rebuy">
+    <p id="about-offer">
       "From the second try, "<strong>"Buy last try’s good cells"</strong>
       " uncovers those that were well bought in the try just before, at their usual prices. That isn’t a hint. "
       "It leaves out any that you have, or could work out by then. After a wrong guess it stops wherever you might become certain, and offers the rest if you don’t."

@@ -28,5 +28,5 @@ test "the help explains tries, the crown and the account, with the board's own s
 test "the help mentions the button for last try's good cells" {
   tab = open_clover()
   tab.click("How to play")
-  expect text_of(tab, "#about-rebuy").starts_with("From the second try, Buy last try’s good cells")
+  expect text_of(tab, "#about-offer").starts_with("From the second try, Buy last try’s good cells")
 }

@@ -91,5 +91,5 @@ test "after a win, the ways onward are above the account, and in sight without s
   name_row(tab, spark_top)
   expect tab.texts(css(".onward a")) == ["Another Spark", "On to Sprig"]
   expect_in_sight(tab, "h1, .onward a", 800)
-  expect tab.bounding_box(css(".onward")).y < tab.bounding_box(css(".ledger")).y
+  expect tab.bounding_box(css(".onward")).y < tab.bounding_box(css(".account")).y
 }

@@ -16,7 +16,7 @@ pub view Notices(play: session) {
     }
     if play.game.is_guessing() {
       <p id="risk">
-        "You can’t be sure yet. A wrong guess costs {words.coins(play.game.puzzle.prices.wrong_answer_fee())}."
+        "You can’t be sure yet. A wrong guess costs {words.coins(play.game.puzzle.prices.fine())}."
       </p>
     }
     if play.is_unsaved { <Unsaved/> }
@@ -64,7 +64,7 @@ view Refusal(game: Game, verdict: Verdict) {
         }
         :wrong => {
           <strong>"That isn’t it, though it fits all that you’ve uncovered."</strong>
-          " The guess cost {words.coins(game.puzzle.prices.wrong_answer_fee())}."
+          " The guess cost {words.coins(game.puzzle.prices.fine())}."
         }
         :wrong_again => {
           <strong>"You’ve already tried that row."</strong>

@@ -54,7 +54,7 @@
   }
 
   .stage, .side { display: contents }
-  .side > :global(.purse), .side > :global(.rebuy) { order: -2 }
+  .side > :global(.purse), .side > :global(.offer) { order: -2 }
   .side > :global(.standing) { order: -1 }
   .frame { order: -1; margin-inline: -0.75rem }
 

@@ -8,8 +8,8 @@ import ./geometry { tile_id }
 import ./inspector { Inspector }
 import ./keys
 import ./notices { Notices }
+import ./offer_button { OfferButton }
 import ./purse { Purse }
-import ./rebuy { Rebuy }
 import ./result { Result }
 import ./rules/levels { PuzzleId }
 import ./session { session }
@@ -47,7 +47,9 @@ view Table(play: session, id: PuzzleId) {
         <div class="dock"><Controls play={play}/><Notices play={play}/></div>
       }
       // This comes after the controls, so that none of them moves under the pointer when it goes.
-      if play.offer is some(offer) { <Rebuy offer={offer} on.press={play.take_offer()}/> }
+      if play.offer is some(offer) {
+        <OfferButton offer={offer} on.press={play.take_offer()}/>
+      }
       <Inspector level={id.level} game={play.game} cell={play.selected}/>
     </div>
   </main>

@@ -80,7 +80,7 @@ fn expect_to_show(tab: BrowserTab, referee: Referee) {
   expect text_of(tab, "#sum") == if referee.is_over() { account_sum(referee) } else { "" }
   offered = referee.offer()
   price = offered.sum(place => referee.prices[place])
-  expect tab.texts(css("#rebuy"))
+  expect tab.texts(css("#offer"))
       .flat_map(text => text.words().list().filter_map(word => word.to_int()))
     == if offered.is_empty() { List<Int>() } else { [offered.size, price] }
   expect tab.count(css("#crown")) == Int(referee.earns_crown())
@@ -111,7 +111,7 @@ fn play(id: PuzzleId, moves: [Move]) -> Referee {
       :buy(place, pays_anyway) => buy(tab, edit expected, all[Int(place) % all.size], pays_anyway)
       :buy_target => for place in puzzle.target_cells { buy(tab, edit expected, place, false) }
       :take_offer => {
-        tab.click(css("#rebuy"))
+        tab.click(css("#offer"))
         for place in expected.referee.offer() { expect expected.referee.buy(place, false) == :sold }
         expected.earlier.clear()
       }

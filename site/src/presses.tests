@@ -49,7 +49,7 @@ fn prepare(tab: BrowserTab, button: Button) -> (Text, Int) {
   }
 
   match button {
-    :offer => (css("#rebuy"), 17)
+    :offer => (css("#offer"), 17)
     :uncover => (css("#buy"), 3)
     :held_back => (css("#buy"), 0)
     :pay_anyway => ("Pay 6 coins anyway", 6)

@@ -17,8 +17,8 @@ pub view Purse(game: Game) {
       <div style.width="{min(100, game.spent() * 100 / @target)}%"></div>
     </div>
     if not game.is_over() { <p id="needed">{outlook(game)}</p> }
-    if game.fees() > 0 {
-      <p id="fees">"Wrong guesses have cost {coins(game.fees())} of that."</p>
+    if game.fines() > 0 {
+      <p id="cost-of-fines">"Wrong guesses have cost {coins(game.fines())} of that."</p>
     }
   </section>
 }
@@ -28,6 +28,6 @@ fn outlook(game: Game) -> Text {
   needed = game.knowledge.cells_needed()
 
   // Fewer may do, if the other rows that they let through have all been fined.
-  at_most = if game.fined_that_fit() > 0 { "at most " } else { "" }
+  at_most = if game.fined_rows_that_fit().is_empty() { "" } else { "at most " }
   "To be sure of the top row, you need {at_most}{needed.with_noun("more cell", "more cells")}."
 }

@@ -3,9 +3,9 @@ import browser { window }
 import icons { Icon }
 import router
 import widgets/toasts
+import ./account_view { AccountView }
 import ./journey { address_of }
 import ./keepsake { Keepsake }
-import ./ledger { Ledger }
 import ./notices { Unsaved }
 import ./rules/crown
 import ./rules/game { Game }
@@ -29,7 +29,7 @@ pub view Result(play: session, id: PuzzleId) {
       </p>
     }
     <Onward id={id}/>
-    if play.account is some(account) { <Ledger play={play} account={account}/> }
+    if play.account is some(account) { <AccountView play={play} account={account}/> }
     if play.game.won_pattern() is some(hidden) { <Keepsake hidden={hidden}/> }
     <label>
       <input

@@ -60,7 +60,7 @@ test "a guess says what it risks, is fined once, and wins one star" {
   expect tab.has_text(css(".notice"), "The guess cost 22 coins.")
   tab.click("Guess the top row")
   expect tab.has_text(css(".notice"), "already tried") and text_of(tab, "#spent") == "22"
-  expect text_of(tab, "#fees") == "Wrong guesses have cost 22 coins of that."
+  expect text_of(tab, "#cost-of-fines") == "Wrong guesses have cost 22 coins of that."
 
   pencil_top(tab, clover_top)
   tab.click("Guess the top row")

@@ -51,8 +51,9 @@ test "a new try has nothing of the last one's, in this tab or in one that hears 
   tab.press_in("Try again", "enter")
   expect tab.is_focused(cell(3, 0))
   for fresh in [tab, other] {
-    expect fresh.count(css(".face, .mark, .spotlight, .dimmed, .sign, .ledger, .notice, #fees"))
-      == 0
+    expect fresh.count(
+      css(".face, .mark, .spotlight, .dimmed, .sign, .account, .notice, #cost-of-fines")
+    ) == 0
     expect text_of(fresh, ".purse dd") == "0|27|16" and fresh.is_disabled("Undo")
     expect standing(fresh) == ("Try 2", 0)
   }

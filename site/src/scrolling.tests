@@ -97,8 +97,8 @@ test "a new try starts with its offer and its selected cell in sight" {
   ended = SavedGame { bought: deal(id).target_cells, has_given_up: true }
   tab.store(:local, "game:{id.text()}", json.encode(ended))
   tab.click("Try again")
-  expect tab.count(css("#rebuy")) == 1
-  expect_in_sight(tab, "#rebuy, .cursor", height)
+  expect tab.count(css("#offer")) == 1
+  expect_in_sight(tab, "#offer, .cursor", height)
 }
 
 test "on a large phone held sideways, the warning and its cell are in sight" {

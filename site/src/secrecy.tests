@@ -83,5 +83,5 @@ test "the offer is the same whether or not its first cells will make the player 
   tab.store(:local, spark_key, json.encode(SavedGame { retry }))
   name_row(tab, [0, 1, 0, 0])
   tab.click("Buy last try’s 3 good cells for 17 coins")
-  expect text_of(tab, ".purse dd") == "30|27|{left}" and text_of(tab, "#rebuy") == rest
+  expect text_of(tab, ".purse dd") == "30|27|{left}" and text_of(tab, "#offer") == rest
 }

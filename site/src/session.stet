@@ -99,7 +99,7 @@ pub helper session(id: PuzzleId) {
   // On a phone the offer is above the board, where the focus alone can scroll it out of sight.
   fn focus_the_board() {
     Window.focus(tile_id(@selected))
-    if @offer is not none { Window.scroll_into_view("rebuy") }
+    if @offer is not none { Window.scroll_into_view("offer") }
     Window.scroll_into_view(tile_id(@selected))
   }
 

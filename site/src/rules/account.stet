@@ -4,7 +4,7 @@ import ./cells { Cell }
 import ./game { Game }
 import ./knowledge { Knowledge }
 import ./prices { Prices }
-import ./puzzle { are_different, cheapest_set, determines_top_row }
+import ./puzzle { cheapest_set, determines_top_row }
 
 pub type Kind = well_bought | needless | missed
 
@@ -30,7 +30,7 @@ pub fn Account.of(game: Game) -> Account? {
   claim if result is some(account) {
     puzzle.target_price
         + puzzle.prices.total(account.needless)
-        + game.fees()
+        + game.fines()
         - puzzle.prices.total(account.missed)
       == game.spent()
   }
@@ -83,7 +83,7 @@ pub fn Account.grounds_of(self, cell: Cell) -> List<Cell> {
 
 // The cells that are in both lists cost the same in each.
 proof fn shared_cells_cancel(a: [Cell], b: [Cell], prices: Prices) {
-  require are_different(a) and are_different(b)
+  require a.all_distinct(cell => cell) and b.all_distinct(cell => cell)
   claim a.sum(cell => prices.of(cell))
       - a.filter(cell => not b.has(cell)).sum(cell => prices.of(cell))
     == b.sum(cell => prices.of(cell))

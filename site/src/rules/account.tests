@@ -26,7 +26,7 @@ test "the account is the one that the referee draws up" (id: PuzzleId, places: P
   for_sale = referee.prices.keys()
   for place in places {
     cell = for_sale[Int(place) % for_sale.size]
-    _ = game.buy(cell, is_warned: true)
+    _ = game.buy(cell, pays_anyway: true)
     _ = referee.buy(cell, true)
   }
 

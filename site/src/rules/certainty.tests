@@ -61,7 +61,7 @@ fn expect_to_go_by(game: Game, fitting: [List<Color>], left: [List<Color>]) {
 
   // Short of certainty, the hint is the one that a player with no fines would get.
   var unfined = Game(game.puzzle)
-  for cell in game.bought() { _ = unfined.buy(cell, is_warned: true) }
+  for cell in game.bought() { _ = unfined.buy(cell, pays_anyway: true) }
   unfined.replace_marks(game.marks)
   expect is_certain or hint_for(game) == hint_for(unfined)
   expect follow_hints(game, not is_certain) is some(grade) and grade != :lucky
@@ -86,7 +86,7 @@ test "certainty, warnings, hints and luck all go by the rows that are left" (
     match move {
       :buy(place) => {
         cell = all[Int(place) % all.size]
-        _ = game.buy(cell, is_warned: true)
+        _ = game.buy(cell, pays_anyway: true)
         fitting.retain(row => agree_on([row, top], game, cell))
         left.retain(row => fitting.has(row))
       }

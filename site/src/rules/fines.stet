@@ -57,8 +57,7 @@ pub proof fn the_last_row_is_the_true_one(game: Game) {
 // cheap way to be certain.
 pub proof fn fines_cost_more_than_cells(puzzle: Puzzle, seen: [Cell], fined: [List<Color>]) {
   spec hidden = puzzle.hidden
-  spec spent =
-    seen.sum(cell => puzzle.prices.of(cell)) + fined.size * puzzle.prices.wrong_answer_fee()
+  spec spent = seen.sum(cell => puzzle.prices.of(cell)) + fined.size * puzzle.prices.fine()
 
   require seen.all_distinct(cell => cell) and every cell in seen { puzzle.prices.sells(cell) }
   require every other: Triangle {

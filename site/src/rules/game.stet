@@ -3,7 +3,7 @@ import ./cells { Cell, Width }
 import ./counts { fits }
 import ./fines { each_fine_takes_off_one, rows_not_in, the_last_row_is_the_true_one }
 import ./knowledge { Knowledge, is_settled, leaves_open, look_alike }
-import ./puzzle { Puzzle, are_different }
+import ./puzzle { Puzzle }
 import ./triangle { Triangle, top_row_fixes_the_rest }
 import ./tries { Retry, best_stars, has_crown }
 import ./wheel { Color, Wheel }
@@ -25,13 +25,13 @@ pub type Game {
   claim @puzzle.hidden.has_shape(@knowledge.wheel, @knowledge.width)
   // No stone is ever uncovered, and no cell is paid for twice.
   claim every cell in @knowledge.seen { @puzzle.prices.sells(cell) }
-  claim are_different(@knowledge.seen)
+  claim @knowledge.seen.all_distinct(cell => cell)
   claim every _, color in @marks { color < @knowledge.wheel.size }
   claim every cell, _ in @marks {
     cell.fits(@knowledge.width) and not @knowledge.seen.has(cell)
   }
   // Nobody is fined twice for one row, or ever for the right one.
-  claim are_different(@wrong_answers) and not @wrong_answers.has(@puzzle.hidden.top())
+  claim @wrong_answers.all_distinct(row => row) and not @wrong_answers.has(@puzzle.hidden.top())
   claim every row in @wrong_answers { is_whole_row(row, @puzzle.hidden) }
   // A winner's answer stays on the board, which is how a saved game shows that it was won.
   claim if @is_won {
@@ -86,8 +86,8 @@ pub fn Game.top_cells(self) -> List<Cell> { cells.in_row(0, @width()) }
 pub fn Game.try_number(self) -> Int { @retry?.number else 1 }
 pub fn Game.is_over(self) -> Bool { @is_won or @has_given_up }
 
-pub fn Game.fees(self) -> Int { @wrong_answers.size * @puzzle.prices.wrong_answer_fee() }
-pub fn Game.spent(self) -> Int { @puzzle.prices.total(@bought()) + @fees() }
+pub fn Game.fines(self) -> Int { @wrong_answers.size * @puzzle.prices.fine() }
+pub fn Game.spent(self) -> Int { @puzzle.prices.total(@bought()) + @fines() }
 
 // The color that the player sees in a cell, whether it's the true one or their own pencil mark.
 pub fn Game.shown(self, cell: Cell) -> Color? {
@@ -119,12 +119,13 @@ pub fn Game.can_buy(self, cell: Cell) -> Bool {
 
 pub type Sale = sold | already_follows | not_for_sale
 
-// A cell whose color already follows is sold only to a player who has been warned.
-pub fn Game.buy(edit self, cell: Cell, is_warned: Bool = false) -> Sale {
+// A cell whose color already follows brings a warning, and is sold only to a player who pays
+// anyway.
+pub fn Game.buy(edit self, cell: Cell, pays_anyway: Bool = false) -> Sale {
   claim (result == :not_for_sale)
     == (@is_over() or not @puzzle.prices.sells(cell) or old @bought().has(cell))
   claim if result != :not_for_sale {
-    (result == :already_follows) == (not is_warned and old @follows(cell))
+    (result == :already_follows) == (not pays_anyway and old @follows(cell))
   }
 
   claim if result == :sold {
@@ -142,7 +143,7 @@ pub fn Game.buy(edit self, cell: Cell, is_warned: Bool = false) -> Sale {
   }
 
   if not @can_buy(cell) { return :not_for_sale }
-  if not is_warned and (@knowledge.settles(cell) or @is_certain()) {
+  if not pays_anyway and (@knowledge.settles(cell) or @is_certain()) {
     @is_unwarned = false
     return :already_follows
   }
@@ -251,7 +252,7 @@ spec fn Game.could_be(self, row: [Color]) -> Bool {
   }
 }
 
-// Only an answer that fits every uncovered cell risks the fee. Any other tells the player nothing
+// Only an answer that fits every uncovered cell risks the fine. Any other tells the player nothing
 // that they couldn't have worked out, so it's turned down for free.
 pub fn Game.name_top_row(edit self) -> Verdict {
   claim (result == :too_late) == @has_given_up
@@ -259,8 +260,7 @@ pub fn Game.name_top_row(edit self) -> Verdict {
     == (not @has_given_up and old @answer() is some(row) and row == @puzzle.hidden.top())
   claim @is_won == (old @is_won or result == :right)
   claim identical(self, Game { ..old self, wrong_answers: @wrong_answers, is_won: @is_won })
-  claim @spent()
-    == old @spent() + if result == :wrong { @puzzle.prices.wrong_answer_fee() } else { 0 }
+  claim @spent() == old @spent() + if result == :wrong { @puzzle.prices.fine() } else { 0 }
   claim (result == :unfinished) == (@answer() is none)
 
   // The fine is for a wrong row that fits every uncovered cell, the first time that it's named.
@@ -316,11 +316,11 @@ pub spec fn Game.has_one_row_left(self) -> Bool {
   }
 }
 
-// How many of the fined rows no cell has ruled out since.
-pub fn Game.fined_that_fit(self) -> Int {
-  claim result == @wrong_answers.count(row => fits(row, @puzzle.hidden, @bought()))
+// The fined rows that no cell has ruled out since.
+pub fn Game.fined_rows_that_fit(self) -> List<List<Color>> {
+  claim result == @wrong_answers.filter(row => fits(row, @puzzle.hidden, @bought()))
 
-  @wrong_answers.count(row => {
+  @wrong_answers.filter(row => {
     named = Triangle(@wheel(), row)
     @bought().all(cell => named.at(cell) == @puzzle.hidden.at(cell))
   })
@@ -331,7 +331,7 @@ pub fn Game.rows_left(self) -> Int {
 
   proof unfold leaves_open(@wheel(), @width(), @bought(), @knowledge.cells_needed())
   proof each_fine_takes_off_one(@wrong_answers, @puzzle.hidden, @bought())
-  @wheel().size.pow(@knowledge.cells_needed()) - @fined_that_fit()
+  @wheel().size.pow(@knowledge.cells_needed()) - @fined_rows_that_fit().size
 }
 
 // This asks whether `rows_left` is 1, even on a board so wide that the count wouldn't fit an Int.
@@ -341,7 +341,7 @@ pub fn Game.is_certain(self) -> Bool {
   proof the_last_row_is_the_true_one(self)
   proof unfold leaves_open(@wheel(), @width(), @bought(), @knowledge.cells_needed())
   proof each_fine_takes_off_one(@wrong_answers, @puzzle.hidden, @bought())
-  @wheel().size.checked_pow(@knowledge.cells_needed()) == @fined_that_fit() + 1
+  @wheel().size.checked_pow(@knowledge.cells_needed()) == @fined_rows_that_fit().size + 1
 }
 
 // A cell follows from the cells that were bought, or from there being just one row left.

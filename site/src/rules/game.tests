@@ -10,12 +10,12 @@ test "a bought cell shows its color, and is paid for once" {
 test "a cell that follows is sold only after a warning" {
   var game = small_game(bought: [Cell(3, 0), Cell(0, 0)])
   expect game.buy(Cell(0, 3)) == :already_follows and game.spent() == 11
-  expect game.buy(Cell(0, 3), is_warned: true) == :sold and game.spent() == 21
+  expect game.buy(Cell(0, 3), pays_anyway: true) == :sold and game.spent() == 21
 }
 
 test "a stone can be penciled but not bought" {
   var game = small_game(stones: [Cell(2, 1)])
-  expect game.buy(Cell(2, 1), is_warned: true) == :not_for_sale
+  expect game.buy(Cell(2, 1), pays_anyway: true) == :not_for_sale
   game.pencil(Cell(2, 1), 2)
   expect game.shown(Cell(2, 1)) == 2
 }
@@ -66,7 +66,7 @@ test "the right answer shows everything, and ends the buying" {
   game.pencil(Cell(1, 2), 0)
   expect game.name_top_row() == :right and game.is_certain()
   expect game.shown(Cell(1, 2)) == 1
-  expect game.buy(Cell(1, 2), is_warned: true) == :not_for_sale and game.spent() == 22
+  expect game.buy(Cell(1, 2), pays_anyway: true) == :not_for_sale and game.spent() == 22
 }
 
 test "giving up shows everything, and the row that it shows can't be named" {

@@ -43,7 +43,7 @@ test "hints finish a game that began badly" (id: PuzzleId, moves: List<(u8, Colo
   all = cells.all(game.width())
   for (place, mark) in moves {
     cell = all[Int(place) % all.size]
-    if mark is none { _ = game.buy(cell, is_warned: true) } else { game.pencil(cell, mark) }
+    if mark is none { _ = game.buy(cell, pays_anyway: true) } else { game.pencil(cell, mark) }
   }
 
   follow_hints(edit game)

@@ -38,7 +38,7 @@ pub fn Offer.of(game: Game) -> Offer? {
 
   prices = game.puzzle.prices
   wanted = retry.well_bought.filter(cell => prices.sells(cell))
-  chosen = choose(wanted, game.knowledge, fined_rows_that_fit(game))
+  chosen = choose(wanted, game.knowledge, game.fined_rows_that_fit())
   if chosen.is_empty() { none } else { Offer { price: prices.total(chosen), cells: chosen } }
 }
 
@@ -56,13 +56,6 @@ pub spec fn is_news(cell: Cell, fined: [List<Color>], hidden: Triangle, seen: [C
   cell.fits(hidden.width)
     and not is_settled(hidden, seen, cell)
     and rows_that_fit(hidden, seen).size != fined.count(row => fits(row, hidden, seen)) + 1
-}
-
-fn fined_rows_that_fit(game: Game) -> List<List<Color>> {
-  claim result == game.wrong_answers.filter(row => fits(row, game.puzzle.hidden, game.bought()))
-
-  shown = game.bought().map(cell => game.shown(cell) else panic("a bought cell shows its color"))
-  game.wrong_answers.filter(row => colors_under(row, game.wheel(), game.bought()) == shown)
 }
 
 // Takes each cell in turn, unless it might bring a warning by then. It isn't given the game, since

@@ -70,7 +70,7 @@ test "the offer is the referee's, and is sold as if by hand" (
       == if offered.is_empty() { none } else { some(Offer { cells: offered, price }) }
     match move {
       :buy(place) => {
-        _ = game.buy(all[Int(place) % all.size], is_warned: true)
+        _ = game.buy(all[Int(place) % all.size], pays_anyway: true)
         _ = referee.buy(all[Int(place) % all.size], true)
       }
       :guess(pick) => {

@@ -12,7 +12,7 @@ import ./score
 import ./wheel { Color }
 
 type Move =
-  | buy(place: u8, is_warned: Bool)
+  | buy(place: u8, pays_anyway: Bool)
   | buy_target(count: u8)
   | pencil(place: u8, color: Color?)
   | erase_all
@@ -22,14 +22,14 @@ type Move =
   | give_up
   | reload
 
-fn buy(edit game: Game, edit referee: Referee, cell: Cell, is_warned: Bool) {
-  outcome: Outcome = match game.buy(cell, is_warned: is_warned) {
+fn buy(edit game: Game, edit referee: Referee, cell: Cell, pays_anyway: Bool) {
+  outcome: Outcome = match game.buy(cell, pays_anyway: pays_anyway) {
     :sold => :sold
     :already_follows => :warned
     :not_for_sale => :refused
   }
 
-  expect outcome == referee.buy(cell, is_warned)
+  expect outcome == referee.buy(cell, pays_anyway)
 }
 
 fn pencil(edit game: Game, edit referee: Referee, cell: Cell, color: Color?) {
@@ -53,7 +53,8 @@ fn name_top_row(edit game: Game, edit referee: Referee) {
 fn make_move(edit game: Game, edit referee: Referee, move: Move) {
   all = referee.cells()
   match move {
-    :buy(place, is_warned) => buy(edit game, edit referee, all[Int(place) % all.size], is_warned)
+    :buy(place, pays_anyway) =>
+      buy(edit game, edit referee, all[Int(place) % all.size], pays_anyway)
     :buy_target(count) => for cell in copy game.puzzle.target_cells[..min(
       Int(count),
       game.width(),

@@ -30,7 +30,7 @@ pub fn Prices.of(self, cell: Cell) -> Int {
 pub fn Prices.total(self, bought: [Cell]) -> Int { bought.sum(cell => @of(cell)) }
 
 // A wrong answer costs more than any cell, so that guessing is never the cheap way to see one.
-pub fn Prices.wrong_answer_fee(self) -> Int {
+pub fn Prices.fine(self) -> Int {
   claim every cell: Cell { result > @of(cell) }
 
   row_step * @width + 1

@@ -16,16 +16,10 @@ pub type Puzzle {
   // The target is what a player would really pay for cells that leave no doubt about the top row.
   claim @target_price == @prices.total(@target_cells)
   claim every cell in @target_cells { @prices.sells(cell) }
-  claim are_different(@target_cells)
+  claim @target_cells.all_distinct(cell => cell)
   claim determines_top_row(@hidden, @target_cells)
   // No other cells would do that for less.
   claim costs_at_least(@hidden, @prices, @target_price)
-
-pub spec fn are_different<T: Equal>(list: [T]) -> Bool {
-  every later in 0..list.size {
-    every earlier in 0..later { list[earlier] != list[later] }
-  }
-}
 
 pub spec fn determines_top_row(hidden: Triangle, seen: [Cell]) -> Bool {
   every other: Triangle {
@@ -96,7 +90,7 @@ internal fn cheapest_set(hidden: Triangle, prices: Prices, offered: [Cell]) -> K
   proved require every cell: Cell { offered.has(cell) == prices.sells(cell) }
   proved require every i in 1..offered.size { prices.of(offered[i - 1]) <= prices.of(offered[i]) }
   claim hidden.has_shape(result.wheel, result.width)
-  claim are_different(result.seen) and every cell in result.seen { prices.sells(cell) }
+  claim result.seen.all_distinct(cell => cell) and every cell in result.seen { prices.sells(cell) }
   claim determines_top_row(hidden, result.seen)
   claim costs_at_least(hidden, prices, prices.total(result.seen))
 

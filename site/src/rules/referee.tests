@@ -54,10 +54,10 @@ pub fn Referee.follows(self, cell: Cell) -> Bool { @rows_left() == 1 or @gives(@
 
 pub type Outcome = sold | warned | refused | unfinished | contradicts | fined | tried | won
 
-pub fn Referee.buy(edit self, cell: Cell, is_warned: Bool) -> Outcome {
+pub fn Referee.buy(edit self, cell: Cell, pays_anyway: Bool) -> Outcome {
   price = @prices.get(cell) else return :refused
   if not @is_covered(cell) { return :refused }
-  if @follows(cell) and not is_warned {
+  if @follows(cell) and not pays_anyway {
     @was_warned = true
     return :warned
   }

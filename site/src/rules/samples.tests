@@ -13,7 +13,7 @@ import ./wheel { Color }
 //        2
 pub fn small_game(stones: [Cell] = [], bought: [Cell] = []) -> Game {
   var game = Game(Puzzle(Triangle(:three, [2, 2, 1, 0]), Prices(4, stones: stones)))
-  for cell in bought { _ = game.buy(cell, is_warned: true) }
+  for cell in bought { _ = game.buy(cell, pays_anyway: true) }
   game
 }
 

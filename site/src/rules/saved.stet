@@ -4,7 +4,7 @@ import ./cells { Cell }
 import ./game { Game, is_whole_row }
 import ./knowledge { look_alike }
 import ./triangle { Triangle }
-import ./puzzle { Puzzle, are_different }
+import ./puzzle { Puzzle }
 import ./tries { Retry }
 import ./wheel { Color }
 
@@ -59,9 +59,9 @@ pub fn SavedGame.records(self, game: Game) -> Bool {
 // These moves could have been made in this puzzle.
 spec fn SavedGame.is_possible(self, puzzle: Puzzle) -> Bool {
   hidden = puzzle.hidden
-  are_different(@bought)
+  @bought.all_distinct(cell => cell)
     and (every cell in @bought { puzzle.prices.sells(cell) })
-    and are_different(@wrong_answers)
+    and @wrong_answers.all_distinct(row => row)
     and (every row in @wrong_answers { is_whole_row(row, hidden) and row != hidden.top() })
     and (every mark in @marks {
       mark.cell.fits(hidden.width)
@@ -109,7 +109,7 @@ pub fn SavedGame.resume(self, puzzle: Puzzle) -> Game {
 
   var game = Game(puzzle, retry: @retry, is_unwarned: @is_unwarned)
 
-  // These go first, since a cell that was bought later may contradict one and so waive its fee.
+  // These go first, since a cell that was bought later may contradict one and so waive its fine.
   for at, row in @wrong_answers {
     invariant identical(game.puzzle, puzzle)
       and game.bought().is_empty()
@@ -152,7 +152,7 @@ pub fn SavedGame.resume(self, puzzle: Puzzle) -> Game {
       every marked: Cell { game.marks.get(marked) is none }
     }
 
-    _ = game.buy(cell, is_warned: true)
+    _ = game.buy(cell, pays_anyway: true)
   }
 
   for at, mark in @marks {

@@ -6,7 +6,7 @@ type Move = buy(Place) | pencil(Place, Color?) | answer([Digit; 4]) | win | hint
 
 fn make_move(edit game: Game, move: Move) {
   match move {
-    :buy(place) => _ = game.buy(cells.all(4)[place], is_warned: true)
+    :buy(place) => _ = game.buy(cells.all(4)[place], pays_anyway: true)
     :pencil(place, color) => game.pencil(cells.all(4)[place], color)
     :answer(row) => answer(edit game, row.map(digit => Color(digit)))
     :win => answer(edit game, [2, 2, 1, 0])

@@ -24,12 +24,9 @@ pub fn grade(game: Game) -> Grade? {
       and determines_top_row(game.puzzle.hidden, game.bought())
       and game.spent() <= game.puzzle.target_price)
 
-  // However little it cost, a guess never beats an answer that was worked out.
-  claim if result is some(grade) and not game.has_one_row_left() { grade.stars == 1 }
-
   claim (result == :lucky) == (game.is_won and not game.has_one_row_left())
 
-  // These are the stars that "How to play" promises.
+  // These are the stars that "How to play" promises. However little a guess cost, it gets one.
   claim if result is some(grade) {
     spec is_certain = game.has_one_row_left()
     spec over = game.spent() - game.puzzle.target_price

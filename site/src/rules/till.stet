@@ -1,5 +1,5 @@
-// The ways in which the page sells a cell. None lets its caller just say that the player has been
-// warned.
+// The ways in which the page sells a cell. None lets its caller get past a warning that wasn't
+// given.
 import ./cells { Cell }
 import ./fines { each_fine_takes_off_one, the_last_row_is_the_true_one }
 import ./game { Game, Sale, Verdict }
@@ -45,7 +45,7 @@ pub fn pay_anyway(edit game: Game, notice: Notice?) -> Sale {
   }
 
   some(:already_follows(warned_of)) = notice else return :not_for_sale
-  game.buy(warned_of, is_warned: true)
+  game.buy(warned_of, pays_anyway: true)
 }
 
 // Sells the last try's good cells, one by one. The offer has none that would be warned about.

@@ -7,7 +7,7 @@ import ../player {
 
 with test_tabs
 
-test "a reload keeps the purchases, the marks and the fees" {
+test "a reload keeps the purchases, the marks and the fines" {
   tab = open_clover()
   pencil_top(tab, [0, 0, 0, 0, 0, 0, 0])
   tab.click("Guess the top row")

@@ -11,7 +11,7 @@ fn lines(tab: BrowserTab, list: Str) -> List<Text> { tab.texts(css("#{list} .lin
 fn win_with_two_needless_cells() -> BrowserTab {
   tab = open_spark()
   buy(tab, [(0, 0), (1, 0), (2, 0), (3, 0)])
-  expect tab.count(css(".ledger, .sign, [aria-label*='needless']")) == 0
+  expect tab.count(css(".account, .sign, [aria-label*='needless']")) == 0
   name_row(tab, spark_top)
   tab
 }

@@ -6,7 +6,7 @@ import ./player {
 
 with test_tabs
 
-const button = "#rebuy"
+const button = "#offer"
 
 fn offer(tab: BrowserTab) -> Text { text_of(tab, button) }
 

@@ -6,8 +6,8 @@ import ./session { session }
 import ./signs { SignIcon }
 import ./words
 
-pub view Ledger(play: session, account: Account) {
-  <section class="ledger" aria-label="Your account">
+pub view AccountView(play: session, account: Account) {
+  <section class="account" aria-label="Your account">
     <div class="total">
       <p id="sum">{sum(play.game, account)}</p>
       <p>"target + needless + fines − missed = spent"</p>
@@ -21,7 +21,7 @@ pub view Ledger(play: session, account: Account) {
 fn sum(game: Game, account: Account) -> Text {
   prices = game.puzzle.prices
   (needless, missed) = (prices.total(account.needless), prices.total(account.missed))
-  "{game.puzzle.target_price} + {needless} + {game.fees()} − {missed} = {game.spent()}"
+  "{game.puzzle.target_price} + {needless} + {game.fines()} − {missed} = {game.spent()}"
 }
 
 view Lines(id: HtmlName, title: Str, play: session, account: Account, cells: List<Cell>) {
@@ -62,7 +62,7 @@ view Fines(game: Game) {
         <li class="line">
           <span>{row.map(color => "{color}").join(" ")}</span>
           <small>" fine "</small>
-          <b>"{game.puzzle.prices.wrong_answer_fee()}"</b>
+          <b>"{game.puzzle.prices.fine()}"</b>
         </li>
       }
     </ol>

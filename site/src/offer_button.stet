@@ -7,7 +7,7 @@ import ./words { coins }
 // mustn't buy unread.
 const double_press_ms = 500.0
 
-pub view Rebuy(offer: Offer, on.press) {
+pub view OfferButton(offer: Offer, on.press) {
   var last_pressed_at: F64? = none
 
   fn press(at: F64) {
@@ -16,7 +16,7 @@ pub view Rebuy(offer: Offer, on.press) {
     if not is_double { on.press() }
   }
 
-  <button id="rebuy" class="rebuy" on.click={press(event.time_stamp)}>
+  <button id="offer" class="offer" on.click={press(event.time_stamp)}>
     <Icon name={icons.coins}/>
     <span>
       "Buy last try’s {offer.cells.size.with_noun("good cell", "good cells")} for {coins(offer.price)}"

@@ -1,4 +1,4 @@
-.ledger { display: grid; gap: 0.6rem }
+.account { display: grid; gap: 0.6rem }
 h3 { margin: 0 0 0.15rem; font-size: 1rem }
 p { margin: 0; color: var(--soft-ink); font-size: 0.85rem }
 ol { margin: 0 -0.4rem; padding: 0; list-style: none }
