@@ -165,6 +165,16 @@ pub spec fn Game.has_only_bought_since(self, before: Game) -> Bool {
   }
 }
 
+// Nothing but the marks has changed.
+pub spec fn Game.has_only_penciled_since(self, before: Game) -> Bool {
+  identical(self, Game { ..before, marks: @marks })
+}
+
+// Rows may have been penciled in and named. Nothing else has changed.
+pub spec fn Game.has_only_answered_since(self, before: Game) -> Bool {
+  identical(self, Game { ..before, marks: @marks, wrong_answers: @wrong_answers, is_won: @is_won })
+}
+
 // A mark has to be one of the puzzle's colors, on one of its covered cells.
 spec fn Game.takes_mark(self, cell: Cell, color: Color) -> Bool {
   not @is_over() and cell.fits(@width()) and not @bought().has(cell) and color < @wheel().size

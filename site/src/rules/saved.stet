@@ -52,7 +52,11 @@ pub fn SavedGame.records(self, game: Game) -> Bool {
     and @is_unwarned == game.is_unwarned
     and @is_won == game.is_won
     and @has_given_up == game.has_given_up
-    and @marks.all(mark => game.marks.get(mark.cell) == mark.color)
+    and @has_marks_of(game)
+}
+
+fn SavedGame.has_marks_of(self, game: Game) -> Bool {
+  @marks.all(mark => game.marks.get(mark.cell) == mark.color)
     and game.marks.all((cell, color) => @marks.has(Mark { cell, color }))
 }
 
@@ -109,73 +113,87 @@ pub fn SavedGame.resume(self, puzzle: Puzzle) -> Game {
 
   var game = Game(puzzle, retry: @retry, is_unwarned: @is_unwarned)
 
-  // These go first, since a cell that was bought later may contradict one and so waive its fine.
-  for at, row in @wrong_answers {
-    invariant identical(game.puzzle, puzzle)
-      and game.bought().is_empty()
-      and not game.has_used_hints
-    invariant if is_possible {
-      game.wrong_answers == @wrong_answers[..at] and not game.is_won
-    }
-
-    for done, cell in game.top_cells() {
-      invariant identical(game.puzzle, puzzle)
-        and game.bought().is_empty()
-        and not game.has_used_hints
-      invariant if is_possible {
-        game.wrong_answers == @wrong_answers[..at] and not game.is_won
-      }
-
-      invariant if is_possible {
-        every column in 0..done { game.marks.get(Cell(0, column)) == row[column] }
-      }
-
-      game.pencil(cell, row.get(cell.column))
-    }
-
-    prove if is_possible { game.answer() == row }
-    prove if is_possible {
-      look_alike(puzzle.hidden, Triangle(game.wheel(), row), game.bought())
-    }
-
-    _ = game.name_top_row()
-  }
-
-  game.replace_marks(Map())
-  for at, cell in @bought {
-    invariant identical(game.puzzle, puzzle) and not game.has_used_hints
-    invariant if is_possible {
-      game.wrong_answers == @wrong_answers and not game.is_won and game.bought() == @bought[..at]
-    }
-
-    invariant if is_possible {
-      every marked: Cell { game.marks.get(marked) is none }
-    }
-
-    _ = game.buy(cell, pays_anyway: true)
-  }
-
-  for at, mark in @marks {
-    invariant identical(game.puzzle, puzzle) and not game.has_used_hints
-    invariant if is_possible {
-      game.wrong_answers == @wrong_answers and not game.is_won and game.bought() == @bought
-    }
-
-    invariant if is_possible {
-      every done in @marks[..at] { game.marks.get(done.cell) == done.color }
-    }
-
-    invariant if is_possible {
-      every cell, color in game.marks { @marks.has(Mark { cell, color }) }
-    }
-
-    game.pencil(mark.cell, mark.color)
-  }
-
+  // Fines go first, since a cell that was bought later may contradict a row and so waive its fine.
+  @replay_fines(edit game)
+  @replay_purchases(edit game)
+  @replay_marks(edit game)
   if @has_used_hints { game.note_hint() }
   prove game.is_unwarned == @is_unwarned and not game.has_given_up
   if @has_given_up { game.give_up() }
   prove if is_possible and @is_won { game.answer() == puzzle.hidden.top() }
   if @is_won { _ = game.name_top_row() }
   game
+}
+
+fn SavedGame.replay_fines(self, edit game: Game) {
+  proved require game.bought().is_empty() and game.wrong_answers.is_empty() and not game.is_over()
+
+  spec is_possible = @is_possible(old game.puzzle)
+  claim game.has_only_answered_since(old game)
+  claim if is_possible {
+    game.wrong_answers == @wrong_answers and game.marks.is_empty() and not game.is_won
+  }
+
+  for at, row in @wrong_answers {
+    invariant game.has_only_answered_since(old game)
+    invariant if is_possible {
+      game.wrong_answers == @wrong_answers[..at] and not game.is_won
+    }
+
+    pencil_top_row(edit game, row)
+    prove if is_possible { game.answer() == row }
+    prove if is_possible {
+      look_alike(game.puzzle.hidden, Triangle(game.wheel(), row), game.bought())
+    }
+
+    _ = game.name_top_row()
+  }
+
+  game.replace_marks(Map())
+}
+
+fn pencil_top_row(edit game: Game, row: [Color]) {
+  proved require game.bought().is_empty()
+
+  for done, cell in game.top_cells() {
+    invariant game.has_only_penciled_since(old game)
+    invariant if is_whole_row(row, game.puzzle.hidden) and not game.is_over() {
+      every column in 0..done { game.marks.get(Cell(0, column)) == row[column] }
+    }
+
+    game.pencil(cell, row.get(cell.column))
+  }
+}
+
+fn SavedGame.replay_purchases(self, edit game: Game) {
+  proved require game.bought().is_empty()
+  claim game.has_only_bought_since(old game)
+  claim if @is_possible(game.puzzle) and not game.is_over() { game.bought() == @bought }
+
+  for at, cell in @bought {
+    invariant game.has_only_bought_since(old game)
+    invariant if @is_possible(game.puzzle) and not game.is_over() { game.bought() == @bought[..at] }
+
+    _ = game.buy(cell, pays_anyway: true)
+  }
+}
+
+fn SavedGame.replay_marks(self, edit game: Game) {
+  spec is_possible =
+    @is_possible(old game.puzzle) and old game.bought() == @bought and not old game.is_over()
+  claim game.has_only_penciled_since(old game)
+  claim if is_possible and (old game).marks.is_empty() { @has_marks_of(game) }
+
+  for at, mark in @marks {
+    invariant game.has_only_penciled_since(old game)
+    invariant if is_possible {
+      every done in @marks[..at] { game.marks.get(done.cell) == done.color }
+    }
+
+    invariant every cell, color in game.marks {
+      @marks.has(Mark { cell, color }) or (old game).marks.get(cell) == color
+    }
+
+    game.pencil(mark.cell, mark.color)
+  }
 }
