@@ -5,6 +5,7 @@ import ./journey
 import ./rules/cells
 import ./rules/levels { Level }
 import ./rules/triangle { Triangle }
+import ./saving/record
 import ./stars { Crown, StarRow }
 import ./weave { Weave }
 
@@ -25,12 +26,12 @@ pub view LevelPicker(on.close) {
 }
 
 view LevelCard(level: Level, on.choose) {
-  live wins = journey.progress.wins_in(level)
-  live crowns = journey.progress.crowns_in(level)
+  live wins = record.progress.wins_in(level)
+  live crowns = record.progress.crowns_in(level)
 
   <a
     id="level-{level.name}"
-    href={journey.address_of(journey.progress.latest_in(level))}
+    href={journey.address_of(record.progress.latest_in(level))}
     aria-current={if journey.current.level == level { "true" }}
     on.click={on.choose()}
   >
@@ -41,7 +42,7 @@ view LevelCard(level: Level, on.choose) {
     <strong>{level.title}</strong>
     <small>"{level.wheel.size} colors, {level.width} wide"</small>
     <span class="record">
-      <StarRow stars={journey.progress.best_in(level)}/>
+      <StarRow stars={record.progress.best_in(level)}/>
       if @wins > 0 { <small>"{@wins} won"</small> }
     </span>
     if @crowns > 0 {

@@ -11,6 +11,7 @@ import ./rules/crown
 import ./rules/game { Game }
 import ./rules/levels { PuzzleId }
 import ./rules/score { Grade }
+import ./saving/record
 import ./session { session }
 import ./stars { Crown, StarRow }
 import ./words { coins }
@@ -65,7 +66,7 @@ view Onward(id: PuzzleId) {
   <div class="onward">
     <a class="button" href={address_of(id.next())}>"Another {id.level.title}"</a>
     if id.level.next() is some(level) {
-      <a class="button primary" href={address_of(journey.progress.latest_in(level))}>
+      <a class="button primary" href={address_of(record.progress.latest_in(level))}>
         "On to {level.title}"
       </a>
     }

@@ -1,54 +1,35 @@
 // The state of the puzzle that's on the screen, and all that a player can do to it.
-import json
-import storage
 import extra/undo
 import widgets/dialog
 import widgets/toasts
 import ./geometry { tile_id }
-import ./journey
-import ./keeper { keeper }
 import ./rules/account { Account }
 import ./rules/cells { Cell }
-import ./rules/dealer { deal }
 import ./rules/game { Game, Marks, Sale }
 import ./rules/hints
 import ./rules/levels { PuzzleId }
 import ./rules/offer { Offer }
-import ./rules/progress { Win }
 import ./rules/saved { SavedGame }
 import ./rules/score
 import ./rules/till { Notice }
 import ./rules/tries
 import ./rules/wheel { Color }
+import ./saving/game_save { game_save }
+import ./saving/record
 import ./sight
 
 pub helper session(id: PuzzleId) {
-  live save_key = "game:{id.text()}"
-  live slot = storage.slot(@save_key, SavedGame {}, on.outside_change: catch_up())
-  live saved = keeper(@slot, @save_key, on.overtaken: catch_up())
+  live save = game_save(id, on.overtaken: catch_up())
 
-  // The game goes on from whatever can be read. This second look also fails on a misspelled name.
-  live strictly_read = storage.slot(@save_key, SavedGame {}, from_text: read_strictly)
-
-  // A save that can't be read may have had a warning in it, so it doesn't count as a new game.
-  live moves = if @saved.is_new { SavedGame { is_unwarned: true } } else { @saved.value }
-
-  live try_number = @moves.try_number()
-  live puzzle = deal(id, try_number: @try_number)
-  pub live game = @moves.mended(@puzzle).resume(@puzzle)
+  pub live game = @save.game
   pub live grade = score.grade(@game)
   pub live account = Account.of(@game)
   pub live offer = Offer.of(@game)
-  live best = Win { id, stars: tries.best_stars(@game), has_crown: tries.has_crown(@game) }
+  pub live best_stars = @save.best_stars
+  pub live has_crown = @save.has_crown
+  pub live is_unsaved = @save.has_failed or record.has_unsaved_wins
 
-  // The record can have more, if the save was once lost.
-  live recorded = journey.progress.win_of(id) else @best
-  pub live best_stars = max(@best.stars, @recorded.stars)
-  pub live has_crown = @best.has_crown or @recorded.has_crown
-
-  pub live is_unsaved = @saved.has_failed or journey.has_unsaved_wins
-
-  live cheapest = @puzzle.prices.cheapest_first()[0]
+  live cheapest = @game.puzzle.prices.cheapest_first()[0]
   pub var selected = @cheapest
   pub var notice: Notice? = none
   pub var shows_target = false
@@ -64,28 +45,6 @@ pub helper session(id: PuzzleId) {
     some(:hint(:deduce(step))) => step.grounds()
     _ if @is_line_chosen and @account is some(account) => account.grounds_of(@selected)
     else => if @shows_target { @game.puzzle.target_cells } else { [] }
-  }
-
-  // Stars and crowns are recorded apart from the game, so opening a puzzle adds any that the record
-  // lacks.
-  task record_the_win {
-    restart on @best
-
-    if @best.stars > 0 { journey.record(@best) }
-  }
-
-  // The toast goes when the save is replaced, or the puzzle is left.
-  task report_damage {
-    run while @strictly_read.is_unreadable or not @moves.records(@game)
-
-    outcome = if SavedGame.of(@game) == SavedGame { is_unwarned: @game.is_unwarned } {
-      ", so this puzzle starts afresh."
-    } else {
-      " in full, so some moves may be missing."
-    }
-
-    message = "Your saved game couldn’t be read{outcome}"
-    _ = await toasts.show_with_button(message, "OK", kind: :warning, duration: 0s)
   }
 
   // The offer's button can go by its own press, by another move, or by a move in another tab.
@@ -173,12 +132,12 @@ pub helper session(id: PuzzleId) {
   }
 
   fn give_up() {
-    before = copy @moves
+    before = copy @save.moves
     if make_move(it => it.give_up()) is none { return }
 
     // Unless the end is saved, a reload would reopen a try whose answer had been seen.
-    if @saved.has_failed {
-      @saved.change(it => it = copy before)
+    if @save.has_failed {
+      @save.go_back_to(before)
       toasts.show("Giving up couldn’t be saved, so this try goes on.", kind: :warning)
     } else {
       show_result()
@@ -195,7 +154,7 @@ pub helper session(id: PuzzleId) {
   }
 
   pub fn try_again() {
-    if save(tries.next(@game) else return) { catch_up() }
+    if @save.advance_to(tries.next(@game) else return) { catch_up() }
     @selected = @cheapest
     focus_the_board()
   }
@@ -222,22 +181,7 @@ pub helper session(id: PuzzleId) {
   fn make_move<R: Owned>(move: fn(edit Game) -> R) -> R? {
     var moved = copy @game
     outcome = move(edit moved)
-    if save(SavedGame.of(moved)) { outcome } else { none }
-  }
-
-  fn save(after: SavedGame) -> Bool {
-    before = copy @saved.value
-    was_current = @saved.change(newest => {
-      is_current = newest == before
-      if is_current { newest = copy after }
-      is_current
-    })
-
-    if journey.has_unsaved_wins { journey.save_wins() }
-    if was_current { return true }
-    catch_up()
-    toasts.show("This game had gone on in another tab, so that move wasn’t made.")
-    false
+    if @save.advance_to(SavedGame.of(moved)) { outcome } else { none }
   }
 
   // Drops all that was about the old board, after a new try or a move in another tab.
@@ -252,8 +196,4 @@ pub helper session(id: PuzzleId) {
     @notice = none
     @history.clear()
   }
-}
-
-fn read_strictly(text: Str) -> SavedGame? {
-  json.decode_strict<SavedGame>(text) catch _ { none }
 }

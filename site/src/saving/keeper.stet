@@ -21,6 +21,8 @@ pub helper keeper<T: Json + Copy + Owned>(slot: storage.slot<T>, key: Str, on.ov
 
   // Makes the change to the newest value, and saves that.
   pub fn change<R: Owned>(make_change: pure fn(edit T) -> R) -> R {
+    // A failed slot's `change` won't save over another tab's write, even one that's been taken in.
+    // `set` will, so it starts the slot again from the newest value: that tab's, or else our own.
     if slot.has_failed {
       follow_other_tabs()
       slot.set(@value)
