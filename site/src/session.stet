@@ -18,6 +18,9 @@ import ./saving/game_save { game_save }
 import ./saving/record
 import ./sight
 
+// What the player has asked to have lit, once a try has ended.
+type Lit = nothing | target | chosen_line
+
 pub helper session(id: PuzzleId) {
   live save = game_save(id, on.overtaken: catch_up())
 
@@ -32,10 +35,11 @@ pub helper session(id: PuzzleId) {
   live cheapest = @game.puzzle.prices.cheapest_first()[0]
   pub var selected = @cheapest
   pub var notice: Notice? = none
-  pub var shows_target = false
-  var is_line_chosen = false
+  var lit = Lit.nothing
   var had_offer = false
   pub var history = undo.History<Marks>.new()
+
+  pub live shows_target = @lit == :target
 
   // The cells that the page is talking about.
   pub live spotlit: List<Cell> = match @notice {
@@ -43,8 +47,11 @@ pub helper session(id: PuzzleId) {
       @game.knowledge.recipe(cell).map(part => part.cell)
     some(:answered(:contradicts(cell, _))) => [cell]
     some(:hint(:deduce(step))) => step.grounds()
-    _ if @is_line_chosen and @account is some(account) => account.grounds_of(@selected)
-    else => if @shows_target { @game.puzzle.target_cells } else { [] }
+    else => match @lit {
+      :nothing => []
+      :target => @game.puzzle.target_cells
+      :chosen_line => @account?.grounds_of(@selected) else []
+    }
   }
 
   // The offer's button can go by its own press, by another move, or by a move in another tab.
@@ -63,16 +70,20 @@ pub helper session(id: PuzzleId) {
   }
 
   pub fn select(cell: Cell) {
-    if cell != @selected { (@notice, @is_line_chosen) = (none, false) }
+    if cell == @selected { return }
     @selected = cell
+    @notice = none
+    if @lit == :chosen_line { @lit = :nothing }
   }
 
   // Selects a cell by its line in the account, and lights what it follows from if it's needless.
   pub fn choose_line(cell: Cell) {
     select(cell)
-    (@is_line_chosen, @shows_target) = (true, false)
-    for lit in @spotlit + [cell] { Window.scroll_into_view(tile_id(lit)) }
+    @lit = :chosen_line
+    for shown in @spotlit + [cell] { Window.scroll_into_view(tile_id(shown)) }
   }
+
+  pub fn show_target(is_shown: Bool) { @lit = if is_shown { :target } else { :nothing } }
 
   pub fn dismiss_notice() { @notice = none }
 
@@ -166,8 +177,6 @@ pub helper session(id: PuzzleId) {
     give_notice(:hint(hint))
   }
 
-  pub fn show_target(is_shown: Bool) { (@is_line_chosen, @shows_target) = (false, is_shown) }
-
   // If the cells don't all fit, the selected one is shown, or else the one that an answer
   // contradicts.
   fn give_notice(take given: Notice) {
@@ -187,7 +196,7 @@ pub helper session(id: PuzzleId) {
   // Drops all that was about the old board, after a new try or a move in another tab.
   fn catch_up() {
     forget_last_moves()
-    show_target(false)
+    @lit = :nothing
     ask_to_give_up.stop()
   }
 
