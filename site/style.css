@@ -57,7 +57,7 @@ dialog { background: var(--panel); color: var(--ink) }
 }
 
 /* The controls lie over the foot of the window, so whatever is scrolled to has to clear them. With
-   a notice their height varies, and sight.stet measures it. */
+   a notice their height varies, and focus.stet measures it. */
 @media (width < 56rem) {
   :root:has(.dock) { scroll-padding-bottom: 11.5rem }
   :root:has(.notice) { scroll-padding-bottom: calc(var(--dock-height) + 0.5rem) }

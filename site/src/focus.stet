@@ -1,19 +1,89 @@
-// Where the focus goes when its control goes or is disabled, or a new puzzle is drawn.
+// Where the focus goes, and what's scrolled into sight. Other files say what has happened, and only
+// this one moves either.
 import browser { MutationObserver, document }
+import page
+import ./geometry { tile_id }
+import ./rules/cells { Cell }
 
+// Only in a window this narrow does the dock lie over the board.
+const one_column = "(width < 56rem)"
+
+// These outlast a puzzle, since the focus is handed from one to the next.
 var has_shown_a_puzzle = false
 var arrow_in_use: HtmlName? = none
 var last_focused: browser.Element? = none
+var selected_cell: Cell? = none
+
+pub fn after_arrow_key(selected: Cell) {
+  Window.focus(tile_id(selected))
+  show_cells([selected])
+}
+
+// A hint can select another cell, and Enter mustn't then go back to the one before.
+pub fn after_hint_key(selected: Cell) { Window.focus(tile_id(selected)) }
+
+pub fn on_result() {
+  Window.focus("headline")
+  Window.scroll_into_view("board")
+}
+
+// On a phone the offer is above the board, where the focus alone can scroll it out of sight.
+pub fn on_board(selected: Cell, has_offer: Bool) {
+  Window.focus(tile_id(selected))
+  if has_offer { Window.scroll_into_view("offer") }
+  show_cells([selected])
+}
+
+// If they don't all fit, the later ones come first.
+pub fn show_cells(cells: [Cell]) {
+  for cell in cells { Window.scroll_into_view(tile_id(cell)) }
+}
+
+// A notice makes the dock taller, so this waits to measure that, and then scrolls clear of it.
+pub action show_cells_with_notice(cells: List<Cell>) {
+  restart if running
+
+  await next_draw()
+  if Window.matches_media(one_column) { note_dock_height() }
+  show_cells(cells)
+}
+
+// The height depends on how the notice's words wrap, so style.css has to be told.
+fn note_dock_height() {
+  dock = page.rect(".dock") else return
+  document.document_element.style.set_property("--dock-height", "{dock.height}px")
+}
 
 // A click with a key held opens the link somewhere else, and leaves this page as it is.
 pub fn keep_on(arrow: HtmlName, click: PointerEvent) {
   if not (click.ctrl or click.meta or click.shift or click.alt) { @arrow_in_use = arrow }
 }
 
-// A page that has just been loaded starts from its top, as any other does.
-pub fn place_in_new_puzzle(selected_tile: HtmlName) {
-  if @has_shown_a_puzzle { Window.focus(@arrow_in_use.take() else selected_tile) }
-  @has_shown_a_puzzle = true
+// Follows the puzzle that's on the screen, for the changes that no one move is the cause of.
+pub helper follower(selected: Cell, has_offer: Bool) {
+  task note_the_selection {
+    restart on selected
+
+    @selected_cell = selected
+  }
+
+  // A page that has just been loaded starts from its top, as any other does.
+  task enter_the_puzzle {
+    if @has_shown_a_puzzle { Window.focus(@arrow_in_use.take() else tile_id(selected)) }
+    @has_shown_a_puzzle = true
+  }
+
+  // The offer can go by its own press, by another move, or by a move in another tab. Unlike
+  // `rescue`, this takes the focus even from a control that's still there, such as Hint. Only the
+  // result keeps it, when the player has just won or given up.
+  task leave_the_offer {
+    loop {
+      await until has_offer
+      await until not has_offer
+      await next_draw()
+      if document.active_element?.id != "headline" { on_board(selected, has_offer) }
+    }
+  }
 }
 
 // Any change to the page may take the focus away, whether it's from a press, a key or another tab.
@@ -25,6 +95,8 @@ task watch_for_its_loss {
     ])
 }
 
+// Gives the focus to the selected cell, but only if the control that had it has gone or is
+// disabled.
 action rescue() {
   restart if running
 
@@ -33,5 +105,5 @@ action rescue() {
   last = @last_focused else return
   if last.is_connected and not last.has_attribute("disabled") { return }
   @last_focused = none
-  Window.focus_match(".tile[aria-current]", 0)
+  if @selected_cell is some(cell) { Window.focus(tile_id(cell)) }
 }

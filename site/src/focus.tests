@@ -210,6 +210,7 @@ test "the offer's going takes the focus from a control that's still there, but a
   tab = open_spark_in_chromium()
   buy(tab, [(0, 0), (3, 0)])
   give_up(tab)
+  tab.click("Show the target’s cells")
   tab.click("Try again")
   offer = "Buy last try’s 1 good cell for 3 coins"
   expect tab.is_visible(offer) and places_of(tab, selected_cell) == ["3-0"]

@@ -1,6 +1,6 @@
 // The keyboard's commands.
 import widgets/shortcuts { Command }
-import ./geometry { tile_id }
+import ./focus
 import ./rules/cells { Cell, Width }
 import ./rules/wheel { Color, Wheel }
 import ./session { session }
@@ -34,8 +34,7 @@ pub fn run(action: Action, play: session) {
   match action {
     :move(way) => {
       play.select(neighbor(play.selected, way, play.game.width()))
-      Window.focus(tile_id(play.selected))
-      Window.scroll_into_view(tile_id(play.selected))
+      focus.after_arrow_key(play.selected)
     }
     :pencil(color) => play.pencil(color)
     :erase => play.pencil(none)
@@ -43,7 +42,7 @@ pub fn run(action: Action, play: session) {
     :buy => play.buy()
     :hint => {
       play.ask_for_hint()
-      Window.focus(tile_id(play.selected))
+      focus.after_hint_key(play.selected)
     }
     :name_top_row => play.name_top_row()
   }

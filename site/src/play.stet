@@ -4,7 +4,6 @@ import ./board { Board }
 import ./briefing { Briefing }
 import ./controls { Controls }
 import ./focus
-import ./geometry { tile_id }
 import ./inspector { Inspector }
 import ./keys
 import ./notices { Notices }
@@ -19,9 +18,8 @@ import ./standing { Standing }
 pub view Play(id: PuzzleId, children: view()) {
   live play = session(id)
   live commands = keys.commands(id.level.wheel)
+  live follower = focus.follower(@play.selected, @play.offer is not none)
   var listener = shortcuts.Listener()
-
-  task place_the_focus { focus.place_in_new_puzzle(tile_id(@play.selected)) }
 
   <div
     class="page"

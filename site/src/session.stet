@@ -2,7 +2,7 @@
 import extra/undo
 import widgets/dialog
 import widgets/toasts
-import ./geometry { tile_id }
+import ./focus
 import ./rules/account { Account }
 import ./rules/cells { Cell }
 import ./rules/game { Game, Marks, Sale }
@@ -16,7 +16,6 @@ import ./rules/tries
 import ./rules/wheel { Color }
 import ./saving/game_save { game_save }
 import ./saving/record
-import ./sight
 
 // What the player has asked to have lit, once a try has ended.
 type Lit = nothing | target | chosen_line
@@ -36,7 +35,6 @@ pub helper session(id: PuzzleId) {
   pub var selected = @cheapest
   pub var notice: Notice? = none
   var lit = Lit.nothing
-  var had_offer = false
   pub var history = undo.History<Marks>.new()
 
   pub live shows_target = @lit == :target
@@ -54,21 +52,6 @@ pub helper session(id: PuzzleId) {
     }
   }
 
-  // The offer's button can go by its own press, by another move, or by a move in another tab.
-  task refocus_after_the_offer {
-    restart on @offer
-
-    if @had_offer and @offer is none { focus_the_board() }
-    @had_offer = @offer is not none
-  }
-
-  // On a phone the offer is above the board, where the focus alone can scroll it out of sight.
-  fn focus_the_board() {
-    Window.focus(tile_id(@selected))
-    if @offer is not none { Window.scroll_into_view("offer") }
-    Window.scroll_into_view(tile_id(@selected))
-  }
-
   pub fn select(cell: Cell) {
     if cell == @selected { return }
     @selected = cell
@@ -80,10 +63,12 @@ pub helper session(id: PuzzleId) {
   pub fn choose_line(cell: Cell) {
     select(cell)
     @lit = :chosen_line
-    for shown in @spotlit + [cell] { Window.scroll_into_view(tile_id(shown)) }
+    focus.show_cells(@spotlit + [cell])
   }
 
-  pub fn show_target(is_shown: Bool) { @lit = if is_shown { :target } else { :nothing } }
+  pub fn show_target(is_shown: Bool) {
+    @lit = if is_shown { :target } else { :nothing }
+  }
 
   pub fn dismiss_notice() { @notice = none }
 
@@ -157,17 +142,13 @@ pub helper session(id: PuzzleId) {
 
   fn show_result() {
     forget_last_moves()
-
-    // The result gets the focus, even if the offer's button has just gone.
-    @had_offer = false
-    Window.focus("headline")
-    Window.scroll_into_view("board")
+    focus.on_result()
   }
 
   pub fn try_again() {
     if @save.advance_to(tries.next(@game) else return) { catch_up() }
     @selected = @cheapest
-    focus_the_board()
+    focus.on_board(@selected, @offer is not none)
   }
 
   pub fn ask_for_hint() {
@@ -182,7 +163,9 @@ pub helper session(id: PuzzleId) {
   fn give_notice(take given: Notice) {
     @notice = given
     is_answer = @notice is some(:answered(_))
-    sight.show(if is_answer { [@selected] + @spotlit } else { @spotlit + [@selected] })
+    focus.show_cells_with_notice(
+      if is_answer { [@selected] + @spotlit } else { @spotlit + [@selected] }
+    )
   }
 
   // Makes a move and saves it. If the saved game has gone on without this tab, the player chose
