@@ -1,4 +1,5 @@
 @import "stet/look";
+@import "./layout.css";
 
 @palette { color: #7c8cff }
 
@@ -37,7 +38,8 @@ dialog { background: var(--panel); color: var(--ink) }
 :where(button, .button):where(:not(.ghost, .primary, .link, .plain)) { background: var(--cover) }
 :where(button, .button):where(:not(.ghost, .primary, .link, .plain):not(:disabled):hover) { background: var(--cover-edge) }
 
-/* Stet's own notices are light, so their dark words would be lost on those buttons. */
+/* #notices is Stet's, for its word on a failed save, and has nothing to do with our .notice. It's
+   light, so its dark words would be lost on those buttons. */
 #notices button { padding-inline: 0.5rem; color: var(--ink) }
 
 /* Each color also carries its digit, so nobody has to tell them apart by hue. */
@@ -49,16 +51,3 @@ dialog { background: var(--panel); color: var(--ink) }
 
 .panel { padding: 1rem; border: 1px solid var(--cover); border-radius: 14px; background: var(--panel) }
 .equation { color: var(--ink); white-space: nowrap }
-
-:root { scroll-padding-block: 0.5rem }
-
-@media (width < 56rem) or (height < 40rem) {
-  .panel { padding: 0.6rem 0.8rem }
-}
-
-/* The controls lie over the foot of the window, so whatever is scrolled to has to clear them. With
-   a notice their height varies, and focus.stet measures it. */
-@media (width < 56rem) {
-  :root:has(.dock) { scroll-padding-bottom: 11.5rem }
-  :root:has(.notice) { scroll-padding-bottom: calc(var(--dock-height) + 0.5rem) }
-}

@@ -58,13 +58,6 @@ polygon { stroke-linejoin: round }
 
 .dimmed { opacity: 0.3 }
 
-/* A phone or a small window draws the board small, so its small print is made larger. */
-@media (width < 36rem) or ((width < 56rem) and (height < 50rem)) {
-  .price { scale: 1.3 }
-  .letter { font-size: 20px }
-  .row-number { font-size: 16px }
-}
-
 @keyframes turn-over {
   from { transform: scaleX(0); filter: brightness(1.8) }
 }

@@ -30,12 +30,3 @@ button { min-height: 2.75rem }
 @container (width < 3rem) {
   .pencil :global(svg) { display: none }
 }
-
-@media (width < 56rem) or (height < 40rem) {
-  .controls { gap: 0.45rem }
-  .moves { flex-wrap: nowrap; gap: 0.35rem }
-  .moves button { gap: 0.25rem; padding-inline: 0.55rem; font-size: 0.9rem }
-  .buy { min-width: 0; padding-block: 0; line-height: 1.1; white-space: normal }
-  .name { flex: none; width: auto }
-  .roomy { display: none }
-}

@@ -5,8 +5,15 @@ import page
 import ./geometry { tile_id }
 import ./rules/cells { Cell }
 
-// Only in a window this narrow does the dock lie over the board.
-const one_column = "(width < 56rem)"
+// Only in this layout does the dock lie over the board. Its media query is read as the page is
+// built.
+const layouts: [u8] = embed "../layout.css"
+const one_column = media_query_after("/* One column:") else panic("layout.css has this layout")
+
+fn media_query_after(heading: Str) -> Text? {
+  section = try (try layouts.utf8()).cut_text(heading).1
+  (try section.cut_text("@media ").1).cut_text(" \{").0
+}
 
 // These outlast a puzzle, since the focus is handed from one to the next.
 var has_shown_a_puzzle = false
@@ -48,7 +55,7 @@ pub action show_cells_with_notice(cells: List<Cell>) {
   show_cells(cells)
 }
 
-// The height depends on how the notice's words wrap, so style.css has to be told.
+// The height depends on how the notice's words wrap, so layout.css has to be told.
 fn note_dock_height() {
   dock = page.rect(".dock") else return
   document.document_element.style.set_property("--dock-height", "{dock.height}px")

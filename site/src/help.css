@@ -5,7 +5,3 @@ strong { color: var(--ink) }
 ul { padding: 0; list-style: none }
 ul li { display: flex; align-items: center; gap: 0.6rem }
 .keyboard :global(.shortcuts) { display: block; columns: 2; column-gap: 2rem }
-
-@media (width < 56rem) {
-  .keyboard { display: none }
-}

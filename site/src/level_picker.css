@@ -24,8 +24,3 @@ strong { font: 600 1.1rem var(--font-heading) }
 small { color: var(--soft-ink); font-size: 0.78rem }
 .record { display: flex; align-items: center; gap: 0.4rem }
 .crowns { display: flex; align-items: center; gap: 0.25rem; color: var(--gold); font-size: 0.78rem }
-
-@media (width < 36rem) {
-  .picker { padding-inline: 0.75rem }
-  small { font-size: 0.7rem }
-}

@@ -4,10 +4,6 @@
 .arc circle { fill: none; stroke: var(--lineage); stroke-width: 2.5 }
 .arc { filter: drop-shadow(0 0 1px var(--night)) drop-shadow(0 0 1px var(--night)) }
 
-@media (width < 36rem) or ((width < 56rem) and (height < 50rem)) {
-  .weight { font-size: 17px }
-}
-
 /* A curve crosses both the page and the cells, so it has a halo of the opposite color. */
 @media (forced-colors: active) {
   .weight { fill: CanvasText }

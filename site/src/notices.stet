@@ -7,7 +7,7 @@ import ./swatch { Swatch }
 import ./words
 
 pub view Notices(play: session) {
-  <div class="notices" role="status">
+  <div role="status">
     match play.notice {
       some(:already_follows(cell)) => <Warning play={play} cell={cell}/>
       some(:answered(verdict)) => <Refusal game={play.game} verdict={verdict}/>

@@ -13,12 +13,3 @@ dd { margin: 0; font-size: 1.6rem; font-weight: 600; line-height: 1.2; font-vari
 .over .gauge div { background: var(--alarm) }
 
 p { margin: 0; color: var(--soft-ink); font-size: 0.875rem }
-
-@media (width < 56rem) or (height < 40rem) {
-  .purse { gap: 0.35rem }
-  dl { gap: 0 0.6rem }
-  dl > div { display: flex; align-items: baseline; gap: 0.3rem }
-  dt { font-size: 0.75rem }
-  dd { font-size: 1.05rem }
-  p { font-size: 0.8rem }
-}
