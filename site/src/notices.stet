@@ -42,7 +42,7 @@ view Warning(play: session, cell: Cell) {
     </p>
     <div class="choices">
       <button on.click={play.dismiss_notice()}>"Keep my coins"</button>
-      <button class="ghost" on.click={play.buy_anyway()}>
+      <button class="ghost" on.click={play.pay_anyway()}>
         "Pay {words.coins(play.game.puzzle.prices.of(cell))} anyway"
       </button>
     </div>

@@ -75,7 +75,7 @@ pub helper session(id: PuzzleId) {
   pub fn buy() { sell(it => till.uncover(edit it, @selected)) }
 
   // Only the warning's own button gets past it, so pressing Uncover twice buys nothing.
-  pub fn buy_anyway() { sell(it => till.pay_anyway(edit it, @notice)) }
+  pub fn pay_anyway() { sell(it => till.pay_anyway(edit it, @notice)) }
 
   pub fn take_offer() { sell(it => till.take_offer(edit it)) }
 
